@@ -2,8 +2,8 @@
 // told just what a family would know: the circuits' names and the heater's rating.
 import json { Json }
 import ./chip { Phase, Socket }
+import ./heater
 
-pub type HeaterWatts = Int where 1 <= it <= 1_000_000
 type Hertz = F64 where 40.0 <= it <= 80.0
 type Volts = F64 where 50.0 <= it <= 1000.0
 type Watts = F64 where -1e6 <= it <= 1e6
@@ -16,7 +16,7 @@ type Name = Text where not it.is_blank(), "can't be blank"
 type Supply = List<Line> where 1 <= it.size <= chip.phase_count
 
 pub data House {
-  heater_watts: HeaterWatts,
+  heater_watts: heater.Watts,
   circuits: List<Circuit>,
   clamps: List<Clamp>,
   hertz: Hertz = 50.0,

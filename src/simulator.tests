@@ -1,0 +1,78 @@
+import ./driver { Tally }
+import ./house { Circuit, Clamp, Faults }
+import ./power { Pairing, Sums }
+
+fn workshop(load: Load) -> House {
+  House {
+    heater_watts: 2000,
+    circuits: [
+      Circuit { name: "Shop", phase: "L2", loads: [load] },
+      Circuit { name: "Den", phase: "L2" },
+    ],
+    clamps: [Clamp { socket: "M1", on: "L2" }, Clamp { socket: "C18", on: "Shop", backward: true }],
+  }
+}
+
+// The watts in M1 and in C18 over the next second.
+fn next_second() -> (F64, F64) {
+  var sums = Sums {}
+  pairing = Pairing.all_with(:l2)
+  expect driver.capture(50, cycle => sums.add(cycle, pairing)).missing == 0
+  watts = sums.by_channel.map(sum => (F64(Int(sum)) / F64(50 * power.units_per_watt_cycle)).round())
+  (watts[3], watts[23])
+}
+
+fn tally(home: House, cycles: u32) -> Tally {
+  with Chip = Simulator(home) {
+    driver.capture(cycles, _ => {})
+  }
+}
+
+test "the clamps see the loads and the heater" {
+  home = workshop(Load {
+    watts: 700.0,
+    lag_degrees: 50.0,
+    start_seconds: 1,
+    on_seconds: 3,
+    off_seconds: 9,
+  })
+
+  with Chip, Heater = Simulator(home) {
+    expect next_second() == (0.0, 0.0)
+    expect next_second() == (700.0, -700.0)
+    Heater.switch_on(0)
+    expect next_second() == (2700.0, -2700.0)
+    Heater.switch_on(1)
+    expect next_second() == (2700.0, -700.0)
+    Heater.switch_off()
+    expect next_second() == (0.0, 0.0)
+  }
+}
+
+test "the channels are read one after another" {
+  home = House {
+    ..workshop(Load { watts: 23_000.0 }),
+    clamps: [Clamp { socket: "C1", on: "Shop" }, Clamp { socket: "C18", on: "Shop" }],
+    noise_amps: 0.0,
+  }
+
+  // 14,142 counts times the sines of 2.8125 - 120 and 10.78125 - 120 degrees.
+  with Chip = Simulator(home) {
+    var first = Scan {}
+    _ = driver.capture(1, cycle => first = cycle[0])
+    expect (first.samples[6], first.samples[23]) == (-12580, -13354)
+  }
+}
+
+test "each kind of fault spoils the cycle that it happens in" {
+  faults =
+    each(Faults { overrun: 1.0 }, Faults { flipped_bit: 1.0 }, Faults { skipped_sample: 1.0 })
+  expect tally(House { ..workshop(Load { watts: 60.0 }), faults }, 200)
+    == Tally { measured: 0, missing: 200 }
+}
+
+test "a current clips at just over 231 A" {
+  expect tally(workshop(Load { watts: 230.0 * 231.0 }), 9) == Tally { measured: 9, missing: 0 }
+  expect tally(workshop(Load { watts: each(230.0 * 233.0, 1e6) }), 9)
+    == Tally { measured: 0, missing: 9, has_clipped: true }
+}
