@@ -1,0 +1,85 @@
+// Decides what one clamp's response to the heater says about its phase and direction.
+//
+// Against its own phase's voltage, the heater's current shows as the heater's full power, which is
+// negative if the clamp is backward. Against a phase 120 degrees away it shows as half of that.
+must not panic
+
+import ./chip { Phase, phase_count }
+import ./heater
+
+// This is far more than two 16-bit samples can stand for.
+pub type Milliwatts = Int where -(1 << 40) <= it <= 1 << 40
+
+// How much a clamp's power rose when the heater came on, measured against each phase.
+pub type Response = [Milliwatts; phase_count]
+
+pub data Match { phase: Phase, is_backward: Bool }
+
+pub type Fit =
+  | quiet  // The heater's current didn't go through this clamp.
+  | clear(Match)
+  | unclear(Phase, Phase)     // These two phases fit about as well as each other.
+  | wrong_size(percent: Int)  // What came on had this share of the heater's power.
+
+pub fn judge(response: Response, rating: heater.Watts) -> Fit {
+  // A phase is named if it fits clearly, and only then.
+  claim every found: Match {
+    (result == :clear(found)) == fits_clearly(response, rating, found)
+  }
+
+  claim (result is :quiet) == is_quiet(response, rating)
+
+  sizes = [response[0].abs(), response[1].abs(), response[2].abs()]
+  (best, runner_up) = top_two(sizes)
+  size = sizes[Int(best)]
+  expected = 1000 * rating
+  if 4 * size < expected { return :quiet }
+  if 4 * sizes[Int(runner_up)] > 3 * size { return :unclear(best, runner_up) }
+  if 4 * (size - expected).abs() > expected {
+    return :wrong_size((100 * size + expected / 2) / expected)
+  }
+
+  :clear(Match { phase: best, is_backward: response[Int(best)] < 0 })
+}
+
+fn top_two(sizes: [Int; phase_count]) -> (Phase, Phase) {
+  [l1, l2, l3] = sizes
+  if l1 >= l2 and l1 >= l3 {
+    return (:l1, if l2 >= l3 { :l2 } else { :l3 })
+  }
+
+  if l2 >= l3 {
+    return (:l2, if l1 >= l3 { :l1 } else { :l3 })
+  }
+
+  (:l3, if l1 >= l2 { :l1 } else { :l2 })
+}
+
+// Turned the right way, the clamp shows 75% to 125% of the heater's power on this phase, and at
+// most three quarters as much, either way round, on any other.
+pub spec fn fits_clearly(response: Response, rating: Int, found: Match) -> Bool {
+  own = Int(found.phase)
+  power = if found.is_backward { -response[own] } else { response[own] }
+  750 * rating <= power <= 1250 * rating
+    and every other in 0..3 { other == own or 4 * response[other].abs() <= 3 * power }
+}
+
+// The clamp shows under a quarter of the heater's power on every phase.
+pub spec fn is_quiet(response: Response, rating: Int) -> Bool {
+  every phase in 0..3 { response[phase].abs() < 250 * rating }
+}
+
+// Whatever the limits above are, a tie is never settled by a guess.
+pub proof fn a_tie_is_never_assigned(response: Response, rating: heater.Watts, other: Phase) {
+  claim if judge(response, rating) is :clear(found) and other != found.phase {
+    response[Int(other)].abs() < response[Int(found.phase)].abs()
+  }
+}
+
+// Turning a clamp round changes its direction, and never its phase.
+pub proof fn turning_keeps_the_phase(response: Response, rating: heater.Watts) {
+  claim if judge(response, rating) is :clear(found) {
+    judge([-response[0], -response[1], -response[2]], rating)
+      == :clear(Match { phase: found.phase, is_backward: not found.is_backward })
+  }
+}
