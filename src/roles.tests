@@ -1,0 +1,39 @@
+// Responses to a heater of 1 W.
+const nothing: Response = [3, -2, 0]
+const on_l1: Response = [1000, -500, -500]
+const backward_on_l1: Response = [-1000, 500, 500]
+const on_l2: Response = [-500, 1000, -500]
+const between: Response = [866, -866, 0]
+const weak: Response = [500, -250, -250]
+
+const l1 = Match { phase: :l1, is_backward: false }
+
+fn main_clamp(responses: [Response]) -> Role { role_of(Evidence { socket: 5, responses }, 1) }
+fn circuit_clamp(responses: [Response]) -> Role { role_of(Evidence { socket: 6, responses }, 1) }
+
+test "a circuit's clamp has to fit clearly on that circuit, and be quiet on the others" {
+  expect circuit_clamp([nothing, on_l1, nothing]) == :assigned(:circuit(1), l1)
+  expect circuit_clamp([nothing, between]) == :unassigned(:unclear(:l1, :l2))
+  expect circuit_clamp([weak, nothing]) == :unassigned(:wrong_size(50))
+  expect circuit_clamp([on_l1, nothing, each(on_l1, weak)]) == :unassigned(:several_circuits)
+  expect circuit_clamp([nothing]) == :unassigned(:no_response)
+  expect circuit_clamp([]) == :unassigned(:no_response)
+}
+
+test "a main clamp needs most of its responses to be clear, and those to agree" {
+  expect main_clamp([on_l1, nothing, nothing]) == :assigned(:main(:l1), l1)
+  expect main_clamp([between, on_l1, on_l1]) == :assigned(:main(:l1), l1)
+  expect main_clamp([on_l1, weak]) == :unassigned(:wrong_size(50))
+  expect main_clamp([on_l1, on_l1, each(on_l2, backward_on_l1)]) == :unassigned(:inconsistent)
+  expect main_clamp([nothing]) == :unassigned(:no_response)
+}
+
+test "of two clamps on one wire, the first is used" {
+  findings = assign([3, 4, 6, 9].map(socket => Evidence { socket, responses: [on_l1] }), 1)
+  expect findings.map(finding => finding.role) == [
+    :assigned(:main(:l1), l1),
+    :unassigned(:same_wire_as(3)),
+    :assigned(:circuit(0), l1),
+    :unassigned(:same_wire_as(6)),
+  ]
+}
