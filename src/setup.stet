@@ -1,0 +1,108 @@
+// Takes the heater round the circuits, and measures how every clamp responds.
+must only panic explicitly
+
+import ./chip { Phase, Socket, channel_count, phase_count }
+import ./driver
+import ./fit { Milliwatts, Response }
+import ./heater { Heater }
+import ./power { Pairing, Sums }
+import ./roles { Evidence, Finding }
+
+// A round measures this many cycles with the heater off, and then as many with it on. An appliance
+// that starts or stops only spoils one round, so there are several short ones, and the median wins.
+const window_cycles = 8
+const round_count = 9
+
+// A measurement is tried again if all of a window's cycles were missing.
+const max_tries = 20
+
+// A voltage channel that reads less than this has no phase on it.
+const min_live_volts = 40
+
+const pairings = Phase.all.map(phase => Pairing.all_with(phase))
+
+pub data Survey { live_phases: List<Phase>, findings: List<Finding> }
+
+// Too few cycles arrived whole to take a measurement.
+pub data TooLossy { has_clipped: Bool }
+
+pub fn survey(circuit_count: Size, rating: heater.Watts) -> Survey {
+  idle = with_retries(() => read_window())
+  var evidence = List<Evidence>()
+  for socket in chip.first_socket..channel_count {
+    evidence.push(Evidence { socket, responses: [] })
+  }
+
+  for circuit in 0..circuit_count {
+    var rounds = List<Round>()
+    for _ in 0..round_count { rounds.push(with_retries(() => run_round(circuit))) }
+    for edit seen in evidence { seen.responses.push(median_response(rounds, seen.socket)) }
+  }
+
+  Survey {
+    live_phases: Phase.all.filter(phase => idle.is_live(phase)),
+    findings: roles.assign(evidence, rating),
+  }
+}
+
+fn with_retries<T>(measure: fn() -> T fails TooLossy) -> T {
+  for _ in 1..max_tries {
+    return measure() catch _ { continue }
+  }
+
+  measure()
+}
+
+type Round { off: Window, on: Window }
+
+fn run_round(circuit: Size) -> Round {
+  // The heater isn't left on, even if the measurement fails.
+  claim after Heater.switch_on(_) returned _ { Heater.switch_off called }
+
+  off = read_window()
+  Heater.switch_on(circuit)
+  on = read_window() catch e {
+    Heater.switch_off()
+    fail e
+  }
+
+  Heater.switch_off()
+  Round { off, on }
+}
+
+fn median_response(rounds: [Round], socket: Socket) -> Response {
+  var response: Response = [0; phase_count]
+  for phase in Phase.all {
+    rises =
+      rounds.map(round => round.on.milliwatts(socket, phase) - round.off.milliwatts(socket, phase))
+    median = rises.sorted().get(rises.size / 2) else panic("there's at least one round")
+    response[Int(phase)] = Milliwatts.of(median) else panic("samples have only 16 bits")
+  }
+
+  response
+}
+
+// Every clamp's sums against each phase, over the cycles that arrived whole.
+type Window { sums: [Sums; phase_count], cycles: Int } where 1 <= cycles <= window_cycles
+
+fn read_window() -> Window {
+  var sums = [Sums {}; phase_count]
+  tally = driver.capture(window_cycles, cycle => {
+    for phase in 0..phase_count { sums[phase].add(cycle, pairings[phase]) }
+  })
+
+  if tally.measured == 0 { fail TooLossy { has_clipped: tally.has_clipped } }
+  Window { sums, cycles: tally.measured }
+}
+
+fn Window.milliwatts(self, socket: Socket, phase: Phase) -> Milliwatts {
+  sum = @sums[Int(phase)].by_channel[socket]
+  units_per_milliwatt = power.units_per_watt_cycle / 1000 * @cycles
+  Milliwatts.of(sum / units_per_milliwatt) else panic("samples have only 16 bits")
+}
+
+fn Window.is_live(self, phase: Phase) -> Bool {
+  squares = @sums[Int(phase)].by_channel[Int(phase)]
+  counts = min_live_volts * chip.counts_per_volt
+  squares >= counts * counts * chip.scans_per_cycle * @cycles
+}
