@@ -1,0 +1,86 @@
+import random
+import ./chip { Chip }
+import ./heater { Heater }
+import ./house { Circuit, Clamp, Faults, House, Load }
+import ./simulator { Simulator }
+
+fn run(home: House, length: Duration) -> (Totals, Tally) {
+  with Chip, Heater = Simulator(home) {
+    period = driver.read_period()
+    cycles = cycles_in(length, period) else panic("it's a short run")
+    meter(setup.survey(home.circuits.size, home.heater_watts), home.circuits.size, cycles, period)
+  }
+}
+
+// A steady load on its own circuit. In 3.6 seconds, each kilowatt uses one watt-hour.
+data Branch { phase: Phase, kilowatts: Kilowatts, lag_degrees: Lag, is_clamped: Bool }
+type Kilowatts = Int where -4 <= it <= 4
+type Lag = Int where -60 <= it <= 60
+type Branches = List<Branch> where it.size <= 6
+
+// The seed chooses each clamp's socket and direction.
+fn wire_up(branches: [Branch], seed: Int) -> House {
+  var rng = random.new(seed), circuits = List<Circuit>(), clamps = List<Clamp>()
+  for index, socket in rng.sample([1, 2, 3], 3) {
+    clamps.push(Clamp { socket: "M{socket}", on: "L{index + 1}", backward: rng.chance(0.5) })
+  }
+
+  sockets = rng.sample(List.filled_by(18, index => "C{index + 1}"), branches.size)
+  for index, branch in branches {
+    load = Load { watts: F64(1000 * branch.kilowatts), lag_degrees: F64(branch.lag_degrees) }
+    circuits.push(Circuit { name: "{index}", phase: branch.phase.label, loads: [load] })
+    if branch.is_clamped {
+      clamps.push(Clamp { socket: sockets[index], on: "{index}", backward: rng.chance(0.5) })
+    }
+  }
+
+  House { heater_watts: 2000, circuits, clamps, seed }
+}
+
+const one_on_each_phase =
+  Phase.all.map(phase => Branch { phase, kilowatts: 4, lag_degrees: 0, is_clamped: true })
+
+test "the totals are what the loads drew, however the clamps went on" (
+  more: Branches,
+  seed: Int,
+  is_60_hertz: Bool,
+) {
+  branches = one_on_each_phase + more
+  home = House { ..wire_up(branches, seed), hertz: if is_60_hertz { 60.0 } else { 50.0 } }
+  (totals, tally) = run(home, 3.6s)
+  for index, branch in branches {
+    expect totals.circuits[index]
+      == if branch.is_clamped { some(Int(branch.kilowatts)) } else { none }
+  }
+
+  expect totals.main == branches.sum(branch => branch.kilowatts)
+  expect totals.remainder
+    == branches.filter(branch => not branch.is_clamped).sum(branch => branch.kilowatts)
+  expect tally == Tally { measured: if is_60_hertz { 216 } else { 180 }, missing: 0 }
+}
+
+test "missing cycles add nothing to any total" {
+  faults = Faults { overrun: 0.1, flipped_bit: 0.1, skipped_sample: 0.1 }
+  (totals, tally) = run(House { ..wire_up(one_on_each_phase, 1), faults }, 3m)
+  expect tally.measured + tally.missing == 9000 and 2500 < tally.missing < 4000
+
+  // 4 kW uses a watt-hour in 45 cycles.
+  energy = (tally.measured + 22) / 45
+  expect totals.circuits == [energy, energy, energy] and totals.main == 3 * energy
+}
+
+test "there are no totals unless every live phase has its main clamp" {
+  phase = each(Phase.all)
+  var home = wire_up(one_on_each_phase, 1)
+  home.clamps[Int(phase)].gain = 0.5
+  expect run(home, 1s) fails NoMainClamp { phase }
+}
+
+test "the longest capture at full scale doesn't overflow" {
+  // 409.6 V times 327.68 A, for 2^32 fortieths of a second.
+  expect watt_hours(i128(1 << 35) * (1 << 32), 25_000_000) == 4_003_199_669
+}
+
+expect cycles_in(1h, 16_666_667) == 216_000
+expect cycles_in(20ms * 0xffff_ffff, 20_000_000) == 0xffff_ffff
+expect cycles_in(20ms * (1 << 32), 20_000_000) is none
