@@ -1,0 +1,94 @@
+// The two tables that the family reads.
+must only panic explicitly
+
+import unicode
+import ./chip
+import ./driver { Tally }
+import ./roles { Finding, Reason }
+import ./totals { Totals }
+
+pub fn clamps(findings: [Finding], names: [Text]) -> Text {
+  var rows: List<List<Text>> = [["Clamp", "Phase", "Direction", "Measures"]]
+  var silent = List<Text>()
+  for finding in findings {
+    label = chip.socket_label(finding.socket)
+    match finding.role {
+      :assigned(wire, found) => {
+        direction = if found.is_backward { "backward" } else { "forward" }
+        name: Text = match wire {
+          :main(_) => "(main)"
+          :circuit(index) => names.get(index) else panic("the heater only visits named circuits")
+        }
+
+        rows.push([label, found.phase.label, direction, name])
+      }
+      :unassigned(:no_response) => silent.push(label)
+      :unassigned(reason) => rows.push([label, "-", "-", "(unassigned: {explain(reason)})"])
+    }
+  }
+
+  var text = unicode.format_table(rows, [])
+  if not silent.is_empty() { text.add("Empty or no response: {silent.join(" ")}\n") }
+  text
+}
+
+fn explain(reason: Reason) -> Text {
+  match reason {
+    :no_response => "no response"
+    :unclear(best, runner_up) => "{best.label} doesn't fit clearly better than {runner_up.label}"
+    :wrong_size(percent) => "saw {percent}% of the heater's power"
+    :several_circuits => "responded on more than one circuit"
+    :inconsistent => "its phase or direction differed between circuits"
+    :same_wire_as(socket) => "on the same wire as {chip.socket_label(socket)}"
+  }
+}
+
+// The circuits that used most come first.
+pub fn energy(used: Totals, tally: Tally, names: [Text]) -> Text {
+  var metered = List<(Text, Int)>(), unmetered = List<List<Text>>()
+  for index, circuit in used.circuits {
+    name = names.get(index) else panic("only named circuits are metered")
+    match circuit {
+      some(watt_hours) => metered.push((name, watt_hours))
+      none => unmetered.push([name, "-", "-", "(no clamp assigned, so it's in the remainder)"])
+    }
+  }
+
+  metered.sort_with((a, b) => a.1 > b.1)
+  var rows: List<List<Text>> = [["Circuit", "kWh", "Share"]]
+  for (name, watt_hours) in metered { rows.push(energy_row(name, watt_hours, used.main)) }
+  rows.append(unmetered)
+  rows.push(energy_row("Unassigned remainder", used.remainder, used.main))
+  rows.push(energy_row("Main total", used.main, used.main))
+  "{unicode.format_table(rows, [:left, :right, :right])}\n{coverage(tally)}"
+}
+
+fn energy_row(name: Str, watt_hours: i128, main: i128) -> List<Text> {
+  [name, kilowatt_hours(watt_hours), share(watt_hours, main)]
+}
+
+fn kilowatt_hours(watt_hours: i128) -> Text {
+  sign = if watt_hours < 0 { "-" } else { "" }
+  "{sign}{(watt_hours / 1000).abs()}.{Int(watt_hours % 1000).abs().zero_pad(3)}"
+}
+
+// A house that exported as much as it used has no bill to share out.
+fn share(part: i128, main: i128) -> Text {
+  if main <= 0 { return "-" }
+  percent = part.mul_div(100, main, :half_up) else panic("totals are far below 2^120")
+  "{percent}%"
+}
+
+fn coverage(tally: Tally) -> Text {
+  var text =
+    "Cycles: {tally.measured.with_commas()} measured, {tally.missing.with_commas()} missing\n"
+  if tally.missing > 0 {
+    text.add("The energy used in missing cycles is in none of the totals.\n")
+  }
+
+  if tally.has_clipped {
+    text.add("Some are missing because a signal was beyond the meter's range.\n")
+  }
+
+  text
+}
