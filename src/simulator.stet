@@ -21,11 +21,15 @@ const cosines = List.filled_by(samples_per_cycle, at => angle_at(at).cos())
 
 fn angle_at(sample: Int) -> F64 { tau * F64(sample) / F64(samples_per_cycle) }
 
-// What reaches the converter, in counts. It saturates far beyond the converter's own range.
-const max_level = 1 << 24
+// What reaches the converter. It's in fractions of a count, so that noise dithers a small signal as
+// it would in a real chip, and it saturates far beyond the converter's own range.
+const fraction_bits = 8
+const max_level = 1 << 28
 type Level = i32 where -max_level <= it <= max_level
 
-fn to_level(counts: F64) -> Level { i32(counts.round().to_int_clamped(-max_level, max_level)) }
+fn to_level(counts: F64) -> Level {
+  i32((counts * F64(1 << fraction_bits)).to_int_clamped(-max_level, max_level))
+}
 
 // A sine wave that's part of a channel's signal while its source is on. It's in counts.
 type Wave { source: Source, channel: Int, sine: F64, cosine: F64 }
@@ -197,8 +201,9 @@ simd fn convert(
     var clipped_bits = i32(0)
     for channel in 0..channel_count {
       level = signal[index * channel_count + channel] + noise[index * channel_count + channel]
-      sample = level.clamp(-32768, 32767)
-      clipped_bits |= level ^ sample
+      counts = (level + (1 << (fraction_bits - 1))) >> fraction_bits
+      sample = counts.clamp(-32768, 32767)
+      clipped_bits |= counts ^ sample
       scans[index].samples[channel] = i16(sample)
     }
 

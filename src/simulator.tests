@@ -76,3 +76,13 @@ test "a current clips at just over 231 A" {
   expect tally(workshop(Load { watts: each(230.0 * 233.0, 1e6) }), 9)
     == Tally { measured: 0, missing: 9, has_clipped: true }
 }
+
+test "noise dithers a standby load that's under half a count" {
+  var sums = Sums {}
+  pairing = Pairing.all_with(:l2)
+  with Chip = Simulator(workshop(Load { watts: 0.5 })) {
+    _ = driver.capture(2000, cycle => sums.add(cycle, pairing))
+  }
+
+  expect 400 < 1000 * sums.by_channel[3] / (2000 * power.units_per_watt_cycle) < 600
+}
