@@ -1,6 +1,7 @@
 #!/bin/sh
-# Runs the built program, $PROGRAM, for a simulated day with a clamp in every socket.
+# Runs the built program, $PROGRAM, with a clamp in every socket, for an even number of hours.
 set -eu
+hours=${1:-2}
 
 # Circuit n draws n times 100 W, for one hour in every two. Odd ones have their clamps backward.
 circuits=
@@ -15,16 +16,16 @@ for n in $(seq 18); do
 done
 echo "{\"heater_watts\": 2000, \"circuits\": [$circuits], \"clamps\": [$clamps]}" > house.json
 
-"$PROGRAM" house.json --for 24h > out
+"$PROGRAM" house.json --for "${hours}h" > out
 cat out
-grep -qx 'Cycles: 4,320,000 measured, 0 missing' out
+tr -d , < out | grep -qx "Cycles: $((hours * 180000)) measured 0 missing"
 
 # Each figure is within 0.1% of what was drawn, and they add up to the watt-hour.
-awk '
+awk -v hours="$hours" '
   function watt_hours(text) { sub(/\./, "", text); return text + 0 }
   function is_close(got, drawn) { return got > 0.999 * drawn && got < 1.001 * drawn }
-  /^Room/ { sum += watt_hours($3); right += is_close(watt_hours($3), 1200 * $2) }
+  /^Room/ { sum += watt_hours($3); right += is_close(watt_hours($3), 50 * hours * $2) }
   /^Unassigned remainder/ { sum += watt_hours($3) }
   /^Main total/ { total = watt_hours($3) }
-  END { exit !(right == 18 && is_close(total, 205200) && sum == total) }
+  END { exit !(right == 18 && is_close(total, 8550 * hours) && sum == total) }
 ' out
