@@ -13,6 +13,9 @@ pub type Milliwatts = Int where -(1 << 40) <= it <= 1 << 40
 // How much a clamp's power rose when the heater came on, measured against each phase.
 pub type Response = [Milliwatts; phase_count]
 
+// A clamp's responses on one circuit, one for each time that the heater came on there.
+pub type Trial = List<Response>
+
 pub data Match { phase: Phase, is_backward: Bool }
 
 pub type Fit =
@@ -20,6 +23,26 @@ pub type Fit =
   | clear(Match)
   | unclear(Phase, Phase)     // These two phases fit about as well as each other.
   | wrong_size(percent: Int)  // What came on had this share of the heater's power.
+  | unsteady                  // A phase fits on the whole, but not in most of the rounds.
+
+// The median ignores a round that an appliance spoiled. But the median of mere noise can fit by
+// chance, so most of the rounds have to bear it out.
+pub fn judge_trial(trial: [Response], rating: heater.Watts) -> Fit {
+  claim if result is :clear(found) { mostly_fits(trial, rating, found) }
+
+  if trial.is_empty() { return :quiet }
+  verdict = judge([median(trial, :l1), median(trial, :l2), median(trial, :l3)], rating)
+  :clear(found) = verdict else return verdict
+  agreeing = trial.count(response => judge(response, rating) == :clear(found))
+  if 2 * agreeing > trial.size { verdict } else { :unsteady }
+}
+
+fn median(trial: [Response], phase: Phase) -> Milliwatts {
+  require trial.size > 0
+
+  rises: List<Milliwatts> = trial.map(response => response[Int(phase)])
+  rises.sorted()[trial.size / 2]
+}
 
 pub fn judge(response: Response, rating: heater.Watts) -> Fit {
   // A phase is named if it fits clearly, and only then.
@@ -62,6 +85,10 @@ pub spec fn fits_clearly(response: Response, rating: Int, found: Match) -> Bool 
   power = if found.is_backward { -response[own] } else { response[own] }
   750 * rating <= power <= 1250 * rating
     and every other in 0..3 { other == own or 4 * response[other].abs() <= 3 * power }
+}
+
+pub spec fn mostly_fits(trial: [Response], rating: Int, found: Match) -> Bool {
+  2 * trial.count(response => fits_clearly(response, rating, found)) > trial.size
 }
 
 // The clamp shows under a quarter of the heater's power on every phase.

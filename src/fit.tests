@@ -23,3 +23,14 @@ test "each side of each limit" {
 test "a clamp that reads double isn't taken for a backward one on another phase" {
   expect fit_of([2000, -1000, -900]) == :wrong_size(200)
 }
+
+test "most of a trial's rounds have to fit by themselves" {
+  good: Response = [1000, -500, -500]
+  high: Response = [3000, -500, -2500]
+  low: Response = [0, 0, 0]
+  expect judge_trial([high, good, good, high, good], 1) == fit_of(good)
+  expect judge_trial([high, good, good, low], 1) == :unsteady
+  expect judge_trial([high, good, low], 1) == :unsteady
+  expect judge_trial([good, low, low], 1) == :quiet
+  expect judge_trial([], 1) == :quiet
+}

@@ -37,6 +37,7 @@ fn explain(reason: Reason) -> Text {
     :no_response => "no response"
     :unclear(best, runner_up) => "{best.label} doesn't fit clearly better than {runner_up.label}"
     :wrong_size(percent) => "saw {percent}% of the heater's power"
+    :unsteady => "its response varied too much"
     :several_circuits => "responded on more than one circuit"
     :inconsistent => "its phase or direction differed between circuits"
     :same_wire_as(socket) => "on the same wire as {chip.socket_label(socket)}"

@@ -11,10 +11,11 @@ test "every role that a socket can have" {
     :unassigned(:unclear(:l1, :l3)),
     :unassigned(:wrong_size(60)),
     :unassigned(:several_circuits),
+    :unassigned(:unsteady),
     :unassigned(:no_response),
   ]
 
-  findings = List.filled_by(9, at => Finding { socket: 3 + at, role: all_roles[at] })
+  findings = List.filled_by(10, at => Finding { socket: 3 + at, role: all_roles[at] })
   expect clamps(findings, ["Den", "Shop"]) == """
     Clamp  Phase  Direction  Measures
     M1     L2     backward   (main)
@@ -24,7 +25,8 @@ test "every role that a socket can have" {
     C3     -      -          (unassigned: L1 doesn't fit clearly better than L3)
     C4     -      -          (unassigned: saw 60% of the heater's power)
     C5     -      -          (unassigned: responded on more than one circuit)
-    Empty or no response: M3 C6
+    C6     -      -          (unassigned: its response varied too much)
+    Empty or no response: M3 C7
 
     """
 }

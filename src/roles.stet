@@ -2,11 +2,11 @@
 must only panic explicitly
 
 import ./chip { Phase, Socket }
-import ./fit { Fit, Match, Response }
+import ./fit { Fit, Match, Trial }
 import ./heater
 
-// One socket's responses, in the order of the circuits.
-pub data Evidence { socket: Socket, responses: List<Response> }
+// One socket's trials, in the order of the circuits.
+pub data Evidence { socket: Socket, trials: List<Trial> }
 
 pub type Wire = main(Phase) | circuit(Size)
 pub type Role = assigned(Wire, Match) | unassigned(Reason)
@@ -16,6 +16,7 @@ pub type Reason =
   | no_response  // The socket may well be empty.
   | unclear(Phase, Phase)
   | wrong_size(percent: Int)
+  | unsteady
   | several_circuits
   | inconsistent
   | same_wire_as(Socket)
@@ -47,9 +48,9 @@ pub fn assign(evidence: [Evidence], rating: heater.Watts) -> List<Finding> {
 spec fn is_supported(finding: Finding, seen: Evidence, rating: Int) -> Bool {
   finding.socket == seen.socket and match finding.role {
     :assigned(:circuit(circuit), found) =>
-      circuit < seen.responses.size and fit.fits_clearly(seen.responses[circuit], rating, found)
+      circuit < seen.trials.size and fit.mostly_fits(seen.trials[circuit], rating, found)
     :assigned(:main(phase), found) => phase == found.phase
-      and any response in seen.responses { fit.fits_clearly(response, rating, found) }
+      and any trial in seen.trials { fit.mostly_fits(trial, rating, found) }
     :unassigned(_) => true
   }
 }
@@ -80,7 +81,7 @@ pub fn clamp_on(findings: [Finding], wire: Wire) -> (Socket, Match)? {
 fn role_of(seen: Evidence, rating: heater.Watts) -> Role {
   claim is_supported(Finding { socket: seen.socket, role: result }, seen, rating)
 
-  fits = seen.responses.map(response => fit.judge(response, rating))
+  fits = seen.trials.map(trial => fit.judge_trial(trial, rating))
   if chip.is_main(seen.socket) { main_role(fits) } else { circuit_role(fits) }
 }
 
@@ -95,7 +96,7 @@ fn circuit_role(fits: [Fit]) -> Role {
 // off there. So it's enough if most of those fit clearly, as long as the clear ones agree.
 fn main_role(fits: [Fit]) -> Role {
   clear = fits.filter(each => each is :clear(_))
-  doubtful = fits.filter(each => each is :unclear(_, _) | :wrong_size(_))
+  doubtful = fits.filter(each => each is :unclear(_, _) | :wrong_size(_) | :unsteady)
   if clear.any(each => each != clear[0]) { return :unassigned(:inconsistent) }
   verdict = if clear.size > doubtful.size { clear[0] } else { doubtful.first() else :quiet }
   role_from(verdict, phase => :main(phase))
@@ -107,5 +108,6 @@ fn role_from(verdict: Fit, wire_on: fn(Phase) -> Wire) -> Role {
     :quiet => :unassigned(:no_response)
     :unclear(best, runner_up) => :unassigned(:unclear(best, runner_up))
     :wrong_size(percent) => :unassigned(:wrong_size(percent))
+    :unsteady => :unassigned(:unsteady)
   }
 }

@@ -1,3 +1,5 @@
+import ./fit { Response }
+
 // Responses to a heater of 1 W.
 const nothing: Response = [3, -2, 0]
 const on_l1: Response = [1000, -500, -500]
@@ -8,8 +10,13 @@ const weak: Response = [500, -250, -250]
 
 const l1 = Match { phase: :l1, is_backward: false }
 
-fn main_clamp(responses: [Response]) -> Role { role_of(Evidence { socket: 5, responses }, 1) }
-fn circuit_clamp(responses: [Response]) -> Role { role_of(Evidence { socket: 6, responses }, 1) }
+// Each circuit's response is the same in every round.
+fn steady(socket: Socket, responses: [Response]) -> Evidence {
+  Evidence { socket, trials: responses.map(response => List.filled(3, response)) }
+}
+
+fn main_clamp(responses: [Response]) -> Role { role_of(steady(5, responses), 1) }
+fn circuit_clamp(responses: [Response]) -> Role { role_of(steady(6, responses), 1) }
 
 test "a circuit's clamp has to fit clearly on that circuit, and be quiet on the others" {
   expect circuit_clamp([nothing, on_l1, nothing]) == :assigned(:circuit(1), l1)
@@ -29,7 +36,7 @@ test "a main clamp needs most of its responses to be clear, and those to agree" 
 }
 
 test "of two clamps on one wire, the first is used" {
-  findings = assign([3, 4, 6, 9].map(socket => Evidence { socket, responses: [on_l1] }), 1)
+  findings = assign([3, 4, 6, 9].map(socket => steady(socket, [on_l1])), 1)
   expect findings.map(finding => finding.role) == [
     :assigned(:main(:l1), l1),
     :unassigned(:same_wire_as(3)),

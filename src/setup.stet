@@ -9,7 +9,7 @@ import ./power { Pairing, Sums }
 import ./roles { Evidence, Finding }
 
 // A round measures this many cycles with the heater off, and then as many with it on. An appliance
-// that starts or stops only spoils one round, so there are several short ones, and the median wins.
+// that starts or stops only spoils one round, so there are several short ones.
 const window_cycles = 8
 const round_count = 9
 
@@ -29,14 +29,14 @@ pub data TooLossy { has_clipped: Bool }
 pub fn survey(circuit_count: Size, rating: heater.Watts) -> Survey {
   idle = with_retries(() => read_window())
   var evidence = List<Evidence>()
-  for socket in chip.first_socket..channel_count {
-    evidence.push(Evidence { socket, responses: [] })
-  }
+  for socket in chip.first_socket..channel_count { evidence.push(Evidence { socket, trials: [] }) }
 
   for circuit in 0..circuit_count {
     var rounds = List<Round>()
     for _ in 0..round_count { rounds.push(with_retries(() => run_round(circuit))) }
-    for edit seen in evidence { seen.responses.push(median_response(rounds, seen.socket)) }
+    for edit seen in evidence {
+      seen.trials.push(rounds.map(round => round.response(seen.socket)))
+    }
   }
 
   Survey {
@@ -70,13 +70,11 @@ fn run_round(circuit: Size) -> Round {
   Round { off, on }
 }
 
-fn median_response(rounds: [Round], socket: Socket) -> Response {
+fn Round.response(self, socket: Socket) -> Response {
   var response: Response = [0; phase_count]
   for phase in Phase.all {
-    rises =
-      rounds.map(round => round.on.milliwatts(socket, phase) - round.off.milliwatts(socket, phase))
-    median = rises.sorted().get(rises.size / 2) else panic("there's at least one round")
-    response[Int(phase)] = Milliwatts.of(median) else panic("samples have only 16 bits")
+    rise = @on.milliwatts(socket, phase) - @off.milliwatts(socket, phase)
+    response[Int(phase)] = Milliwatts.of(rise) else panic("samples have only 16 bits")
   }
 
   response

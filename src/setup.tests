@@ -83,3 +83,10 @@ test "it works with most cycles missing, and gives up if all are" {
 
   expect survey_of(workshop(loads: [Load { watts: 52_000.0 }])) fails TooLossy { has_clipped: true }
 }
+
+test "noise that's as large as the heater isn't taken for it" {
+  home = House { ..workshop(), heater_watts: 50, noise_amps: 2.0, seed: each(0..12) }
+  for finding in survey_of(home).findings {
+    expect finding.role is :unassigned(_) or finding == Finding { socket: 23, role: on_shop }
+  }
+}
