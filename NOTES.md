@@ -15,3 +15,19 @@
 5. A cycle with a lost sample is counted as missing, and adds nothing to any total.
 6. A clamp isn't misread because the chip gets to it later than to the voltage.
 7. Only integer accumulators are kept between cycles, so a long run takes no more memory.
+
+## Other rules
+- If a phase has voltage but no main clamp is matched to it, there are no totals, since the main
+  total would be short. So every phase needs at least one circuit listed, with or without a clamp.
+- A clamp that shows under a quarter of the heater's power didn't respond.
+- A circuit's clamp has to respond on that circuit alone. A main clamp has to fit clearly on most of
+  the circuits where it responds, and those fits have to agree.
+- Of two clamps on one wire, the one in the lower socket is used.
+- A sample that's beyond the chip's range (about 231 A or 289 V) counts as lost. A lost sample on any
+  channel makes the cycle missing for all of them.
+- Setup gives up after 20 tries in a row at one measurement, if cycles are too scarce to take it.
+- The totals start when setup ends, so they leave out the heater. The time is rounded to whole cycles.
+- Each clamp's energy is rounded to a watt-hour before any sums. Rounding, a clamp's error or an
+  unmetered generator can make the remainder negative, and it's printed that way.
+- Each share is rounded by itself, so the shares needn't add up to 100%. There are none unless the
+  main total is above zero.
