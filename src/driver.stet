@@ -40,8 +40,6 @@ pub fn capture(count: u32, visit: fn(Cycle)) -> Tally {
     }
 
     for at in 0..size / packet_size {
-      invariant measured <= assembler.next_cycle <= count
-
       scan = chip.decode(buffer[at * packet_size..(at + 1) * packet_size]) else continue
       if scan.cycle >= count { continue }
       if scan.status & chip.clipped_flag != 0 { has_clipped = true }

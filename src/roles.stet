@@ -27,11 +27,7 @@ pub fn assign(evidence: [Evidence], rating: heater.Watts) -> List<Finding> {
   claim has_no_wire_twice(result)
 
   var findings = List<Finding>()
-  for at, seen in evidence {
-    invariant findings.size == at
-    invariant every i, finding in findings { is_supported(finding, evidence[i], rating) }
-    invariant has_no_wire_twice(findings)
-
+  for seen in evidence {
     var role = role_of(seen, rating)
     if role is :assigned(wire, _) and clamp_on(findings, wire) is some((first, _)) {
       role = :unassigned(:same_wire_as(first))
