@@ -6,6 +6,10 @@
   three sockets that take only main clamps. Their order and direction are worked out like the rest.
 - **Should a split-phase supply work?** Its two legs are exact opposites, so a forward clamp on one
   reads like a backward clamp on the other. Neither fits clearly better, so none is assigned.
+- **Should one phase be as strict as three about a clamp that shifts the current?** With no other phase
+  to compare with, a shift of 41 degrees passes, where three phases stop at 16, and a motor's energy can
+  then read far too low (README.md has the figures). The spec only asks that the phase fits best, so the
+  clamp is assigned. Refusing it would take a measurement of the heater's angle.
 
 ## Rules that must always hold
 1. A clamp is assigned a phase only when one fits clearly better than the others.

@@ -44,9 +44,27 @@ lost.
   each cycle is then added to one integer for each clamp (src/power.stet).
 - **The heater** is switched on nine times on each circuit (src/setup.stet). A phase *fits clearly* if
   the clamp shows 75% to 125% of the heater's power against it, and at most three quarters as much
-  against any other (src/fit.stet). That allows a clamp to shift the current by 16 degrees. One that's
-  out by about 60 can't be told from a backward clamp on another phase, and is taken for one.
+  against any other (src/fit.stet).
 - **The remainder** is what the main clamps saw and no assigned clamp did (src/totals.stet).
+
+## A clamp that shifts the current
+A clamp that isn't quite shut shifts the current's angle. How much of that a clear fit allows depends on
+the supply. On one phase there's no other to compare with, so only the 75% limits it.
+
+| Supply | Assigned its own phase, up to | Taken for a clamp on another phase, from |
+|-|-|-|
+| Three phases | 16 degrees either way | 44 degrees either way |
+| Two phases, 120 degrees apart | 41 degrees toward the other, and 16 away from it | 79 toward it, and 44 away |
+| One phase | 41 degrees either way | - |
+| Split phase | Never assigned | - |
+
+Those are whole degrees, for equal voltages and a `gain` of 1. On three phases, the 16 becomes 7 if the
+clamp's phase is 10% low and the others 10% high, and 25 the other way round. On one phase, the 41
+becomes 20 at a gain of 0.8, and 51 at 1.2.
+
+**The shift isn't corrected,** so an assigned clamp can still misread a motor badly. A load that lags by
+45 degrees reads as 69% of its energy through a clamp that adds 16 more, and as 12% through one that
+adds 40. For a circuit's clamp, the difference shows in the remainder.
 
 ## The house file
 See houses/family.json. The meter is only told the circuits' names and the heater's rating, and the

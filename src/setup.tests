@@ -65,6 +65,62 @@ test "a clamp that isn't quite shut is left unassigned" {
   expect only_role(workshop(Clamp { ..shop_clamp, gain: 0.6 })) == :unassigned(:wrong_size(60))
 }
 
+const one_phase: List<Line> = [Line {}]
+const two_phases: List<Line> = [Line {}, Line { lag_degrees: 120.0 }]
+const split_phase: List<Line> = [Line {}, Line { lag_degrees: 180.0 }]
+
+fn three_phases(l1_volts: F64 = 230.0, other_volts: F64 = 230.0) -> List<Line> {
+  [
+    Line { volts: l1_volts },
+    Line { volts: other_volts, lag_degrees: 120.0 },
+    Line { volts: other_volts, lag_degrees: 240.0 },
+  ]
+}
+
+// Tries a forward clamp on L1 that shifts the current by each whole degree from -90 to 89. Returns
+// what it was taken for, in each run of shifts at which it was assigned.
+fn assigned_shifts(supply: List<Line>, gain: F64 = 1.0) -> List<Text> {
+  var outcomes = List<(Int, Match?)>()
+  for degrees in -90..90 {
+    clamp = Clamp { ..shop_clamp, gain, lag_degrees: F64(degrees) }
+    circuits: List<Circuit> = [Circuit { name: "Shop", phase: "L1" }]
+    findings = survey_of(House { ..workshop(clamp), circuits, supply }).findings
+    outcomes.push((degrees, roles.clamp_on(findings, :circuit(0)).map(((_, found)) => found)))
+  }
+
+  var runs = List<Text>()
+  for run in outcomes.chunks_by(((_, found)) => found) {
+    (first, some(found)) = run[0] else continue
+    direction = if found.is_backward { "backward" } else { "forward" }
+    runs.push("{first} to {first + run.size - 1}: {found.phase.label} {direction}")
+  }
+
+  runs
+}
+
+// These four tests are the table of shifts in README.md.
+test "the shifts that are allowed on three phases" {
+  expect assigned_shifts(three_phases())
+    == ["-76 to -44: L2 backward", "-16 to 16: L1 forward", "44 to 76: L3 backward"]
+  expect assigned_shifts(three_phases(l1_volts: 207.0, other_volts: 253.0))
+    == ["-76 to -35: L2 backward", "-7 to 7: L1 forward", "35 to 76: L3 backward"]
+  expect assigned_shifts(three_phases(l1_volts: 253.0, other_volts: 207.0))
+    == ["-76 to -53: L2 backward", "-25 to 25: L1 forward", "53 to 76: L3 backward"]
+}
+
+test "the shifts that are allowed on two phases" {
+  expect assigned_shifts(two_phases)
+    == ["-90 to -44: L2 backward", "-16 to 41: L1 forward", "79 to 89: L2 forward"]
+}
+
+test "the shifts that are allowed on one phase" {
+  expect assigned_shifts(one_phase) == ["-41 to 41: L1 forward"]
+  expect assigned_shifts(one_phase, gain: 0.8) == ["-20 to 20: L1 forward"]
+  expect assigned_shifts(one_phase, gain: 1.2) == ["-51 to 51: L1 forward"]
+}
+
+test "no shift is allowed on a split phase" { expect assigned_shifts(split_phase).is_empty() }
+
 test "a single phase is enough, but the legs of a split phase can't be told apart" {
   single = House { ..workshop(), supply: [Line { volts: 50.0 }] }
   expect only_role(single) == on_shop and survey_of(single).live_phases == [:l1]

@@ -1,7 +1,7 @@
 import random
 import ./chip { Chip }
 import ./heater { Heater }
-import ./house { Circuit, Clamp, Faults, House, Load }
+import ./house { Circuit, Clamp, Faults, House, Line, Load }
 import ./simulator { Simulator }
 
 fn run(home: House, length: Duration) -> (Totals, Tally) {
@@ -57,6 +57,24 @@ test "the totals are what the loads drew, however the clamps went on" (
   expect totals.remainder
     == branches.filter(branch => not branch.is_clamped).sum(branch => branch.kilowatts)
   expect tally == Tally { measured: if is_60_hertz { 216 } else { 180 }, missing: 0 }
+}
+
+test "a shift that's allowed isn't corrected, so it misreads a load that lags" {
+  // The load draws 100 Wh, and reads as 100 * cos(45 + shift) / cos(45).
+  (shift, reading) = each((0.0, 100), (16.0, 69), (-16.0, 124), (40.0, 12))
+  loads: List<Load> = [Load { watts: 20_000.0, lag_degrees: 45.0 }]
+  home = House {
+    heater_watts: 2000,
+    supply: [Line {}],
+    circuits: [Circuit { name: "Shop", phase: "L1", loads }],
+    clamps: [
+      Clamp { socket: "M1", on: "L1" },
+      Clamp { socket: "C1", on: "Shop", lag_degrees: shift },
+    ],
+  }
+
+  (totals, _) = run(home, 18s)
+  expect totals.circuits == [reading] and totals.main == 100
 }
 
 test "missing cycles add nothing to any total" {
