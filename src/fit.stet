@@ -4,6 +4,8 @@
 // negative if the clamp is backward. Against a phase 120 degrees away it shows as half of that.
 must not panic
 
+part proofs/fit
+
 import ./chip { Phase, phase_count }
 import ./heater
 
@@ -30,18 +32,47 @@ pub type Fit =
 pub fn judge_trial(trial: [Response], rating: heater.Watts) -> Fit {
   claim if result is :clear(found) { mostly_fits(trial, rating, found) }
 
+  // A good clamp is recognized, whatever happens in the rest of the rounds.
+  claim every found: Match {
+    if mostly_fits_well(trial, rating, found) { result == :clear(found) }
+  }
+
+  // A response isn't overlooked, and nor is one made out of a few spoiled rounds.
+  claim if mostly_responds(trial, rating) { result is not :quiet }
+  claim if is_mostly_quiet(trial, rating) { result is :quiet }
+
   if trial.is_empty() { return :quiet }
-  verdict = judge([median(trial, :l1), median(trial, :l2), median(trial, :l3)], rating)
+  typical: Response = [median(trial, :l1), median(trial, :l2), median(trial, :l3)]
+  proof typical_round_is_like_most(typical, trial, rating)
+  verdict = judge(typical, rating)
   :clear(found) = verdict else return verdict
   agreeing = trial.count(response => judge(response, rating) == :clear(found))
   if 2 * agreeing > trial.size { verdict } else { :unsteady }
 }
 
+// Of two middle values it takes the mean, since the higher one would favor one direction.
 fn median(trial: [Response], phase: Phase) -> Milliwatts {
   require trial.size > 0
+  claim follows_majority(result, trial, Int(phase))
+
+  lower = ranked(trial, phase, (trial.size - 1) / 2)
+  upper = ranked(trial, phase, trial.size / 2)
+  proof middle_follows_majority(lower, trial, Int(phase))
+  proof middle_follows_majority(upper, trial, Int(phase))
+  (lower + upper) / 2
+}
+
+// The rises against a phase are ranked from 0, which is the lowest.
+fn ranked(trial: [Response], phase: Phase, rank: Size) -> Milliwatts {
+  require rank < trial.size
+  claim count_at_most(trial, Int(phase), result) > rank
+  claim count_at_least(trial, Int(phase), result) >= trial.size - rank
 
   rises: List<Milliwatts> = trial.map(response => response[Int(phase)])
-  rises.sorted()[trial.size / 2]
+  spec unsorted = rises
+  sorted = rises.sorted()
+  proof counts_around_rank(unsorted, sorted, rank)
+  sorted[rank]
 }
 
 pub fn judge(response: Response, rating: heater.Watts) -> Fit {
@@ -89,6 +120,30 @@ pub spec fn fits_clearly(response: Response, rating: Int, found: Match) -> Bool 
 
 pub spec fn mostly_fits(trial: [Response], rating: Int, found: Match) -> Bool {
   2 * trial.count(response => fits_clearly(response, rating, found)) > trial.size
+}
+
+// It fits with room to spare. No other phase shows over 56% of the heater's power, where a perfect
+// clamp on three phases shows 50%.
+spec fn fits_well(response: Response, rating: Int, found: Match) -> Bool {
+  fits_clearly(response, rating, found) and every other in 0..3 {
+    other == Int(found.phase) or response[other].abs() <= 560 * rating
+  }
+}
+
+pub spec fn mostly_fits_well(trial: [Response], rating: Int, found: Match) -> Bool {
+  2 * trial.count(response => fits_well(response, rating, found)) > trial.size
+}
+
+// On some phase, most rounds show at least a quarter of the heater's power, the same way round.
+pub spec fn mostly_responds(trial: [Response], rating: Int) -> Bool {
+  any phase in 0..3 {
+    2 * count_at_least(trial, phase, 250 * rating) > trial.size
+      or 2 * count_at_most(trial, phase, -250 * rating) > trial.size
+  }
+}
+
+pub spec fn is_mostly_quiet(trial: [Response], rating: Int) -> Bool {
+  2 * trial.count(response => is_quiet(response, rating)) > trial.size
 }
 
 // The clamp shows under a quarter of the heater's power on every phase.

@@ -34,3 +34,10 @@ test "most of a trial's rounds have to fit by themselves" {
   expect judge_trial([good, low, low], 1) == :quiet
   expect judge_trial([], 1) == :quiet
 }
+
+test "an even number of rounds is judged the same either way round" {
+  sign = each(1, -1)
+  expect judge_trial([[0, 0, 0], [400 * sign, 0, 0]], 1) == :quiet
+  expect judge_trial([[0, 0, 0], [499 * sign, 0, 0]], 1) == :quiet
+  expect judge_trial([[0, 0, 0], [1000 * sign, 0, 0]], 1) == :wrong_size(50)
+}

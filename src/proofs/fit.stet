@@ -1,0 +1,105 @@
+// Why the median of a trial's rounds is judged as most of them are.
+part of fit
+
+spec fn count_at_least(trial: [Response], phase: Int, limit: Int) -> Int {
+  require 0 <= phase < 3
+
+  trial.count(response => response[phase] >= limit)
+}
+
+spec fn count_at_most(trial: [Response], phase: Int, limit: Int) -> Int {
+  require 0 <= phase < 3
+
+  trial.count(response => response[phase] <= limit)
+}
+
+// The value keeps to any limit that most of the rounds keep to.
+spec fn follows_majority(value: Int, trial: [Response], phase: Int) -> Bool {
+  require 0 <= phase < 3
+
+  every limit: Int {
+    (if 2 * count_at_least(trial, phase, limit) > trial.size { value >= limit })
+      and (if 2 * count_at_most(trial, phase, limit) > trial.size { value <= limit })
+  }
+}
+
+proof fn counts_around_rank(rises: [Milliwatts], sorted: [Milliwatts], rank: Int) {
+  require 0 <= rank < sorted.size, is_permutation(sorted, rises)
+  require every j in 0..sorted.size {
+    every i in 0..j { sorted[i] <= sorted[j] }
+  }
+
+  claim rises.count(rise => rise <= sorted[rank]) > rank
+  claim rises.count(rise => rise >= sorted[rank]) >= sorted.size - rank
+
+  count_join(sorted[..rank + 1], sorted[rank + 1..], rise => rise <= sorted[rank])
+  count_join(sorted[..rank], sorted[rank..], rise => rise >= sorted[rank])
+  prove sorted[..rank + 1].count(rise => rise <= sorted[rank]) == rank + 1
+  prove sorted[rank..].count(rise => rise >= sorted[rank]) == sorted.size - rank
+  prove sorted.count(rise => rise <= sorted[rank]) > rank
+  prove sorted.count(rise => rise >= sorted[rank]) >= sorted.size - rank
+}
+
+// Half of the rounds and a majority of them have one in common.
+proof fn middle_follows_majority(value: Int, trial: [Response], phase: Int) {
+  require 0 <= phase < 3
+  require 2 * count_at_most(trial, phase, value) >= trial.size
+  require 2 * count_at_least(trial, phase, value) >= trial.size
+  claim follows_majority(value, trial, phase)
+
+  prove every limit: Int {
+    if 2 * count_at_least(trial, phase, limit) > trial.size { value >= limit }
+  } by {
+    counts_overlap(
+      trial,
+      response => response[phase] >= limit,
+      response => response[phase] <= value,
+    )
+  }
+
+  prove every limit: Int {
+    if 2 * count_at_most(trial, phase, limit) > trial.size { value <= limit }
+  } by {
+    counts_overlap(
+      trial,
+      response => response[phase] <= limit,
+      response => response[phase] >= value,
+    )
+  }
+}
+
+proof fn stays_between(typical: Response, trial: [Response], phase: Int, low: Int, high: Int) {
+  require 0 <= phase < 3, follows_majority(typical[phase], trial, phase)
+  require -(1 << 40) <= low <= high <= 1 << 40
+  require 2 * trial.count(response => low <= response[phase] <= high) > trial.size
+  claim low <= typical[phase] <= high
+
+  prove 2 * count_at_least(trial, phase, low) > trial.size
+  prove 2 * count_at_most(trial, phase, high) > trial.size
+}
+
+proof fn typical_round_is_like_most(typical: Response, trial: [Response], rating: heater.Watts) {
+  require every phase in 0..3 { follows_majority(typical[phase], trial, phase) }
+  claim if mostly_responds(trial, rating) { not is_quiet(typical, rating) }
+  claim if is_mostly_quiet(trial, rating) { is_quiet(typical, rating) } by {
+    prove every phase in 0..3 { typical[phase].abs() < 250 * rating } by {
+      stays_between(typical, trial, phase, 1 - 250 * rating, 250 * rating - 1)
+    }
+  }
+
+  claim every found: Match {
+    if mostly_fits_well(trial, rating, found) { fits_clearly(typical, rating, found) }
+  } by {
+    if found.is_backward {
+      stays_between(typical, trial, Int(found.phase), -1250 * rating, -750 * rating)
+    } else {
+      stays_between(typical, trial, Int(found.phase), 750 * rating, 1250 * rating)
+    }
+
+    prove every other in 0..3 {
+      if other != Int(found.phase) { typical[other].abs() <= 560 * rating }
+    } by {
+      stays_between(typical, trial, other, -560 * rating, 560 * rating)
+    }
+  }
+}
