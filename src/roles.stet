@@ -26,6 +26,22 @@ pub fn assign(evidence: [Evidence], rating: heater.Watts) -> List<Finding> {
   claim every i, finding in result { is_supported(finding, evidence[i], rating) }
   claim has_no_wire_twice(result)
 
+  // A clamp is only given a wire that it has earned.
+  claim every i, finding in result {
+    if finding.role is :assigned(wire, found) { earns(evidence[i], rating, wire, found) }
+  }
+
+  // And it's always given that wire, unless an earlier clamp has it.
+  claim every i, finding in result {
+    every wire: Wire {
+      every found: Match {
+        if earns(evidence[i], rating, wire, found) {
+          finding.role == :assigned(wire, found) or any j in 0..i { is_on(result[j], wire) }
+        }
+      }
+    }
+  }
+
   var findings = List<Finding>()
   for seen in evidence {
     var role = role_of(seen, rating)
@@ -39,16 +55,48 @@ pub fn assign(evidence: [Evidence], rating: heater.Watts) -> List<Finding> {
   findings
 }
 
-// If a clamp is assigned, its phase and direction fitted clearly: on its own circuit, or for a main
-// clamp on at least one.
+// If a clamp is assigned, its phase and direction fitted clearly: for a circuit's clamp on that
+// circuit, with no response on any other, and for a main clamp on at least one. Unlike `earns`,
+// this reads the rounds themselves, and not the verdicts on them.
 spec fn is_supported(finding: Finding, seen: Evidence, rating: Int) -> Bool {
   finding.socket == seen.socket and match finding.role {
-    :assigned(:circuit(circuit), found) =>
-      circuit < seen.trials.size and fit.mostly_fits(seen.trials[circuit], rating, found)
+    :assigned(:circuit(circuit), found) => circuit < seen.trials.size
+      and fit.mostly_fits(seen.trials[circuit], rating, found)
+      and every other, trial in seen.trials {
+        other == circuit or not fit.mostly_responds(trial, rating)
+      }
     :assigned(:main(phase), found) => phase == found.phase
       and any trial in seen.trials { fit.mostly_fits(trial, rating, found) }
     :unassigned(_) => true
   }
+}
+
+// Whether the clamp is on this wire, with this phase and direction, going by its own trials.
+spec fn earns(seen: Evidence, rating: heater.Watts, wire: Wire, found: Match) -> Bool {
+  fits = verdicts(seen.trials, rating)
+  match wire {
+    :main(phase) => chip.is_main(seen.socket) and phase == found.phase and fits_main(fits, found)
+    :circuit(circuit) => not chip.is_main(seen.socket) and fits_circuit(fits, circuit, found)
+  }
+}
+
+// It fits clearly on most of the circuits where it responds, and has no other clear fit.
+spec fn fits_main(fits: [Fit], found: Match) -> Bool {
+  2 * fits.count(each => each is :clear(_)) > fits.count(each => each is not :quiet)
+    and every each in fits {
+      if each is :clear(other) { other == found }
+    }
+}
+
+// It fits clearly on this circuit, and is quiet on all the others.
+spec fn fits_circuit(fits: [Fit], circuit: Int, found: Match) -> Bool {
+  0 <= circuit < fits.size
+    and fits[circuit] == :clear(found)
+    and every other, each in fits { other == circuit or each is :quiet }
+}
+
+pub spec fn is_on(finding: Finding, wire: Wire) -> Bool {
+  finding.role is :assigned(own, _) and own == wire
 }
 
 spec fn has_no_wire_twice(findings: [Finding]) -> Bool {
@@ -76,9 +124,21 @@ pub fn clamp_on(findings: [Finding], wire: Wire) -> (Socket, Match)? {
 
 fn role_of(seen: Evidence, rating: heater.Watts) -> Role {
   claim is_supported(Finding { socket: seen.socket, role: result }, seen, rating)
+  claim every wire: Wire {
+    every found: Match {
+      (result == :assigned(wire, found)) == earns(seen, rating, wire, found)
+    }
+  }
 
-  fits = seen.trials.map(trial => fit.judge_trial(trial, rating))
+  fits = verdicts(seen.trials, rating)
   if chip.is_main(seen.socket) { main_role(fits) } else { circuit_role(fits) }
+}
+
+fn verdicts(trials: [Trial], rating: heater.Watts) -> List<Fit> {
+  claim result.size == trials.size
+  claim every i, trial in trials { result[i] == fit.judge_trial(trial, rating) }
+
+  trials.map(trial => fit.judge_trial(trial, rating))
 }
 
 // A circuit's clamp has to see the heater on that circuit alone.
@@ -91,8 +151,18 @@ fn circuit_role(fits: [Fit]) -> Role {
 // A main clamp sees the heater on every circuit of its phase, along with all that switches on and
 // off there. So it's enough if most of those fit clearly, as long as the clear ones agree.
 fn main_role(fits: [Fit]) -> Role {
+  claim if result is :assigned(wire, found) {
+    wire == :main(found.phase) and fits_main(fits, found)
+  }
+
+  claim every found: Match {
+    if fits_main(fits, found) { result == :assigned(:main(found.phase), found) }
+  }
+
   clear = fits.filter(each => each is :clear(_))
   doubtful = fits.filter(each => each is :unclear(_, _) | :wrong_size(_) | :unsteady)
+  prove clear.size == fits.count(each => each is :clear(_))
+  prove clear.size + doubtful.size == fits.count(each => each is not :quiet)
   if clear.any(each => each != clear[0]) { return :unassigned(:inconsistent) }
   verdict = if clear.size > doubtful.size { clear[0] } else { doubtful.first() else :quiet }
   role_from(verdict, phase => :main(phase))
@@ -106,4 +176,31 @@ fn role_from(verdict: Fit, wire_on: fn(Phase) -> Wire) -> Role {
     :wrong_size(percent) => :unassigned(:wrong_size(percent))
     :unsteady => :unassigned(:unsteady)
   }
+}
+
+// However trials are judged, a clamp that plainly saw the heater, and only where it should have,
+// isn't left out.
+pub proof fn a_good_circuit_clamp_earns_its_wire(
+  seen: Evidence,
+  rating: heater.Watts,
+  circuit: Size,
+  found: Match,
+) {
+  require not chip.is_main(seen.socket)
+  require circuit < seen.trials.size and fit.mostly_fits_well(seen.trials[circuit], rating, found)
+  require every other, trial in seen.trials {
+    other == circuit or fit.is_mostly_quiet(trial, rating)
+  }
+
+  claim earns(seen, rating, :circuit(circuit), found)
+}
+
+pub proof fn a_good_main_clamp_earns_its_wire(seen: Evidence, rating: heater.Watts, found: Match) {
+  require chip.is_main(seen.socket)
+  require any trial in seen.trials { fit.mostly_fits_well(trial, rating, found) }
+  require every trial in seen.trials {
+    fit.mostly_fits_well(trial, rating, found) or fit.is_mostly_quiet(trial, rating)
+  }
+
+  claim earns(seen, rating, :main(found.phase), found)
 }
