@@ -31,6 +31,9 @@ pub type Fit =
 // chance, so most of the rounds have to bear it out.
 pub fn judge_trial(trial: [Response], rating: heater.Watts) -> Fit {
   claim if result is :clear(found) { mostly_fits(trial, rating, found) }
+  claim if trial.size > 0 and judge(typical_round(trial), rating) is :clear(found) {
+    result == if mostly_fits(trial, rating, found) { :clear(found) } else { :unsteady }
+  }
 
   // A good clamp is recognized, whatever happens in the rest of the rounds.
   claim every found: Match {
@@ -42,12 +45,18 @@ pub fn judge_trial(trial: [Response], rating: heater.Watts) -> Fit {
   claim if is_mostly_quiet(trial, rating) { result is :quiet }
 
   if trial.is_empty() { return :quiet }
-  typical: Response = [median(trial, :l1), median(trial, :l2), median(trial, :l3)]
+  typical = typical_round(trial)
   proof typical_round_is_like_most(typical, trial, rating)
   verdict = judge(typical, rating)
   :clear(found) = verdict else return verdict
   agreeing = trial.count(response => judge(response, rating) == :clear(found))
   if 2 * agreeing > trial.size { verdict } else { :unsteady }
+}
+
+fn typical_round(trial: [Response]) -> Response {
+  require trial.size > 0
+
+  [median(trial, :l1), median(trial, :l2), median(trial, :l3)]
 }
 
 // Of two middle values it takes the mean, since the higher one would favor one direction.
@@ -164,4 +173,37 @@ pub proof fn turning_keeps_the_phase(response: Response, rating: heater.Watts) {
     judge([-response[0], -response[1], -response[2]], rating)
       == :clear(Match { phase: found.phase, is_backward: not found.is_backward })
   }
+}
+
+// The same goes for a whole trial, and any other verdict stays just as it was.
+pub proof fn turning_keeps_the_verdict(trial: Trial, turned: Trial, rating: heater.Watts) {
+  require is_turned(trial, turned)
+  claim judge_trial(turned, rating) == opposite_fit(judge_trial(trial, rating))
+
+  if trial.size > 0 {
+    turning_negates_the_median(trial, turned, :l1)
+    turning_negates_the_median(trial, turned, :l2)
+    turning_negates_the_median(trial, turned, :l3)
+    turning_keeps_a_rounds_verdict(typical_round(trial), typical_round(turned), rating)
+    if judge(typical_round(trial), rating) is :clear(found) {
+      turning_keeps_the_majority(trial, turned, rating, found)
+    }
+  }
+}
+
+// The second trial is what the first one's clamp would have shown the other way round.
+pub spec fn is_turned(trial: [Response], turned: [Response]) -> Bool {
+  turned.size == trial.size and every i, response in trial { is_negated(response, turned[i]) }
+}
+
+pub spec fn is_negated(response: Response, turned: Response) -> Bool {
+  every phase in 0..3 { turned[phase] == -response[phase] }
+}
+
+pub spec fn opposite(found: Match) -> Match {
+  Match { phase: found.phase, is_backward: not found.is_backward }
+}
+
+pub spec fn opposite_fit(verdict: Fit) -> Fit {
+  if verdict is :clear(found) { :clear(opposite(found)) } else { verdict }
 }

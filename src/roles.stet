@@ -1,6 +1,8 @@
 // Gives each socket its role, from what its clamp saw as the heater visited every circuit.
 must only panic explicitly
 
+part proofs/roles
+
 import ./chip { Phase, Socket }
 import ./fit { Fit, Match, Trial }
 import ./heater
@@ -176,31 +178,4 @@ fn role_from(verdict: Fit, wire_on: fn(Phase) -> Wire) -> Role {
     :wrong_size(percent) => :unassigned(:wrong_size(percent))
     :unsteady => :unassigned(:unsteady)
   }
-}
-
-// However trials are judged, a clamp that plainly saw the heater, and only where it should have,
-// isn't left out.
-pub proof fn a_good_circuit_clamp_earns_its_wire(
-  seen: Evidence,
-  rating: heater.Watts,
-  circuit: Size,
-  found: Match,
-) {
-  require not chip.is_main(seen.socket)
-  require circuit < seen.trials.size and fit.mostly_fits_well(seen.trials[circuit], rating, found)
-  require every other, trial in seen.trials {
-    other == circuit or fit.is_mostly_quiet(trial, rating)
-  }
-
-  claim earns(seen, rating, :circuit(circuit), found)
-}
-
-pub proof fn a_good_main_clamp_earns_its_wire(seen: Evidence, rating: heater.Watts, found: Match) {
-  require chip.is_main(seen.socket)
-  require any trial in seen.trials { fit.mostly_fits_well(trial, rating, found) }
-  require every trial in seen.trials {
-    fit.mostly_fits_well(trial, rating, found) or fit.is_mostly_quiet(trial, rating)
-  }
-
-  claim earns(seen, rating, :main(found.phase), found)
 }

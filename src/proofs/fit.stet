@@ -1,4 +1,4 @@
-// Why the median of a trial's rounds is judged as most of them are.
+// Why the median of a trial's rounds is judged as most of them are, and the same either way round.
 part of fit
 
 spec fn count_at_least(trial: [Response], phase: Int, limit: Int) -> Int {
@@ -101,5 +101,54 @@ proof fn typical_round_is_like_most(typical: Response, trial: [Response], rating
     } by {
       stays_between(typical, trial, other, -560 * rating, 560 * rating)
     }
+  }
+}
+
+proof fn turning_reverses_the_ranks(trial: Trial, turned: Trial, phase: Phase, rank: Size) {
+  require is_turned(trial, turned), rank < trial.size
+  claim ranked(turned, phase, trial.size - 1 - rank) == -ranked(trial, phase, rank)
+
+  at = Int(phase)
+  value = ranked(trial, phase, rank)
+  mirror = ranked(turned, phase, trial.size - 1 - rank)
+  turning_swaps_the_counts(trial, turned, at, mirror)
+  counts_overlap(trial, response => response[at] <= value, response => response[at] >= -mirror)
+  counts_overlap(trial, response => response[at] >= value, response => response[at] <= -mirror)
+}
+
+proof fn turning_swaps_the_counts(trial: [Response], turned: [Response], phase: Int, limit: Int) {
+  require is_turned(trial, turned), 0 <= phase < 3
+  claim count_at_most(turned, phase, limit) == count_at_least(trial, phase, -limit)
+  claim count_at_least(turned, phase, limit) == count_at_most(trial, phase, -limit)
+}
+
+proof fn turning_negates_the_median(trial: Trial, turned: Trial, phase: Phase) {
+  require is_turned(trial, turned), trial.size > 0
+  claim median(turned, phase) == -median(trial, phase)
+
+  turning_reverses_the_ranks(trial, turned, phase, (trial.size - 1) / 2)
+  turning_reverses_the_ranks(trial, turned, phase, trial.size / 2)
+}
+
+proof fn turning_keeps_a_rounds_verdict(
+  response: Response,
+  turned: Response,
+  rating: heater.Watts,
+) {
+  require is_negated(response, turned)
+  claim judge(turned, rating) == opposite_fit(judge(response, rating))
+}
+
+proof fn turning_keeps_the_majority(
+  trial: Trial,
+  turned: Trial,
+  rating: heater.Watts,
+  found: Match,
+) {
+  require is_turned(trial, turned)
+  claim mostly_fits(turned, rating, opposite(found)) == mostly_fits(trial, rating, found)
+
+  prove every i, response in trial {
+    fits_clearly(turned[i], rating, opposite(found)) == fits_clearly(response, rating, found)
   }
 }
