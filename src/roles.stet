@@ -101,7 +101,11 @@ pub spec fn is_on(finding: Finding, wire: Wire) -> Bool {
   finding.role is :assigned(own, _) and own == wire
 }
 
-spec fn has_no_wire_twice(findings: [Finding]) -> Bool {
+pub spec fn has_clamp(findings: [Finding], wire: Wire) -> Bool {
+  any finding in findings { is_on(finding, wire) }
+}
+
+pub spec fn has_no_wire_twice(findings: [Finding]) -> Bool {
   every i, later in findings {
     every j in 0..i {
       if later.role is :assigned(a, _) and findings[j].role is :assigned(b, _) { a != b }

@@ -21,7 +21,11 @@ const min_live_volts = 40
 
 const pairings = Phase.all.map(phase => Pairing.all_with(phase))
 
-pub data Survey { live_phases: List<Phase>, findings: List<Finding> }
+pub type Survey { pub readonly live_phases: List<Phase>, pub readonly findings: List<Finding> }
+  // Each socket has just one finding, so no clamp has two wires. And no wire has two clamps.
+  claim @findings.size == channel_count - chip.first_socket
+  claim every i, finding in @findings { finding.socket == chip.first_socket + i }
+  claim roles.has_no_wire_twice(@findings)
 
 // Too few cycles arrived whole to take a measurement.
 pub data TooLossy { has_clipped: Bool }

@@ -29,26 +29,88 @@ pub fn Totals.new(mains: [Int], circuits: [Int?]) -> Totals {
 pub data NoMainClamp { phase: Phase }
 
 pub fn meter(survey: Survey, circuit_count: Size, cycles: u32, period: Period) -> (Totals, Tally) {
+  // There are totals if every live phase has its main clamp, and only then.
+  claim succeeds
+    == every phase in survey.live_phases { roles.has_clamp(survey.findings, :main(phase)) }
+
+  // They come from one capture, of the length that was asked for.
+  claim accumulate.calls.size <= 1
+  claim if succeeds {
+    any accumulate(_, count) returned (sums, tally) {
+      count == cycles
+        and result.1 == tally
+        and result.0.circuits.size == circuit_count
+        and is_read_from(result.0, survey.findings, sums, period)
+    }
+  }
+
   for phase in survey.live_phases {
     if roles.clamp_on(survey.findings, :main(phase)) is none { fail NoMainClamp { phase } }
   }
 
-  var pairing = Pairing(), sums = Sums {}
+  (sums, tally) = accumulate(pairing_for(survey), cycles)
+  (total_up(survey.findings, circuit_count, sums, period), tally)
+}
+
+fn pairing_for(survey: Survey) -> Pairing {
+  var pairing = Pairing()
   for finding in survey.findings {
     if finding.role is :assigned(_, found) { pairing.pair(finding.socket, found.phase) }
   }
 
-  tally = driver.capture(cycles, cycle => sums.add(cycle, pairing))
+  pairing
+}
 
-  mains = Phase.all.filter_map(phase => energy_in(:main(phase), survey.findings, sums, period))
-  circuits = List.filled_by(
-    circuit_count,
-    index => energy_in(:circuit(index), survey.findings, sums, period),
-  )
-  (Totals(mains, circuits), tally)
+fn accumulate(pairing: Pairing, cycles: u32) -> (Sums, Tally) {
+  var sums = Sums {}
+  tally = driver.capture(cycles, cycle => sums.add(cycle, pairing))
+  (sums, tally)
+}
+
+fn total_up(findings: [Finding], circuit_count: Size, sums: Sums, period: Period) -> Totals {
+  proved require roles.has_no_wire_twice(findings)
+  claim result.circuits.size == circuit_count and is_read_from(result, findings, sums, period)
+
+  // Only a phase that isn't live can lack its main clamp.
+  mains = Phase.all.map(phase => energy_in(:main(phase), findings, sums, period) else 0)
+  circuits =
+    List.filled_by(circuit_count, index => energy_in(:circuit(index), findings, sums, period))
+  Totals(mains, circuits)
+}
+
+// A circuit's figure is its own clamp's reading, and it has none if it has no clamp. The main total
+// is the sum of the main clamps' readings.
+spec fn is_read_from(totals: Totals, findings: [Finding], sums: Sums, period: Period) -> Bool {
+  totals.main == Phase.all.sum(phase => reading_on(:main(phase), findings, sums, period))
+    and every index, figure in totals.circuits {
+      match figure {
+        some(energy) => roles.has_clamp(findings, :circuit(index))
+          and energy == reading_on(:circuit(index), findings, sums, period)
+        none => not roles.has_clamp(findings, :circuit(index))
+      }
+    }
+}
+
+// What the clamps on a wire read, when they're turned the right way. There's at most one.
+spec fn reading_on(wire: Wire, findings: [Finding], sums: Sums, period: Period) -> Int {
+  findings.sum(finding => if roles.is_on(finding, wire) {
+    nearest_watt_hours(forward_sum(finding, sums), period)
+  } else {
+    0
+  })
+}
+
+// What a clamp's sum would be if it had gone on forward.
+spec fn forward_sum(finding: Finding, sums: Sums) -> Int {
+  sum = sums.by_channel[finding.socket]
+  if finding.role is :assigned(_, found) and found.is_backward { -sum } else { sum }
 }
 
 fn energy_in(wire: Wire, findings: [Finding], sums: Sums, period: Period) -> Int? {
+  proved require roles.has_no_wire_twice(findings)
+  claim (result is not none) == roles.has_clamp(findings, wire)
+  claim (result else 0) == reading_on(wire, findings, sums, period)
+
   (socket, found) = try roles.clamp_on(findings, wire)
   energy = watt_hours(sums.by_channel[socket], period)
   if found.is_backward { -energy } else { energy }
@@ -60,9 +122,22 @@ type WattHours = Int where -(1 << 40) <= it <= 1 << 40
 const nanoseconds_per_hour = 3_600_000_000_000
 
 fn watt_hours(sum: i128, period: Period) -> WattHours {
+  claim result == nearest_watt_hours(sum, period)
+
+  // Rounding favors neither direction.
+  claim -result == nearest_watt_hours(-sum, period)
+
   divisor = i128(power.units_per_watt_cycle) * nanoseconds_per_hour
   energy = sum.mul_div(period, divisor, :half_even) else panic("the divisor is over the period")
   WattHours.of(energy) else panic("a capture has under 2^32 cycles of 16-bit samples")
+}
+
+// A tie goes to the even one.
+spec fn nearest_watt_hours(sum: Int, period: Int) -> Int {
+  one = chip.counts_per_volt * chip.counts_per_amp * chip.scans_per_cycle * 3600 * 1_000_000_000
+  below = (sum * period).floor_div(one)
+  rest = sum * period - below * one
+  if 2 * rest < one or (2 * rest == one and below % 2 == 0) { below } else { below + 1 }
 }
 
 // The nearest whole number of cycles, or none if the chip can't count that many.

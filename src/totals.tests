@@ -94,6 +94,22 @@ test "there are no totals unless every live phase has its main clamp" {
   expect run(home, 1s) fails NoMainClamp { phase }
 }
 
+test "nor if a live phase has no main clamp at all, or no circuit to find it by" {
+  phase = each(Phase.all)
+  var unclamped = wire_up(one_on_each_phase, 1)
+  unclamped.clamps.remove(Int(phase))
+  unlisted = wire_up(one_on_each_phase.filter(branch => branch.phase != phase), 1)
+  expect run(each(unclamped, unlisted), 1s) fails NoMainClamp { phase }
+}
+
+test "half a watt-hour goes to the even one, either way round" {
+  half = i128(power.units_per_watt_cycle) * 90_000
+  sign = each(1, -1)
+  expect [half, half + 1, 3 * half - 1, 3 * half].map(
+    sum => sign * watt_hours(sign * sum, 20_000_000)
+  ) == [0, 1, 1, 2]
+}
+
 test "the longest capture at full scale doesn't overflow" {
   // 409.6 V times 327.68 A, for 2^32 fortieths of a second.
   expect watt_hours(i128(1 << 35) * (1 << 32), 25_000_000) == 4_003_199_669
