@@ -19,10 +19,12 @@ const unit_weight = 1 << weight_bits
 type NearWeight = i32 where 0 <= it <= unit_weight
 type FarWeight = i32 where -unit_weight / 8 <= it <= 0
 
+type PhaseIndex = i16 where 0 <= it < phase_count
+
 // The phase that each channel is measured against, and the weights of the four voltage samples
 // around the moment when it's read. Each array has a lane for each channel, to suit vector code.
 pub type Pairing {
-  phases: [i16; channel_count] = [0; channel_count],
+  phases: [PhaseIndex; channel_count] = [0; channel_count],
   earliest: [FarWeight; channel_count] = [0; channel_count],
   earlier: [NearWeight; channel_count] = [0; channel_count],
   later: [NearWeight; channel_count] = [0; channel_count],
@@ -34,6 +36,8 @@ pub fn Pairing.new() -> Pairing { Pairing {} }
 
 // Pairs every clamp with this phase, and the phase's own channel too, which gives volts squared.
 pub fn Pairing.all_with(phase: Phase) -> Pairing {
+  claim every socket in chip.first_socket..channel_count { result.pairs(socket, phase) }
+
   var pairing = Pairing()
   pairing.pair(Int(phase), phase)
   for socket in chip.first_socket..channel_count { pairing.pair(socket, phase) }
@@ -44,6 +48,12 @@ pub fn Pairing.all_with(phase: Phase) -> Pairing {
 // line through two would cut the wave's corners, and read up to 0.5% low.
 pub fn Pairing.pair(edit self, channel: Int, phase: Phase) {
   require Int(phase) <= channel < channel_count
+  claim @pairs(channel, phase)
+  claim every other in 0..channel_count {
+    every its_phase: Phase {
+      if other != channel and (old self).pairs(other, its_phase) { @pairs(other, its_phase) }
+    }
+  }
 
   n = channel_count
   delay = channel - Int(phase)  // In nths of a scan.
@@ -59,6 +69,29 @@ pub fn Pairing.pair(edit self, channel: Int, phase: Phase) {
   @latest[channel] = i32(latest)
 }
 
+// The channel is measured against this phase's voltage, as it was when the channel was read. The
+// four samples are at times t of -1, 0, 1 and 2 scans. The weights give 1, t, t^2 and t^3 their
+// values at that moment, to a 2,000th, and so they do the same for any cubic.
+pub spec fn Pairing.pairs(self, channel: Int, phase: Phase) -> Bool {
+  require 0 <= channel < channel_count
+
+  delay = channel - Int(phase)
+  (a, b, c, d) = (@earliest[channel], @earlier[channel], @later[channel], @latest[channel])
+  @phases[channel] == Int(phase)
+    and a + b + c + d == unit_weight
+    and is_near(-a + c + 2 * d, delay, channel_count)
+    and is_near(a + c + 4 * d, delay * delay, channel_count * channel_count)
+    and is_near(
+      -a + c + 8 * d,
+      delay * delay * delay,
+      channel_count * channel_count * channel_count,
+    )
+}
+
+spec fn is_near(weighted: Int, numerator: Int, denominator: Int) -> Bool {
+  2000 * (weighted * denominator - numerator * unit_weight).abs() <= unit_weight * denominator
+}
+
 fn to_weight(numerator: Int) -> Int {
   require -1_000_000 <= numerator <= 1_000_000
 
@@ -72,6 +105,9 @@ pub data Sums { by_channel: [i128; channel_count] = [0; channel_count] }
 
 pub fn Sums.add(edit self, cycle: Cycle, pairing: Pairing) {
   claim never allocates
+  claim every channel in 0..channel_count {
+    @by_channel[channel] == (old @by_channel)[channel] + power_in(cycle, pairing, channel)
+  }
 
   for channel, sum in cycle_sums(cycle, pairing) {
     @by_channel[channel] = @by_channel[channel].checked_add(sum)
@@ -79,13 +115,64 @@ pub fn Sums.add(edit self, cycle: Cycle, pairing: Pairing) {
   }
 }
 
+// The channel's own current times its phase's voltage, summed over the cycle.
+pub spec fn power_in(cycle: Cycle, pairing: Pairing, channel: Int) -> Int {
+  require 0 <= channel < channel_count
+
+  power_before(scans_per_cycle, cycle, pairing, channel)
+}
+
+spec fn power_before(end: Int, cycle: Cycle, pairing: Pairing, channel: Int) -> Int {
+  require 0 <= channel < channel_count, 0 <= end <= scans_per_cycle
+
+  if end == 0 { return 0 }
+  scan = end - 1
+  power_before(scan, cycle, pairing, channel)
+    + voltage_for(scan, cycle, pairing, channel) * cycle[scan].samples[channel]
+}
+
+spec fn voltage_for(scan: Int, cycle: Cycle, pairing: Pairing, channel: Int) -> Int {
+  require 0 <= channel < channel_count, 0 <= scan < scans_per_cycle
+
+  phase = pairing.phases[channel]
+  weighted = pairing.earliest[channel] * voltage_sample(cycle, scan - 1, phase)
+    + pairing.earlier[channel] * voltage_sample(cycle, scan, phase)
+    + pairing.later[channel] * voltage_sample(cycle, scan + 1, phase)
+    + pairing.latest[channel] * voltage_sample(cycle, scan + 2, phase)
+  (weighted + unit_weight / 2) >> weight_bits
+}
+
+spec fn voltage_sample(cycle: Cycle, scan: Int, phase: Int) -> Int {
+  require scan >= -1, 0 <= phase < phase_count
+
+  cycle[(scan + scans_per_cycle) % scans_per_cycle].samples[phase]
+}
+
 simd fn cycle_sums(cycle: Cycle, pairing: Pairing) -> [Int; channel_count] {
+  claim every channel in 0..channel_count { result[channel] == power_in(cycle, pairing, channel) }
+
   // Each channel's voltage, from the scan before the cycle's first to two after its last.
   var volts = [[i16(0); channel_count]; scans_per_cycle + 3]
   for row in 0..scans_per_cycle + 3 {
+    invariant every r in 0..row {
+      every l in 0..channel_count {
+        volts[r][l] == voltage_sample(cycle, r - 1, pairing.phases[l])
+      }
+    }
+
     samples = cycle[(row + scans_per_cycle - 1) % scans_per_cycle].samples
     (l1, l2, l3) = (samples[0], samples[1], samples[2])
     for lane in 0..channel_count {
+      invariant every r in 0..row {
+        every l in 0..channel_count {
+          volts[r][l] == voltage_sample(cycle, r - 1, pairing.phases[l])
+        }
+      }
+
+      invariant every l in 0..lane {
+        volts[row][l] == voltage_sample(cycle, row - 1, pairing.phases[l])
+      }
+
       phase = pairing.phases[lane]
       volts[row][lane] = if phase == 0 { l1 } else if phase == 1 { l2 } else { l3 }
     }
@@ -93,12 +180,18 @@ simd fn cycle_sums(cycle: Cycle, pairing: Pairing) -> [Int; channel_count] {
 
   var sums = [0; channel_count]
   for scan in 0..scans_per_cycle {
+    invariant every l in 0..channel_count { sums[l] == power_before(scan, cycle, pairing, l) }
+
     for lane in 0..channel_count {
+      invariant every l in 0..lane { sums[l] == power_before(scan + 1, cycle, pairing, l) }
+      invariant every l in lane..channel_count { sums[l] == power_before(scan, cycle, pairing, l) }
+
       weighted = pairing.earliest[lane] * i32(volts[scan][lane])
         + pairing.earlier[lane] * i32(volts[scan + 1][lane])
         + pairing.later[lane] * i32(volts[scan + 2][lane])
         + pairing.latest[lane] * i32(volts[scan + 3][lane])
       voltage = (weighted + unit_weight / 2) >> weight_bits
+      prove voltage == voltage_for(scan, cycle, pairing, lane)
       sums[lane] += Int(voltage) * Int(cycle[scan].samples[lane])
     }
   }
