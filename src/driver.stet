@@ -55,7 +55,7 @@ pub fn capture(count: u32, visit: fn(Cycle)) -> Tally {
 fn deliver(cycle: Cycle, visit: fn(Cycle)) { visit(cycle) }
 
 // Whether the first `size` scans are the start of one cycle, in order, with no sample lost.
-spec fn is_unbroken(scans: Cycle, size: Int) -> Bool {
+pub spec fn is_unbroken(scans: Cycle, size: Int) -> Bool {
   every i in 0..scans_per_cycle {
     if i < size {
       scans[i].cycle == scans[0].cycle and scans[i].index == i and scans[i].status == 0

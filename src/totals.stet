@@ -33,7 +33,10 @@ pub fn meter(survey: Survey, circuit_count: Size, cycles: u32, period: Period) -
   claim succeeds
     == every phase in survey.live_phases { roles.has_clamp(survey.findings, :main(phase)) }
 
-  // They come from one capture, of the length that was asked for.
+  // Each clamp is measured against its own phase.
+  claim before accumulate(pairing, _) { pairs_as_found(pairing, survey.findings) }
+
+  // The totals come from one capture, of the length that was asked for.
   claim accumulate.calls.size <= 1
   claim if succeeds {
     any accumulate(_, count) returned (sums, tally) {
@@ -53,6 +56,8 @@ pub fn meter(survey: Survey, circuit_count: Size, cycles: u32, period: Period) -
 }
 
 fn pairing_for(survey: Survey) -> Pairing {
+  claim pairs_as_found(result, survey.findings)
+
   var pairing = Pairing()
   for finding in survey.findings {
     if finding.role is :assigned(_, found) { pairing.pair(finding.socket, found.phase) }
@@ -61,7 +66,31 @@ fn pairing_for(survey: Survey) -> Pairing {
   pairing
 }
 
+spec fn pairs_as_found(pairing: Pairing, findings: [Finding]) -> Bool {
+  every finding in findings {
+    if finding.role is :assigned(_, found) { pairing.pairs(finding.socket, found.phase) }
+  }
+}
+
 fn accumulate(pairing: Pairing, cycles: u32) -> (Sums, Tally) {
+  // Only whole cycles are measured, and the rest are counted as missing.
+  claim before power.cycle_sums(cycle, used) {
+    driver.is_unbroken(cycle, chip.scans_per_cycle) and used == pairing
+  }
+
+  claim result.1.measured == power.cycle_sums.calls.size
+  claim result.1.measured + result.1.missing == cycles
+
+  // Each sum holds those cycles and nothing else.
+  claim every channel in 0..chip.channel_count {
+    result.0.by_channel[channel]
+      == power.cycle_sums.calls.sum(call => if call.result is some(added) {
+        added[channel]
+      } else {
+        0
+      })
+  }
+
   var sums = Sums {}
   tally = driver.capture(cycles, cycle => sums.add(cycle, pairing))
   (sums, tally)
