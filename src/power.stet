@@ -198,3 +198,27 @@ simd fn cycle_sums(cycle: Cycle, pairing: Pairing) -> [Int; channel_count] {
 
   sums
 }
+
+// Turning a clamp round exactly negates its power, whatever the other clamps show.
+pub proof fn turning_negates_the_power(
+  cycle: Cycle,
+  turned: Cycle,
+  pairing: Pairing,
+  socket: chip.Socket,
+) {
+  require every scan in 0..scans_per_cycle {
+    turned[scan].samples[socket] == -cycle[scan].samples[socket] and every phase in 0..phase_count {
+      turned[scan].samples[phase] == cycle[scan].samples[phase]
+    }
+  }
+
+  claim power_in(turned, pairing, socket) == -power_in(cycle, pairing, socket)
+
+  prove every scan in 0..scans_per_cycle {
+    voltage_for(scan, turned, pairing, socket) == voltage_for(scan, cycle, pairing, socket)
+  }
+
+  prove every end in 0..scans_per_cycle + 1 {
+    power_before(end, turned, pairing, socket) == -power_before(end, cycle, pairing, socket)
+  }
+}

@@ -75,6 +75,10 @@ fn run_round(circuit: Size) -> Round {
 }
 
 fn Round.response(self, socket: Socket) -> Response {
+  claim every phase in 0..phase_count {
+    result[phase] == mean_milliwatts(@on, socket, phase) - mean_milliwatts(@off, socket, phase)
+  }
+
   var response: Response = [0; phase_count]
   for phase in Phase.all {
     rise = @on.milliwatts(socket, phase) - @off.milliwatts(socket, phase)
@@ -98,13 +102,47 @@ fn read_window() -> Window {
 }
 
 fn Window.milliwatts(self, socket: Socket, phase: Phase) -> Milliwatts {
+  claim result == mean_milliwatts(self, socket, Int(phase))
+
   sum = @sums[Int(phase)].by_channel[socket]
   units_per_milliwatt = power.units_per_watt_cycle / 1000 * @cycles
   Milliwatts.of(sum / units_per_milliwatt) else panic("samples have only 16 bits")
+}
+
+spec fn mean_milliwatts(window: Window, socket: Socket, phase: Int) -> Int {
+  require 0 <= phase < phase_count
+
+  1000 * window.sums[phase].by_channel[socket] / (power.units_per_watt_cycle * window.cycles)
 }
 
 fn Window.is_live(self, phase: Phase) -> Bool {
   squares = @sums[Int(phase)].by_channel[Int(phase)]
   counts = min_live_volts * chip.counts_per_volt
   squares >= counts * counts * chip.scans_per_cycle * @cycles
+}
+
+// Rounding to milliwatts favors neither direction.
+pub proof fn turning_negates_the_response(round: Round, turned: Round, socket: Socket) {
+  require is_turned(round.off, turned.off, socket), is_turned(round.on, turned.on, socket)
+  claim if round.response(socket) returns was and turned.response(socket) returns now {
+    fit.is_negated(was, now)
+  }
+
+  turning_negates_the_mean(round.off, turned.off, socket)
+  turning_negates_the_mean(round.on, turned.on, socket)
+}
+
+proof fn turning_negates_the_mean(window: Window, turned: Window, socket: Socket) {
+  require is_turned(window, turned, socket)
+  claim every phase in 0..phase_count {
+    mean_milliwatts(turned, socket, phase) == -mean_milliwatts(window, socket, phase)
+  } by {
+    cases window.cycles
+  }
+}
+
+spec fn is_turned(window: Window, turned: Window, socket: Socket) -> Bool {
+  turned.cycles == window.cycles and every phase in 0..phase_count {
+    turned.sums[phase].by_channel[socket] == -window.sums[phase].by_channel[socket]
+  }
 }

@@ -173,3 +173,42 @@ spec fn nearest_watt_hours(sum: Int, period: Int) -> Int {
 pub fn cycles_in(length: Duration, period: Period) -> u32? {
   u32.of(try length.micros().mul_div(1000, period, :half_up))
 }
+
+// Whichever clamps are turned round or moved to other sockets, no figure changes by a watt-hour.
+pub proof fn refitting_keeps_the_totals(
+  findings: List<Finding>,
+  sums: Sums,
+  refitted: List<Finding>,
+  refitted_sums: Sums,
+  was_turned: List<Bool>,
+  totals: Totals,
+  refitted_totals: Totals,
+  period: Period,
+) {
+  require roles.has_no_wire_twice(findings), roles.has_no_wire_twice(refitted)
+  require refitted.size == findings.size and was_turned.size == findings.size
+  require every i, finding in findings {
+    sum = sums.by_channel[finding.socket]
+    roles.is_same_role(finding.role, refitted[i].role, was_turned[i])
+      and refitted_sums.by_channel[refitted[i].socket] == if was_turned[i] { -sum } else { sum }
+  }
+
+  require is_read_from(totals, findings, sums, period)
+  require is_read_from(refitted_totals, refitted, refitted_sums, period)
+  require refitted_totals.circuits.size == totals.circuits.size
+  claim refitted_totals == totals
+
+  prove every i, finding in findings {
+    if finding.role is :assigned(_, _) {
+      forward_sum(refitted[i], refitted_sums) == forward_sum(finding, sums)
+    }
+  }
+
+  prove every wire: Wire {
+    roles.has_clamp(refitted, wire) == roles.has_clamp(findings, wire)
+  }
+
+  prove every wire: Wire {
+    reading_on(wire, refitted, refitted_sums, period) == reading_on(wire, findings, sums, period)
+  }
+}

@@ -59,6 +59,28 @@ test "the totals are what the loads drew, however the clamps went on" (
   expect tally == Tally { measured: if is_60_hertz { 216 } else { 180 }, missing: 0 }
 }
 
+type Tenths = Int where -9 <= it <= 9 and it.abs() != 5
+
+test "a fraction of a watt-hour is rounded to the nearest, whichever way round the clamps are" (
+  tenths: [Tenths; 3],
+  seed: Int,
+) {
+  // Circuit 1 generates. An exact half is left to the test of watt_hours, since noise would settle
+  // it.
+  var home = wire_up(one_on_each_phase, seed), expected = List<Int?>()
+  for index, whole in [3, -2, 0] {
+    home.circuits[index].loads[0].watts = F64(1000 * whole + 100 * tenths[index])
+    expected.push(whole + if tenths[index].abs() > 5 { tenths[index].sign() } else { 0 })
+  }
+
+  var turned = copy home
+  for edit clamp in turned.clamps { clamp.backward = not clamp.backward }
+
+  (totals, _) = run(home, 3.6s)
+  expect totals.circuits == expected and totals.remainder == 0
+  expect run(turned, 3.6s).0 == totals
+}
+
 test "a shift that's allowed isn't corrected, so it misreads a load that lags" {
   // The load draws 100 Wh, and reads as 100 * cos(45 + shift) / cos(45).
   (shift, reading) = each((0.0, 100), (16.0, 69), (-16.0, 124), (40.0, 12))

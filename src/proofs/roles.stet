@@ -84,7 +84,7 @@ pub proof fn turning_keeps_the_roles(
   }
 }
 
-spec fn is_same_role(was: Role, now: Role, was_turned: Bool) -> Bool {
+pub spec fn is_same_role(was: Role, now: Role, was_turned: Bool) -> Bool {
   match was {
     :assigned(wire, found) => now == :assigned(wire, turned_if(was_turned, found))
     :unassigned(_) => now is :unassigned(_)
