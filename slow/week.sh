@@ -1,8 +1,9 @@
 #!/bin/sh
-# Runs test/run.sh for a simulated week. $PROGRAM is the whole path of an optimized build.
+# Runs the scripts in test/ for a simulated week. $PROGRAM is the whole path of an optimized build.
 set -eu
-script=$(cd "$(dirname "$0")/../test" && pwd)/run.sh
+scripts=$(cd "$(dirname "$0")/../test" && pwd)
 folder=$(mktemp -d)
 trap 'rm -r "$folder"' EXIT
 cd "$folder"
-sh "$script" 168
+sh "$scripts/run.sh" 168
+sh "$scripts/memory.sh" 168

@@ -80,7 +80,15 @@ pub type Simulator {
   capture: Capture = Capture {},
 }
 
-type Capture { size: u32 = 0, done: u32 = 0, scans_to_drop: Int = 0, queue: List<u8> = [] }
+type Capture { size: u32 = 0, done: u32 = 0, scans_to_drop: Int = 0, queue: Queue = Queue {} }
+
+// It has room for one cycle, so that a capture never allocates. The unread bytes are from start to
+// end.
+type Queue { bytes: [u8; queue_size] = [0; queue_size], start: Int = 0, end: Int = 0 }
+
+const queue_size = scans_per_cycle * packet_size
+
+fn Queue.size(self) -> Int { @end - @start }
 
 pub fn Simulator.new(home: House) -> Simulator {
   var rng = random.new(home.seed)
@@ -120,11 +128,12 @@ pub Simulator is Chip {
 
   fn read_queue(edit self, edit buffer: [u8]) -> Size {
     if buffer.size < packet_size { panic("the buffer has no room for a packet") }
-    while @capture.queue.is_empty() and @capture.done < @capture.size { @run_cycle() }
+    while @capture.queue.size() == 0 and @capture.done < @capture.size { @run_cycle() }
 
-    size = min(@capture.queue.size, buffer.size.round_down(packet_size))
-    buffer[..size].copy_from(@capture.queue[..size])
-    @capture.queue.remove_range(0, size)
+    edit queue = @capture.queue
+    size = min(queue.size(), buffer.size.round_down(packet_size))
+    buffer[..size].copy_from(queue.bytes[queue.start..queue.start + size])
+    queue.start += size
     size
   }
 }
@@ -143,22 +152,21 @@ fn Simulator.run_cycle(edit self) {
 
   overrun_at: Int? = if @rng.chance(@faults.overrun) { @rng.below(scans_per_cycle) } else { none }
   edit queue = @capture.queue
-  queue.grow_to(scans_per_cycle * packet_size, 0)
   var size = 0
   for index, scan in scans {
     if overrun_at == index { @capture.scans_to_drop = 1 + @rng.below(max_overrun_scans) }
     if @capture.scans_to_drop > 0 {
       @capture.scans_to_drop -= 1
     } else {
-      chip.encode(scan, edit queue[size..size + packet_size])
+      chip.encode(scan, edit queue.bytes[size..size + packet_size])
       size += packet_size
     }
   }
 
-  queue.truncate(size)
+  (queue.start, queue.end) = (0, size)
   if size > 0 and @rng.chance(@faults.flipped_bit) {
     bit = @rng.below(8 * size)
-    queue[bit / 8] ^= u8(1) << (bit % 8)
+    queue.bytes[bit / 8] ^= u8(1) << (bit % 8)
   }
 
   @capture.done += 1

@@ -64,6 +64,23 @@ test "the channels are read one after another" {
   }
 }
 
+test "the queue can be read a few packets at a time" {
+  var buffer = List.filled(each(1, 5, 40) * packet_size + 7, u8(0)), positions = List<Int>()
+  with Chip = Simulator(workshop(Load { watts: 60.0 })) {
+    Chip.write_register(chip.capture_register, 2)
+    loop {
+      size = Chip.read_queue(edit buffer)
+      if size == 0 { break }
+      for packet in buffer[..size].chunks(packet_size) {
+        scan = chip.decode(packet) else panic("this house has no faults")
+        positions.push(32 * Int(scan.cycle) + scan.index)
+      }
+    }
+  }
+
+  expect positions == List.filled_by(64, at => at)
+}
+
 test "each kind of fault spoils the cycle that it happens in" {
   faults =
     each(Faults { overrun: 1.0 }, Faults { flipped_bit: 1.0 }, Faults { skipped_sample: 1.0 })

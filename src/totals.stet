@@ -91,6 +91,9 @@ fn accumulate(pairing: Pairing, cycles: u32) -> (Sums, Tally) {
       })
   }
 
+  // However long it runs, it takes no more memory.
+  claim never allocates
+
   var sums = Sums {}
   tally = driver.capture(cycles, cycle => sums.add(cycle, pairing))
   (sums, tally)
