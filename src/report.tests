@@ -61,6 +61,21 @@ test "the printed figures add up to the printed main total" (
   expect figures.last() == mains.sum(each => Int(each))
 }
 
+test "each figure is printed once, beside its own circuit's name" (circuits: List<i32?>) {
+  names: List<Text> = List.filled_by(circuits.size, index => "Room{index}")
+  used = Totals([0], circuits.map(each => each.map(n => Int(n))))
+  text = energy(used, Tally { measured: 1, missing: 0 }, names)
+  for index, circuit in circuits {
+    rows = text.lines().filter(line => line.starts_with("{names[index]} "))
+    expect rows.size == 1
+    figure = rows[0].words().get(1) else ""
+    match circuit {
+      some(watt_hours) => expect figure.to_float() == F64(watt_hours) / 1000.0
+      none => expect figure == "-"
+    }
+  }
+}
+
 test "there are no shares of a total that's zero or negative" {
   expect share(5, each(0, -5)) == "-"
 }

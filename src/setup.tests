@@ -130,6 +130,13 @@ test "a single phase is enough, but the legs of a split phase can't be told apar
   expect only_role(split) is :unassigned(:unclear(_, _))
 }
 
+test "every phase of the supply is live, even at the lowest voltage and with most cycles missing" {
+  size = each(1..=3)
+  supply = copy three_phases(l1_volts: 50.0, other_volts: 50.0)[..size]
+  home = House { ..workshop(), supply, faults: Faults { flipped_bit: each(0.0, 0.8) } }
+  expect survey_of(home).live_phases == Phase.all[..size]
+}
+
 test "it works with most cycles missing, and gives up if all are" {
   expect only_role(House { ..workshop(), faults: Faults { flipped_bit: 0.8 }, seed: each(0..10) })
     == on_shop
