@@ -66,8 +66,13 @@ fn median(trial: [Response], phase: Phase) -> Milliwatts {
 
   lower = ranked(trial, phase, (trial.size - 1) / 2)
   upper = ranked(trial, phase, trial.size / 2)
-  proof middle_follows_majority(lower, trial, Int(phase))
-  proof middle_follows_majority(upper, trial, Int(phase))
+
+  // Both follow the majority, so their mean does too.
+  proof {
+    middle_follows_majority(lower, trial, Int(phase))
+    middle_follows_majority(upper, trial, Int(phase))
+  }
+
   (lower + upper) / 2
 }
 
@@ -181,9 +186,13 @@ pub proof fn turning_keeps_the_verdict(trial: Trial, turned: Trial, rating: heat
   claim judge_trial(turned, rating) == opposite_fit(judge_trial(trial, rating))
 
   if trial.size > 0 {
-    turning_negates_the_median(trial, turned, :l1)
-    turning_negates_the_median(trial, turned, :l2)
-    turning_negates_the_median(trial, turned, :l3)
+    // The typical round is turned like any other.
+    prove is_negated(typical_round(trial), typical_round(turned)) by {
+      turning_negates_the_median(trial, turned, :l1)
+      turning_negates_the_median(trial, turned, :l2)
+      turning_negates_the_median(trial, turned, :l3)
+    }
+
     turning_keeps_a_rounds_verdict(typical_round(trial), typical_round(turned), rating)
     if judge(typical_round(trial), rating) is :clear(found) {
       turning_keeps_the_majority(trial, turned, rating, found)

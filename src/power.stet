@@ -163,16 +163,6 @@ simd fn cycle_sums(cycle: Cycle, pairing: Pairing) -> [Int; channel_count] {
     samples = cycle[(row + scans_per_cycle - 1) % scans_per_cycle].samples
     (l1, l2, l3) = (samples[0], samples[1], samples[2])
     for lane in 0..channel_count {
-      invariant every r in 0..row {
-        every l in 0..channel_count {
-          volts[r][l] == voltage_sample(cycle, r - 1, pairing.phases[l])
-        }
-      }
-
-      invariant every l in 0..lane {
-        volts[row][l] == voltage_sample(cycle, row - 1, pairing.phases[l])
-      }
-
       phase = pairing.phases[lane]
       volts[row][lane] = if phase == 0 { l1 } else if phase == 1 { l2 } else { l3 }
     }
@@ -180,8 +170,6 @@ simd fn cycle_sums(cycle: Cycle, pairing: Pairing) -> [Int; channel_count] {
 
   var sums = [0; channel_count]
   for scan in 0..scans_per_cycle {
-    invariant every l in 0..channel_count { sums[l] == power_before(scan, cycle, pairing, l) }
-
     for lane in 0..channel_count {
       invariant every l in 0..lane { sums[l] == power_before(scan + 1, cycle, pairing, l) }
       invariant every l in lane..channel_count { sums[l] == power_before(scan, cycle, pairing, l) }
@@ -191,7 +179,6 @@ simd fn cycle_sums(cycle: Cycle, pairing: Pairing) -> [Int; channel_count] {
         + pairing.later[lane] * i32(volts[scan + 2][lane])
         + pairing.latest[lane] * i32(volts[scan + 3][lane])
       voltage = (weighted + unit_weight / 2) >> weight_bits
-      prove voltage == voltage_for(scan, cycle, pairing, lane)
       sums[lane] += Int(voltage) * Int(cycle[scan].samples[lane])
     }
   }
@@ -213,10 +200,6 @@ pub proof fn turning_negates_the_power(
   }
 
   claim power_in(turned, pairing, socket) == -power_in(cycle, pairing, socket)
-
-  prove every scan in 0..scans_per_cycle {
-    voltage_for(scan, turned, pairing, socket) == voltage_for(scan, cycle, pairing, socket)
-  }
 
   prove every end in 0..scans_per_cycle + 1 {
     power_before(end, turned, pairing, socket) == -power_before(end, cycle, pairing, socket)

@@ -167,7 +167,6 @@ fn main_role(fits: [Fit]) -> Role {
 
   clear = fits.filter(each => each is :clear(_))
   doubtful = fits.filter(each => each is :unclear(_, _) | :wrong_size(_) | :unsteady)
-  prove clear.size == fits.count(each => each is :clear(_))
   prove clear.size + doubtful.size == fits.count(each => each is not :quiet)
   if clear.any(each => each != clear[0]) { return :unassigned(:inconsistent) }
   verdict = if clear.size > doubtful.size { clear[0] } else { doubtful.first() else :quiet }

@@ -129,15 +129,13 @@ pub proof fn turning_negates_the_response(round: Round, turned: Round, socket: S
   }
 
   turning_negates_the_mean(round.off, turned.off, socket)
-  turning_negates_the_mean(round.on, turned.on, socket)
+  turning_negates_the_mean(round.on, turned.on, socket)  // The response is on less off.
 }
 
 proof fn turning_negates_the_mean(window: Window, turned: Window, socket: Socket) {
   require is_turned(window, turned, socket)
   claim every phase in 0..phase_count {
     mean_milliwatts(turned, socket, phase) == -mean_milliwatts(window, socket, phase)
-  } by {
-    cases window.cycles
   }
 }
 

@@ -208,10 +208,6 @@ pub proof fn refitting_keeps_the_totals(
   }
 
   prove every wire: Wire {
-    roles.has_clamp(refitted, wire) == roles.has_clamp(findings, wire)
-  }
-
-  prove every wire: Wire {
     reading_on(wire, refitted, refitted_sums, period) == reading_on(wire, findings, sums, period)
   }
 }

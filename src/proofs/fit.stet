@@ -32,12 +32,7 @@ proof fn counts_around_rank(rises: [Milliwatts], sorted: [Milliwatts], rank: Int
   claim rises.count(rise => rise <= sorted[rank]) > rank
   claim rises.count(rise => rise >= sorted[rank]) >= sorted.size - rank
 
-  count_join(sorted[..rank + 1], sorted[rank + 1..], rise => rise <= sorted[rank])
-  count_join(sorted[..rank], sorted[rank..], rise => rise >= sorted[rank])
   prove sorted[..rank + 1].count(rise => rise <= sorted[rank]) == rank + 1
-  prove sorted[rank..].count(rise => rise >= sorted[rank]) == sorted.size - rank
-  prove sorted.count(rise => rise <= sorted[rank]) > rank
-  prove sorted.count(rise => rise >= sorted[rank]) >= sorted.size - rank
 }
 
 // Half of the rounds and a majority of them have one in common.
@@ -46,26 +41,6 @@ proof fn middle_follows_majority(value: Int, trial: [Response], phase: Int) {
   require 2 * count_at_most(trial, phase, value) >= trial.size
   require 2 * count_at_least(trial, phase, value) >= trial.size
   claim follows_majority(value, trial, phase)
-
-  prove every limit: Int {
-    if 2 * count_at_least(trial, phase, limit) > trial.size { value >= limit }
-  } by {
-    counts_overlap(
-      trial,
-      response => response[phase] >= limit,
-      response => response[phase] <= value,
-    )
-  }
-
-  prove every limit: Int {
-    if 2 * count_at_most(trial, phase, limit) > trial.size { value <= limit }
-  } by {
-    counts_overlap(
-      trial,
-      response => response[phase] <= limit,
-      response => response[phase] >= value,
-    )
-  }
 }
 
 proof fn stays_between(typical: Response, trial: [Response], phase: Int, low: Int, high: Int) {
@@ -113,7 +88,6 @@ proof fn turning_reverses_the_ranks(trial: Trial, turned: Trial, phase: Phase, r
   mirror = ranked(turned, phase, trial.size - 1 - rank)
   turning_swaps_the_counts(trial, turned, at, mirror)
   counts_overlap(trial, response => response[at] <= value, response => response[at] >= -mirror)
-  counts_overlap(trial, response => response[at] >= value, response => response[at] <= -mirror)
 }
 
 proof fn turning_swaps_the_counts(trial: [Response], turned: [Response], phase: Int, limit: Int) {
@@ -127,7 +101,7 @@ proof fn turning_negates_the_median(trial: Trial, turned: Trial, phase: Phase) {
   claim median(turned, phase) == -median(trial, phase)
 
   turning_reverses_the_ranks(trial, turned, phase, (trial.size - 1) / 2)
-  turning_reverses_the_ranks(trial, turned, phase, trial.size / 2)
+  turning_reverses_the_ranks(trial, turned, phase, trial.size / 2)  // The two middle values swap.
 }
 
 proof fn turning_keeps_a_rounds_verdict(

@@ -103,7 +103,6 @@ proof fn turning_keeps_the_fits(fits: [Fit], turned: [Fit], found: Match) {
   }
 
   prove turned.count(each => each is :clear(_)) == fits.count(each => each is :clear(_))
-  prove turned.count(each => each is not :quiet) == fits.count(each => each is not :quiet)
 }
 
 spec fn is_refitted(seen: Evidence, refitted: Evidence, was_turned: Bool) -> Bool {
