@@ -31,7 +31,8 @@
   channel makes the cycle missing for all of them.
 - Setup gives up after 20 tries in a row at one measurement, if cycles are too scarce to take it.
 - The totals start when setup ends, so they leave out the heater. The time is rounded to whole cycles.
-- Each clamp's energy is rounded to a watt-hour before any sums. Rounding, a clamp's error or an
-  unmetered generator can make the remainder negative, and it's printed that way.
+- Each clamp's energy is rounded to a watt-hour before any sums, and a half goes to the even one.
+  Rounding, a clamp's error or an unmetered generator can make the remainder negative, and it's
+  printed that way.
 - Each share is rounded by itself, so the shares needn't add up to 100%. There are none unless the
   main total is above zero.

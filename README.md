@@ -82,24 +82,57 @@ rest is for the simulator. Defaults are in brackets.
 | `noise_amps`, `seed` | The converter's noise [0.02], and the seed for noise and faults [0] |
 
 ## What's proved
-- A clamp is only assigned a phase and direction that fitted clearly in most of the heater's rounds: on
-  its own circuit, or for a main clamp on at least one. Measuring those rounds is only tested.
-- In any round, a tie is never a clear fit, and turning a clamp round changes a clear fit's direction
-  but not its phase.
-- No circuit or main is assigned two clamps.
-- Circuit totals and the remainder add up exactly to the main total, in watt-hours. Printing them is
-  only tested.
-- The driver passes on a cycle only if it has all 32 of its scans, in order, with none flagged by the
-  chip. The missing count is the cycles asked for, less those passed on. Spotting a damaged packet is
-  only tested.
-- Adding a cycle to the accumulators allocates no memory.
+**Assigning clamps,** from whatever was measured in the heater's rounds (src/fit.stet, src/roles.stet).
+A *trial* is the rounds on one circuit. It fits clearly if its median and most of its rounds do.
+- A circuit's clamp is assigned only if that circuit's trial fits clearly and every other is quiet. A
+  trial is never called quiet if most of its rounds show a quarter of the heater's power, on one phase
+  and the same way round.
+- A main clamp is assigned only if most of its trials that aren't quiet fit clearly, and all the clear
+  ones agree.
+- A clamp that meets those is always assigned, unless an earlier one has its wire. A trial always fits
+  clearly if most of its rounds show 75% to 125% on the clamp's phase and at most 56% on the others, and
+  is always quiet if most show under 25% on every phase.
+- In any round, a tie is never a clear fit.
+- No circuit or main has two clamps, and no clamp has two wires.
+
+**The totals,** in watt-hours, from the assigned clamps and the chip's samples (src/totals.stet).
+- A circuit's figure is its own clamp's sum, against that clamp's phase, turned the right way and rounded
+  to the nearest. A circuit with no clamp has none.
+- The main total adds up the main clamps' figures, made in the same way. There are totals only if every
+  phase that was found live has its main clamp, and once metering is reached, that's the only reason to
+  refuse them. Finding the live phases is only tested.
+- Circuit totals and the remainder add up exactly to the main total. Printing them is only tested.
+- The sums hold only cycles that have all 32 of their scans, in order, with none flagged by the chip. The
+  missing count is the cycles asked for, less those. Spotting a damaged packet is only tested.
+- A cycle adds the clamp's own current times its phase's voltage, interpolated by weights that are a
+  cubic's, to a 2,000th, for the moment when that clamp is read (src/power.stet). How close that comes to
+  the true power is only tested.
+
+**Turning a clamp round,** if that just negates its samples. Each stage is proved by itself, and that they
+join up is only tested.
+- A cycle's power is exactly negated, and so is a round's response.
+- Every trial has the same verdict but for its direction, and the same clamps get the same wires and
+  phases.
+- No total changes by a watt-hour, so rounding favors neither direction.
+- The last two also hold for clamps that are moved to other sockets of their kind, if they read the same
+  there and no two are on one wire. In a real run, the noise and the interpolation's error depend on the
+  socket, and the noise doesn't turn with the clamp, so either can tip a close call.
+
+**Memory.** The compiler checks that the metering loop never allocates, in the driver, the accumulators or
+the simulated chip.
+
+These are about runs that don't panic. That the sums stay within their ranges is checked at run time.
 
 ## What's only tested
-- Good clamps do get assigned, in every socket, phase and direction, and with appliances switching or
+- Setup measures each circuit's rounds with the heater on that circuit, and finds every live phase.
+- A good clamp's rounds do fit, in every socket, phase and direction, and with appliances switching or
   cycles missing. Loud noise isn't taken for the heater. Simulated loads are sine waves that switch on
   whole seconds, which is kinder than a real house.
-- Power is right to 2 W in 23 kVA at any power factor, and the vector code matches a plain version.
-- The totals are what the loads drew, however the clamps went on, and missing cycles add nothing.
-- No cycle that arrived whole is counted as missing.
+- The table of shifts above, at each whole degree from -90 to 89.
+- Power is right to 2 W in 23 kVA, in any socket and at any power factor.
+- The totals are what the loads drew, to the nearest watt-hour, however the clamps went on.
+- No cycle that arrived whole is counted as missing, and none is counted twice.
+- Each figure is printed beside its own circuit's name, and the printed figures add up.
 
-test/run.sh runs the built program with every socket in use, and slow/week.sh does so for a week.
+test/run.sh runs the built program with every socket in use. test/memory.sh checks that its peak memory
+is no more for six hours than for a minute, to within 512 KB. slow/week.sh runs both for a week.
