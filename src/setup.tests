@@ -153,3 +153,25 @@ test "noise that's as large as the heater isn't taken for it" {
     expect finding.role is :unassigned(_) or finding == Finding { socket: 23, role: on_shop }
   }
 }
+
+test "on one phase, noise doesn't give a wire to an empty socket" {
+  home = House {
+    heater_watts: 50,
+    supply: one_phase,
+    circuits: [Circuit { name: "Shop", phase: "L1", loads: [Load { watts: 1000.0 }] }],
+    clamps: [Clamp { socket: "M3", on: "L1" }, shop_clamp],
+    noise_amps: 2.0,
+    seed: each(3, 203),
+  }
+
+  findings = survey_of(home).findings catch _ { [] }
+  assigned = findings.filter(finding => finding.role is :assigned(_, _))
+  labels = assigned.map(finding => chip.socket_label(finding.socket))
+  expect labels.filter(label => label != "M3" and label != "C18") == []
+}
+
+test "noise doesn't make a phase live that the house hasn't got" {
+  home = House { ..workshop(), supply: one_phase, heater_watts: 20_000, noise_amps: 35.0 }
+  live_phases = survey_of(home).live_phases catch _ { [] }
+  expect live_phases.filter(phase => phase != :l1) == []
+}
