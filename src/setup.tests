@@ -175,3 +175,40 @@ test "noise doesn't make a phase live that the house hasn't got" {
   live_phases = survey_of(home).live_phases catch _ { [] }
   expect live_phases.filter(phase => phase != :l1) == []
 }
+
+type PhaseCount = Int where 1 <= it <= phase_count
+type Volts = Int where 50 <= it <= 250
+type LossPercent = Int where 0 <= it <= 80
+
+// The noise runs from 1 mA up to the most that a file may have, so it passes any heater's size.
+test "at any noise, setup gives up or says only what's true" (
+  size: PhaseCount,
+  volts: Volts,
+  heater_scale: u8,
+  loss: LossPercent,
+  seed: Int,
+) {
+  home = House {
+    heater_watts: 1 << (Int(heater_scale) % 14),
+    supply: three_phases(F64(volts), F64(volts))[..size],
+    circuits: [Circuit { name: "Shop", phase: "L1", loads: [Load { watts: 1000.0 }] }],
+    clamps: [Clamp { socket: "M3", on: "L1", backward: true }, shop_clamp],
+    faults: Faults { flipped_bit: F64(loss) / 100.0 },
+    seed,
+  }
+
+  wiring: List<Finding> = [
+    Finding { socket: 5, role: :assigned(:main(:l1), Match { phase: :l1, is_backward: true }) },
+    Finding { socket: 23, role: :assigned(:circuit(0), Match { phase: :l1, is_backward: false }) },
+  ]
+
+  for step in 0..29 {
+    found = survey_of(House { ..home, noise_amps: 100.0 / F64(1.5).powi(step) }) catch _ {
+      continue
+    }
+
+    assigned = found.findings.filter(finding => finding.role is :assigned(_, _))
+    expect assigned.filter(finding => not wiring.has(finding)) == []
+    expect found.live_phases == Phase.all[..size]
+  }
+}
