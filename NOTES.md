@@ -29,7 +29,9 @@
 - Of two clamps on one wire, the one in the lower socket is used.
 - A sample that's beyond the chip's range (about 231 A or 289 V) counts as lost. A lost sample on any
   channel makes the cycle missing for all of them.
-- Setup gives up after 20 tries in a row at one measurement, if cycles are too scarce to take it.
+- Setup gives up after 20 tries in a row at one measurement, if cycles are too scarce or too noisy to
+  take it. Too noisy is over a third of the heater's power in a round, reckoned at the chip's highest
+  voltage, or over 20 V in a sample (a `noise_amps` of 16) whatever the heater.
 - The totals start when setup ends, so they leave out the heater. The time is rounded to whole cycles.
 - Each clamp's energy is rounded to a watt-hour before any sums, and a half goes to the even one.
   Rounding, a clamp's error or an unmetered generator can make the remainder negative, and it's

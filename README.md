@@ -45,6 +45,9 @@ lost.
 - **The heater** is switched on nine times on each circuit (src/setup.stet). A phase *fits clearly* if
   the clamp shows 75% to 125% of the heater's power against it, and at most three quarters as much
   against any other (src/fit.stet).
+- **The noise** is measured from the same samples (src/noise.stet). Setup gives up if it could pass for
+  the heater. That takes a heater under about 80 W for each amp of `noise_amps`, or under up to 220 W if
+  most cycles are missing.
 - **The remainder** is what the main clamps saw and no assigned clamp did (src/totals.stet).
 
 ## A clamp that shifts the current
@@ -126,8 +129,9 @@ These are about runs that don't panic. That the sums stay within their ranges is
 ## What's only tested
 - Setup measures each circuit's rounds with the heater on that circuit, and finds every live phase.
 - A good clamp's rounds do fit, in every socket, phase and direction, and with appliances switching or
-  cycles missing. Loud noise isn't taken for the heater. Simulated loads are sine waves that switch on
-  whole seconds, which is kinder than a real house.
+  cycles missing. Simulated loads are sine waves that switch on whole seconds, which is kinder than a
+  real house.
+- Noise isn't taken for the heater or for a live phase, on any number of phases.
 - The table of shifts above, at each whole degree from -90 to 89.
 - Power is right to 2 W in 23 kVA, in any socket and at any power factor.
 - The totals are what the loads drew, to the nearest watt-hour, however the clamps went on.

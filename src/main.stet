@@ -60,6 +60,8 @@ fn main() -> u8 {
 
           stop(1, "can't set up the clamps: {cause}")
         }
+        setup.TooNoisy(_) =>
+          stop(1, "can't set up the clamps: there's too much noise. A stronger heater may help")
         totals.NoMainClamp(e) => stop(
           1,
           "no totals, as no main clamp was matched to {e.phase.label}. "

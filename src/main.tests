@@ -66,6 +66,7 @@ test "it says why it couldn't set up" with scenarios {
   (from, to, cause) = each(
     ("120", "400", "a signal is beyond the meter's range"),
     (`"hertz": 60`, `"faults": {"overrun": 1}`, "too many samples are being lost"),
+    (`1500`, `50, "noise_amps": 2`, "there's too much noise. A stronger heater may help"),
   )
 
   with_house(flat.replace(from, to), () => {

@@ -5,6 +5,7 @@ import ./chip { Phase, Socket, channel_count, phase_count }
 import ./driver
 import ./fit { Milliwatts, Response }
 import ./heater { Heater }
+import ./noise { Variance }
 import ./power { Pairing, Sums }
 import ./roles { Evidence, Finding }
 
@@ -13,11 +14,15 @@ import ./roles { Evidence, Finding }
 const window_cycles = 8
 const round_count = 9
 
-// A measurement is tried again if all of a window's cycles were missing.
+// A measurement is tried again if all of a window's cycles were missing, or if it was too noisy.
 const max_tries = 20
 
 // A voltage channel that reads less than this has no phase on it.
 const min_live_volts = 40
+const min_live_counts = min_live_volts * chip.counts_per_volt
+
+// The chip reads no voltage above this.
+const max_volts = 290
 
 const pairings = Phase.all.map(phase => Pairing.all_with(phase))
 
@@ -30,26 +35,26 @@ pub type Survey { pub readonly live_phases: List<Phase>, pub readonly findings: 
 // Too few cycles arrived whole to take a measurement.
 pub data TooLossy { has_clipped: Bool }
 
+// Noise could have passed for the heater, or for a live phase.
+pub data TooNoisy {}
+
 pub fn survey(circuit_count: Size, rating: heater.Watts) -> Survey {
-  idle = with_retries(() => read_window())
+  live_phases = with_retries(() => find_live_phases())
   var evidence = List<Evidence>()
   for socket in chip.first_socket..channel_count { evidence.push(Evidence { socket, trials: [] }) }
 
   for circuit in 0..circuit_count {
     var rounds = List<Round>()
-    for _ in 0..round_count { rounds.push(with_retries(() => run_round(circuit))) }
+    for _ in 0..round_count { rounds.push(with_retries(() => run_round(circuit, rating))) }
     for edit seen in evidence {
       seen.trials.push(rounds.map(round => round.response(seen.socket)))
     }
   }
 
-  Survey {
-    live_phases: Phase.all.filter(phase => idle.is_live(phase)),
-    findings: roles.assign(evidence, rating),
-  }
+  Survey { live_phases, findings: roles.assign(evidence, rating) }
 }
 
-fn with_retries<T>(measure: fn() -> T fails TooLossy) -> T {
+fn with_retries<T>(measure: fn() -> T fails TooLossy | TooNoisy) -> T {
   for _ in 1..max_tries {
     return measure() catch _ { continue }
   }
@@ -57,9 +62,16 @@ fn with_retries<T>(measure: fn() -> T fails TooLossy) -> T {
   measure()
 }
 
+// The noise has to be at most half of the lowest live voltage.
+fn find_live_phases() -> List<Phase> {
+  idle = read_window()
+  if 4 * idle.variance > min_live_counts * min_live_counts { fail TooNoisy {} }
+  Phase.all.filter(phase => idle.is_live(phase))
+}
+
 type Round { off: Window, on: Window }
 
-fn run_round(circuit: Size) -> Round {
+fn run_round(circuit: Size, rating: heater.Watts) -> Round {
   // The heater isn't left on, even if the measurement fails.
   claim after Heater.switch_on(_) returned _ { Heater.switch_off called }
 
@@ -71,7 +83,15 @@ fn run_round(circuit: Size) -> Round {
   }
 
   Heater.switch_off()
-  Round { off, on }
+  round = Round { off, on }
+  if round.is_too_noisy(rating) { fail TooNoisy {} }
+  round
+}
+
+// With noise as large as the heater, some empty socket often fits in most of its rounds. At a third
+// of the heater's power, that happens a few times in a million setups at worst.
+fn Round.is_too_noisy(self, rating: heater.Watts) -> Bool {
+  3 * (@off.power_variance() + @on.power_variance()).isqrt() > 1000 * rating
 }
 
 fn Round.response(self, socket: Socket) -> Response {
@@ -88,17 +108,20 @@ fn Round.response(self, socket: Socket) -> Response {
   response
 }
 
-// Every clamp's sums against each phase, over the cycles that arrived whole.
-type Window { sums: [Sums; phase_count], cycles: Int } where 1 <= cycles <= window_cycles
+// Every clamp's sums against each phase, over the cycles that arrived whole, and the noise in the
+// worst of them.
+type Window { sums: [Sums; phase_count], variance: Variance, cycles: Int }
+  where 1 <= cycles <= window_cycles
 
 fn read_window() -> Window {
-  var sums = [Sums {}; phase_count]
+  var sums = [Sums {}; phase_count], variance: Variance = 0
   tally = driver.capture(window_cycles, cycle => {
     for phase in 0..phase_count { sums[phase].add(cycle, pairings[phase]) }
+    variance = max(variance, noise.variance_in(cycle))
   })
 
   if tally.measured == 0 { fail TooLossy { has_clipped: tally.has_clipped } }
-  Window { sums, cycles: tally.measured }
+  Window { sums, variance, cycles: tally.measured }
 }
 
 fn Window.milliwatts(self, socket: Socket, phase: Phase) -> Milliwatts {
@@ -115,10 +138,15 @@ spec fn mean_milliwatts(window: Window, socket: Socket, phase: Int) -> Int {
   1000 * window.sums[phase].by_channel[socket] / (power.units_per_watt_cycle * window.cycles)
 }
 
+// The mean square of the noise in a clamp's milliwatts, at the highest voltage.
+fn Window.power_variance(self) -> Int {
+  milliwatts_per_count = 1000 * max_volts / chip.counts_per_amp
+  @variance * milliwatts_per_count * milliwatts_per_count / (chip.scans_per_cycle * @cycles)
+}
+
 fn Window.is_live(self, phase: Phase) -> Bool {
   squares = @sums[Int(phase)].by_channel[Int(phase)]
-  counts = min_live_volts * chip.counts_per_volt
-  squares >= counts * counts * chip.scans_per_cycle * @cycles
+  squares >= min_live_counts * min_live_counts * chip.scans_per_cycle * @cycles
 }
 
 // Rounding to milliwatts favors neither direction.

@@ -149,9 +149,20 @@ test "it works with most cycles missing, and gives up if all are" {
 
 test "noise that's as large as the heater isn't taken for it" {
   home = House { ..workshop(), heater_watts: 50, noise_amps: 2.0, seed: each(0..12) }
-  for finding in survey_of(home).findings {
-    expect finding.role is :unassigned(_) or finding == Finding { socket: 23, role: on_shop }
-  }
+  expect survey_of(home) fails TooNoisy {}
+}
+
+// At 290 V, each amp of noise puts 26 W in a round.
+test "it gives up where the noise passes a third of the heater's power, and not before" {
+  home = House { ..workshop(), noise_amps: each(0.5, 2.0, 10.0), seed: each(0..4) }
+  heater_watts = (F64(26 * 3) * home.noise_amps).to_int_clamped(1, 1000)
+  expect survey_of(House { ..home, heater_watts: heater_watts * 9 / 10 }) fails TooNoisy {}
+  expect survey_of(House { ..home, heater_watts: heater_watts * 11 / 10 }) succeeds
+}
+
+test "a strong heater is found through loud noise, with most cycles missing" {
+  faults = Faults { flipped_bit: 0.7 }
+  expect only_role(House { ..workshop(), noise_amps: 2.0, faults, seed: each(0..10) }) == on_shop
 }
 
 test "on one phase, noise doesn't give a wire to an empty socket" {
@@ -164,16 +175,12 @@ test "on one phase, noise doesn't give a wire to an empty socket" {
     seed: each(3, 203),
   }
 
-  findings = survey_of(home).findings catch _ { [] }
-  assigned = findings.filter(finding => finding.role is :assigned(_, _))
-  labels = assigned.map(finding => chip.socket_label(finding.socket))
-  expect labels.filter(label => label != "M3" and label != "C18") == []
+  expect survey_of(home) fails TooNoisy {}
 }
 
 test "noise doesn't make a phase live that the house hasn't got" {
   home = House { ..workshop(), supply: one_phase, heater_watts: 20_000, noise_amps: 35.0 }
-  live_phases = survey_of(home).live_phases catch _ { [] }
-  expect live_phases.filter(phase => phase != :l1) == []
+  expect survey_of(home) fails TooNoisy {}
 }
 
 type PhaseCount = Int where 1 <= it <= phase_count
