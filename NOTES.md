@@ -5,11 +5,22 @@
   a phase has one circuit, the heater can't tell its main clamp from that circuit's. So the meter has
   three sockets that take only main clamps. Their order and direction are worked out like the rest.
 - **Should a split-phase supply work?** Its two legs are exact opposites, so a forward clamp on one
-  reads like a backward clamp on the other. Neither fits clearly better, so none is assigned.
+  reads like a backward clamp on the other. Neither fits clearly better, so none is assigned, and there
+  are no totals. The energy would be the same either way, so it could be metered with the phase left open.
 - **Should one phase be as strict as three about a clamp that shifts the current?** With no other phase
   to compare with, a shift of 41 degrees passes, where three phases stop at 16, and a motor's energy can
   then read far too low (README.md has the figures). The spec only asks that the phase fits best, so the
   clamp is assigned. Refusing it would take a measurement of the heater's angle.
+- **Should a circuit's clamp have to agree with the main clamps about its phase?** On three phases, a
+  forward clamp on L1 that shifts the current by 44 to 76 degrees is printed as "L3 backward", though the
+  L1 main clamp saw the same heater. L3 does fit it best, and its energy is as near as with a shift of 16
+  degrees, so it's assigned. Refusing it would drop the wrong label, but that circuit's figure too.
+- **Should a clamp that reads low or high be corrected, or flagged?** A main clamp with a gain of 0.76 is
+  assigned, and 1 kWh is totaled as 0.760 with no warning. The heater shows the error, but correcting it
+  would trust the heater's label over the clamp.
+- **Of two clamps on one wire, should the better one be used?** The one in the lower socket is, which is an
+  exception to rule 2: with gains of 0.8 and 1, the wire reads 0.800 or 1.000 kWh as they're swapped.
+  The alternative is the one that's nearer to the heater's power.
 
 ## Rules that must always hold
 1. A clamp is assigned a phase only when one fits clearly better than the others.

@@ -67,7 +67,9 @@ becomes 20 at a gain of 0.8, and 51 at 1.2.
 
 **The shift isn't corrected,** so an assigned clamp can still misread a motor badly. A load that lags by
 45 degrees reads as 69% of its energy through a clamp that adds 16 more, and as 12% through one that
-adds 40. For a circuit's clamp, the difference shows in the remainder.
+adds 40. Nor is the `gain`: a clamp that reads a quarter low or high is assigned, and its figure is out by
+as much. For a circuit's clamp, the difference shows in the remainder. For a main clamp, the main total
+itself is wrong, with no warning.
 
 ## The house file
 See houses/family.json. The meter is only told the circuits' names and the heater's rating, and the
@@ -124,6 +126,9 @@ join up is only tested.
 **Memory.** The compiler checks that the metering loop never allocates, in the driver, the accumulators or
 the simulated chip.
 
+All of this takes a clamp's phase and direction to be the ones that fitted. That they're the true ones is
+only tested, and a large shift makes them wrong, as the table above shows.
+
 These are about runs that don't panic. That the sums stay within their ranges is checked at run time.
 
 ## What's only tested
@@ -134,9 +139,12 @@ These are about runs that don't panic. That the sums stay within their ranges is
 - Noise isn't taken for the heater or for a live phase, on any number of phases.
 - The table of shifts above, at each whole degree from -90 to 89.
 - Power is right to 2 W in 23 kVA, in any socket and at any power factor.
-- The totals are what the loads drew, to the nearest watt-hour, however the clamps went on.
+- Over a few seconds, the totals are what the loads drew, to the nearest watt-hour, whichever sockets and
+  directions good clamps have. In a long run the error adds up: 240 kWh can read 6 Wh low.
+- The time after `--for` is turned into the right number of cycles.
 - No cycle that arrived whole is counted as missing, and none is counted twice.
-- Each figure is printed beside its own circuit's name, and the printed figures add up.
+- Each clamp is printed with the phase and direction that were found. Each figure is printed beside its
+  own circuit's name, and the printed figures add up.
 
 test/run.sh runs the built program with every socket in use. test/memory.sh checks that its peak memory
 is no more for six hours than for a minute, to within 512 KB. slow/week.sh runs both for a week.
