@@ -17,6 +17,18 @@ fn refusal(exit_code: u8, message: Str) -> CommandResult {
   CommandResult { exit_code, stderr: "clampmeter: {message}\n" }
 }
 
+fn expect_run(source: Str, expected: CommandResult) {
+  with_house(source, () => { expect run_command("house") == expected })
+}
+
+fn no_main_clamp(phase: Str) -> CommandResult {
+  refusal(
+    1,
+    "no totals, as no main clamp was matched to {phase}. "
+      + "Check that clamp, and that a circuit on that phase is listed",
+  )
+}
+
 test "a whole run" with scenarios {
   stdout = """
     Clamp  Phase  Direction  Measures
@@ -91,4 +103,57 @@ test "a damaged file is refused, or else can be simulated" (position: u16, byte:
     tally = driver.capture(2, _ => {})
     expect tally.measured == 2 or tally.has_clipped
   }
+}
+
+test "a main clamp that shifts the current leaves no totals" with scenarios {
+  source = """
+    \{"heater_watts": 2000, "supply": [\{}],
+     "circuits": [
+       \{"name": "Pump", "phase": "L1", "loads": [\{"watts": 1000, "lag_degrees": 45}]}],
+     "clamps": [
+       \{"socket": "M1", "on": "L1", "lag_degrees": 40},
+       \{"socket": "C1", "on": "Pump"}]}
+    """
+  stdout = """
+    Clamp  Phase  Direction  Measures
+    M1     -      -          (unassigned: shifts the current too much)
+    C1     L1     forward    Pump
+    Empty or no response: M2 M3 C2 C3 C4 C5 C6 C7 C8 C9 C10 C11 C12 C13 C14 C15 C16 C17 C18
+
+    """
+  expect_run(source, CommandResult { ..no_main_clamp("L1"), stdout })
+}
+
+test "a circuit's clamp may shift the current by 16 degrees, and not by 17" with scenarios {
+  source = """
+    \{"heater_watts": 2000, "supply": [\{}],
+     "circuits": [
+       \{"name": "Pump", "phase": "L1", "loads": [\{"watts": 1000, "lag_degrees": 45}]},
+       \{"name": "Oven", "phase": "L1", "loads": [\{"watts": 1000}]},
+       \{"name": "Lights", "phase": "L1", "loads": [\{"watts": 200}]}],
+     "clamps": [
+       \{"socket": "M1", "on": "L1"},
+       \{"socket": "C1", "on": "Pump", "lag_degrees": 40},
+       \{"socket": "C2", "on": "Oven", "lag_degrees": 16, "backward": true},
+       \{"socket": "C18", "on": "Lights", "lag_degrees": -17}]}
+    """
+  stdout = """
+    Clamp  Phase  Direction  Measures
+    M1     L1     forward    (main)
+    C1     -      -          (unassigned: shifts the current too much)
+    C2     L1     backward   Oven
+    C18    -      -          (unassigned: shifts the current too much)
+    Empty or no response: M2 M3 C3 C4 C5 C6 C7 C8 C9 C10 C11 C12 C13 C14 C15 C16 C17
+
+    Circuit                 kWh  Share
+    Oven                  0.961    44%
+    Pump                      -      -  (no clamp assigned, so it's in the remainder)
+    Lights                    -      -  (no clamp assigned, so it's in the remainder)
+    Unassigned remainder  1.239    56%
+    Main total            2.200   100%
+
+    Cycles: 180,000 measured, 0 missing
+
+    """
+  expect_run(source, CommandResult { stdout })
 }
