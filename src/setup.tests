@@ -219,3 +219,35 @@ test "at any noise, setup gives up or says only what's true" (
     expect found.live_phases == Phase.all[..size]
   }
 }
+
+type Degrees = Int where -180 <= it < 180
+type GainPercent = Int where 70 <= it <= 130
+
+// The phases can have any voltages and angles, so no other phase need be near enough to show up a
+// shift.
+test "on any supply, an assigned clamp is within 16.5 degrees of the phase that it's given" (
+  size: PhaseCount,
+  lines: [(Volts, Degrees); phase_count],
+  gain: GainPercent,
+  shift: Degrees,
+  is_main: Bool,
+  backward: Bool,
+) {
+  supply = lines[..size].map(((volts, lag)) => Line { volts: F64(volts), lag_degrees: F64(lag) })
+  for lag in shift - 180..shift + 180 by 15 {
+    clamp = Clamp {
+      socket: if is_main { "M2" } else { "C18" },
+      on: if is_main { "L1" } else { "Shop" },
+      backward,
+      gain: F64(gain) / 100.0,
+      lag_degrees: F64(lag),
+    }
+
+    for finding in survey_of(House { ..workshop(clamp), supply }).findings {
+      :assigned(_, found) = finding.role else continue
+      turn = if found.is_backward == backward { 0 } else { 180 }
+      apart = (lines[0].1 + lag + turn - lines[Int(found.phase)].1).floor_mod(360)
+      expect min(apart, 360 - apart) <= 16
+    }
+  }
+}
