@@ -8,6 +8,7 @@ part proofs/fit
 
 import ./chip { Phase, phase_count }
 import ./heater
+import ./median
 
 // This is far more than two 16-bit samples can stand for.
 pub type Milliwatts = Int where -(1 << 40) <= it <= 1 << 40
@@ -56,37 +57,18 @@ pub fn judge_trial(trial: [Response], rating: heater.Watts) -> Fit {
 fn typical_round(trial: [Response]) -> Response {
   require trial.size > 0
 
-  [median(trial, :l1), median(trial, :l2), median(trial, :l3)]
+  [typical_rise(trial, :l1), typical_rise(trial, :l2), typical_rise(trial, :l3)]
 }
 
-// Of two middle values it takes the mean, since the higher one would favor one direction.
-fn median(trial: [Response], phase: Phase) -> Milliwatts {
+fn typical_rise(trial: [Response], phase: Phase) -> Milliwatts {
   require trial.size > 0
   claim follows_majority(result, trial, Int(phase))
 
-  lower = ranked(trial, phase, (trial.size - 1) / 2)
-  upper = ranked(trial, phase, trial.size / 2)
-
-  // Both follow the majority, so their mean does too.
-  proof {
-    middle_follows_majority(lower, trial, Int(phase))
-    middle_follows_majority(upper, trial, Int(phase))
-  }
-
-  (lower + upper) / 2
+  median.of(rises_on(trial, phase))
 }
 
-// The rises against a phase are ranked from 0, which is the lowest.
-fn ranked(trial: [Response], phase: Phase, rank: Size) -> Milliwatts {
-  require rank < trial.size
-  claim count_at_most(trial, Int(phase), result) > rank
-  claim count_at_least(trial, Int(phase), result) >= trial.size - rank
-
-  rises: List<Milliwatts> = trial.map(response => response[Int(phase)])
-  spec unsorted = rises
-  sorted = rises.sorted()
-  proof counts_around_rank(unsorted, sorted, rank)
-  sorted[rank]
+fn rises_on(trial: [Response], phase: Phase) -> List<Int> {
+  trial.map(response => Int(response[Int(phase)]))
 }
 
 pub fn judge(response: Response, rating: heater.Watts) -> Fit {

@@ -23,26 +23,6 @@ spec fn follows_majority(value: Int, trial: [Response], phase: Int) -> Bool {
   }
 }
 
-proof fn counts_around_rank(rises: [Milliwatts], sorted: [Milliwatts], rank: Int) {
-  require 0 <= rank < sorted.size, is_permutation(sorted, rises)
-  require every j in 0..sorted.size {
-    every i in 0..j { sorted[i] <= sorted[j] }
-  }
-
-  claim rises.count(rise => rise <= sorted[rank]) > rank
-  claim rises.count(rise => rise >= sorted[rank]) >= sorted.size - rank
-
-  prove sorted[..rank + 1].count(rise => rise <= sorted[rank]) == rank + 1
-}
-
-// Half of the rounds and a majority of them have one in common.
-proof fn middle_follows_majority(value: Int, trial: [Response], phase: Int) {
-  require 0 <= phase < 3
-  require 2 * count_at_most(trial, phase, value) >= trial.size
-  require 2 * count_at_least(trial, phase, value) >= trial.size
-  claim follows_majority(value, trial, phase)
-}
-
 proof fn stays_between(typical: Response, trial: [Response], phase: Int, low: Int, high: Int) {
   require 0 <= phase < 3, follows_majority(typical[phase], trial, phase)
   require -(1 << 40) <= low <= high <= 1 << 40
@@ -79,29 +59,11 @@ proof fn typical_round_is_like_most(typical: Response, trial: [Response], rating
   }
 }
 
-proof fn turning_reverses_the_ranks(trial: Trial, turned: Trial, phase: Phase, rank: Size) {
-  require is_turned(trial, turned), rank < trial.size
-  claim ranked(turned, phase, trial.size - 1 - rank) == -ranked(trial, phase, rank)
-
-  at = Int(phase)
-  value = ranked(trial, phase, rank)
-  mirror = ranked(turned, phase, trial.size - 1 - rank)
-  turning_swaps_the_counts(trial, turned, at, mirror)
-  counts_overlap(trial, response => response[at] <= value, response => response[at] >= -mirror)
-}
-
-proof fn turning_swaps_the_counts(trial: [Response], turned: [Response], phase: Int, limit: Int) {
-  require is_turned(trial, turned), 0 <= phase < 3
-  claim count_at_most(turned, phase, limit) == count_at_least(trial, phase, -limit)
-  claim count_at_least(turned, phase, limit) == count_at_most(trial, phase, -limit)
-}
-
 proof fn turning_negates_the_median(trial: Trial, turned: Trial, phase: Phase) {
   require is_turned(trial, turned), trial.size > 0
-  claim median(turned, phase) == -median(trial, phase)
+  claim typical_rise(turned, phase) == -typical_rise(trial, phase)
 
-  turning_reverses_the_ranks(trial, turned, phase, (trial.size - 1) / 2)
-  turning_reverses_the_ranks(trial, turned, phase, trial.size / 2)  // The two middle values swap.
+  median.negating_negates_the_median(rises_on(trial, phase), rises_on(turned, phase))
 }
 
 proof fn turning_keeps_a_rounds_verdict(
