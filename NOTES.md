@@ -1,16 +1,9 @@
 # Notes
 
 ## Open questions
-- **Which clamps are the mains?** The spec has a main total, but doesn't say where it comes from. If
-  a phase has one circuit, the heater can't tell its main clamp from that circuit's. So the meter has
-  three sockets that take only main clamps. Their order and direction are worked out like the rest.
 - **Should a split-phase supply work?** Its two legs are exact opposites, so a forward clamp on one
   reads like a backward clamp on the other. Neither fits clearly better, so none is assigned, and there
   are no totals. The energy would be the same either way, so it could be metered with the phase left open.
-- **Should one phase be as strict as three about a clamp that shifts the current?** With no other phase
-  to compare with, a shift of 41 degrees passes, where three phases stop at 16, and a motor's energy can
-  then read far too low (README.md has the figures). The spec only asks that the phase fits best, so the
-  clamp is assigned. Refusing it would take a measurement of the heater's angle.
 - **Should a circuit's clamp have to agree with the main clamps about its phase?** On three phases, a
   forward clamp on L1 that shifts the current by 44 to 76 degrees is printed as "L3 backward", though the
   L1 main clamp saw the same heater. L3 does fit it best, and its energy is as near as with a shift of 16
@@ -30,13 +23,17 @@
 5. A cycle with a lost sample is counted as missing, and adds nothing to any total.
 6. A clamp isn't misread because the chip gets to it later than to the voltage.
 7. Only integer accumulators are kept between cycles, so a long run takes no more memory.
+8. A clamp is never assigned if the heater showed it to shift the current too much.
 
 ## Other rules
+- The main clamps have their own three sockets. Their order and direction are worked out like the rest.
 - If a phase has voltage but no main clamp is matched to it, there are no totals, since the main
   total would be short. So every phase needs at least one circuit listed, with or without a clamp.
 - A clamp that shows under a quarter of the heater's power didn't respond.
 - A circuit's clamp has to respond on that circuit alone. A main clamp has to fit clearly on most of
   the circuits where it responds, and those fits have to agree.
+- A clamp's shift is the median over a circuit's rounds, and for a main clamp, the median of those over
+  the circuits where it fits clearly. Of two middle shifts, the mean of their tangents is taken.
 - Of two clamps on one wire, the one in the lower socket is used.
 - A sample that's beyond the chip's range (about 231 A or 289 V) counts as lost. A lost sample on any
   channel makes the cycle missing for all of them.

@@ -51,23 +51,23 @@ lost.
 - **The remainder** is what the main clamps saw and no assigned clamp did (src/totals.stet).
 
 ## A clamp that shifts the current
-A clamp that isn't quite shut shifts the current's angle. How much of that a clear fit allows depends on
-the supply. On one phase there's no other to compare with, so only the 75% limits it.
+A clamp that isn't quite shut shifts the current's angle. Setup measures that from the heater's reactive
+power (src/accuracy.stet). On any supply, it refuses a clamp that's more than 16.5 degrees from the phase
+and direction that fitted.
 
-| Supply | Assigned its own phase, up to | Taken for a clamp on another phase, from |
+| Supply | Assigned its own phase, up to | Fits another phase, from |
 |-|-|-|
 | Three phases | 16 degrees either way | 44 degrees either way |
-| Two phases, 120 degrees apart | 41 degrees toward the other, and 16 away from it | 79 toward it, and 44 away |
-| One phase | 41 degrees either way | - |
+| Two phases, 120 degrees apart | 16 degrees either way | 44 degrees away from the other, and over 90 toward it |
+| One phase | 16 degrees either way | - |
 | Split phase | Never assigned | - |
 
 Those are whole degrees, for equal voltages and a `gain` of 1. On three phases, the 16 becomes 7 if the
-clamp's phase is 10% low and the others 10% high, and 25 the other way round. On one phase, the 41
-becomes 20 at a gain of 0.8, and 51 at 1.2.
+clamp's phase is 10% low and the others 10% high, since it then stops fitting clearly.
 
-**The shift isn't corrected,** so an assigned clamp can still misread a motor badly. A load that lags by
-45 degrees reads as 69% of its energy through a clamp that adds 16 more, and as 12% through one that
-adds 40. Nor is the `gain`: a clamp that reads a quarter low or high is assigned, and its figure is out by
+**A smaller shift isn't corrected,** so an assigned clamp can still misread a motor. A load that lags by
+45 degrees reads as 69% of its energy through a clamp that adds 16 more.
+Nor is the `gain`: a clamp that reads a quarter low or high is assigned, and its figure is out by
 as much. For a circuit's clamp, the difference shows in the remainder. For a main clamp, the main total
 itself is wrong, with no warning.
 

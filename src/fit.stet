@@ -16,8 +16,9 @@ pub type Milliwatts = Int where -(1 << 40) <= it <= 1 << 40
 // How much a clamp's power rose when the heater came on, measured against each phase.
 pub type Response = [Milliwatts; phase_count]
 
-// A clamp's responses on one circuit, one for each time that the heater came on there.
-pub type Trial = List<Response>
+// A clamp's responses on one circuit, one for each time that the heater came on there. The real
+// power decides what fits. The heater has no reactive power, so any of that is the clamp's own.
+pub data Trial { real: List<Response>, reactive: List<Response> } where real.size == reactive.size
 
 pub data Match { phase: Phase, is_backward: Bool }
 
@@ -163,7 +164,11 @@ pub proof fn turning_keeps_the_phase(response: Response, rating: heater.Watts) {
 }
 
 // The same goes for a whole trial, and any other verdict stays just as it was.
-pub proof fn turning_keeps_the_verdict(trial: Trial, turned: Trial, rating: heater.Watts) {
+pub proof fn turning_keeps_the_verdict(
+  trial: List<Response>,
+  turned: List<Response>,
+  rating: heater.Watts,
+) {
   require is_turned(trial, turned)
   claim judge_trial(turned, rating) == opposite_fit(judge_trial(trial, rating))
 

@@ -99,6 +99,18 @@ fn to_weight(numerator: Int) -> Int {
   (numerator * unit_weight + denominator / 2).floor_div(denominator)
 }
 
+// The same cycle, with this phase's voltage a quarter of a cycle late. Sums against that voltage
+// give reactive power, which is positive for a current that lags.
+pub fn with_late_voltage(cycle: Cycle, phase: Phase) -> Cycle {
+  var late = cycle
+  for scan in 0..scans_per_cycle {
+    later = (scan + scans_per_cycle / 4) % scans_per_cycle
+    late[later].samples[Int(phase)] = cycle[scan].samples[Int(phase)]
+  }
+
+  late
+}
+
 // For each channel, the sum of voltage times current over the cycles so far. This is all that's
 // kept of their samples.
 pub data Sums { by_channel: [i128; channel_count] = [0; channel_count] }

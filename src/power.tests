@@ -34,6 +34,17 @@ test "23 kVA reads right to 2 W, in any socket, on any phase and at any power fa
   }
 }
 
+test "so does its reactive power, against a voltage that's a quarter of a cycle late" {
+  phase = each(Phase.all)
+  for lag in -180..180 by 15 {
+    sums = cycle_sums(with_late_voltage(sine_cycle(phase, lag), phase), Pairing.all_with(phase))
+    for socket in chip.first_socket..channel_count {
+      watts = F64(sums[socket]) / F64(units_per_watt_cycle)
+      expect (watts - 23_000.0 * F64(lag).to_radians().sin()).abs() < 2.0
+    }
+  }
+}
+
 // Lagrange's formula as a textbook gives it, in floats, and one channel at a time.
 fn plain_sum(cycle: Cycle, socket: Socket, phase: Phase) -> F64 {
   moment = F64(socket - Int(phase)) / 24.0

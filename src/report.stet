@@ -40,6 +40,7 @@ fn explain(reason: Reason) -> Text {
     :unsteady => "its response varied too much"
     :several_circuits => "responded on more than one circuit"
     :inconsistent => "its phase or direction differed between circuits"
+    :shifted => "shifts the current too much"
     :same_wire_as(socket) => "on the same wire as {chip.socket_label(socket)}"
   }
 }

@@ -3,6 +3,7 @@ must only panic explicitly
 
 part proofs/roles
 
+import ./accuracy
 import ./chip { Phase, Socket }
 import ./fit { Fit, Match, Trial }
 import ./heater
@@ -21,6 +22,7 @@ pub type Reason =
   | unsteady
   | several_circuits
   | inconsistent
+  | shifted
   | same_wire_as(Socket)
 
 pub fn assign(evidence: [Evidence], rating: heater.Watts) -> List<Finding> {
@@ -63,18 +65,23 @@ pub fn assign(evidence: [Evidence], rating: heater.Watts) -> List<Finding> {
 spec fn is_supported(finding: Finding, seen: Evidence, rating: Int) -> Bool {
   finding.socket == seen.socket and match finding.role {
     :assigned(:circuit(circuit), found) => circuit < seen.trials.size
-      and fit.mostly_fits(seen.trials[circuit], rating, found)
+      and fit.mostly_fits(seen.trials[circuit].real, rating, found)
       and every other, trial in seen.trials {
-        other == circuit or not fit.mostly_responds(trial, rating)
+        other == circuit or not fit.mostly_responds(trial.real, rating)
       }
     :assigned(:main(phase), found) => phase == found.phase
-      and any trial in seen.trials { fit.mostly_fits(trial, rating, found) }
+      and any trial in seen.trials { fit.mostly_fits(trial.real, rating, found) }
     :unassigned(_) => true
   }
 }
 
 // Whether the clamp is on this wire, with this phase and direction, going by its own trials.
 spec fn earns(seen: Evidence, rating: heater.Watts, wire: Wire, found: Match) -> Bool {
+  clear = accuracy.clear_trials(seen.trials, rating)
+  fits_wire(seen, rating, wire, found) and clear.size > 0 and not accuracy.shifts_too_much(clear)
+}
+
+spec fn fits_wire(seen: Evidence, rating: heater.Watts, wire: Wire, found: Match) -> Bool {
   fits = verdicts(seen.trials, rating)
   match wire {
     :main(phase) => chip.is_main(seen.socket) and phase == found.phase and fits_main(fits, found)
@@ -137,14 +144,17 @@ fn role_of(seen: Evidence, rating: heater.Watts) -> Role {
   }
 
   fits = verdicts(seen.trials, rating)
-  if chip.is_main(seen.socket) { main_role(fits) } else { circuit_role(fits) }
+  role = if chip.is_main(seen.socket) { main_role(fits) } else { circuit_role(fits) }
+  if role is :unassigned(_) { return role }
+  clear = accuracy.clear_trials(seen.trials, rating)
+  if accuracy.shifts_too_much(clear) { :unassigned(:shifted) } else { role }
 }
 
 fn verdicts(trials: [Trial], rating: heater.Watts) -> List<Fit> {
   claim result.size == trials.size
-  claim every i, trial in trials { result[i] == fit.judge_trial(trial, rating) }
+  claim every i, trial in trials { result[i] == fit.judge_trial(trial.real, rating) }
 
-  trials.map(trial => fit.judge_trial(trial, rating))
+  trials.map(trial => fit.judge_trial(trial.real, rating))
 }
 
 // A circuit's clamp has to see the heater on that circuit alone.

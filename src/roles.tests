@@ -6,13 +6,16 @@ const on_l1: Response = [1000, -500, -500]
 const backward_on_l1: Response = [-1000, 500, 500]
 const on_l2: Response = [-500, 1000, -500]
 const between: Response = [866, -866, 0]
+const shifted: Response = [300, 0, 0]  // As reactive power, this is 16.7 degrees on L1.
 const weak: Response = [500, -250, -250]
 
 const l1 = Match { phase: :l1, is_backward: false }
 
 // Each circuit's response is the same in every round.
-fn steady(socket: Socket, responses: [Response]) -> Evidence {
-  Evidence { socket, trials: responses.map(response => List.filled(3, response)) }
+fn steady(socket: Socket, responses: [Response], reactive: Response = nothing) -> Evidence {
+  trials =
+    responses.map(real => Trial { real: List.filled(3, real), reactive: List.filled(3, reactive) })
+  Evidence { socket, trials }
 }
 
 fn main_clamp(responses: [Response]) -> Role { role_of(steady(5, responses), 1) }
@@ -43,4 +46,11 @@ test "of two clamps on one wire, the first is used" {
     :assigned(:circuit(0), l1),
     :unassigned(:same_wire_as(6)),
   ]
+}
+
+test "a shift is the reason only if a clamp fits, and it then takes no wire from another" {
+  socket = each(3, 6)
+  expect role_of(steady(socket, [weak], shifted), 1) == :unassigned(:wrong_size(50))
+  findings = assign([steady(socket, [on_l1], shifted), steady(socket + 1, [on_l1])], 1)
+  expect findings[0].role == :unassigned(:shifted) and findings[1].role is :assigned(_, _)
 }

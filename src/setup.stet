@@ -3,7 +3,7 @@ must only panic explicitly
 
 import ./chip { Phase, Socket, channel_count, phase_count }
 import ./driver
-import ./fit { Milliwatts, Response }
+import ./fit { Milliwatts, Response, Trial }
 import ./heater { Heater }
 import ./noise { Variance }
 import ./power { Pairing, Sums }
@@ -47,7 +47,10 @@ pub fn survey(circuit_count: Size, rating: heater.Watts) -> Survey {
     var rounds = List<Round>()
     for _ in 0..round_count { rounds.push(with_retries(() => run_round(circuit, rating))) }
     for edit seen in evidence {
-      seen.trials.push(rounds.map(round => round.response(seen.socket)))
+      seen.trials.push(Trial {
+        real: rounds.map(round => round.response(seen.socket, :real)),
+        reactive: rounds.map(round => round.response(seen.socket, :reactive)),
+      })
     }
   }
 
@@ -94,48 +97,63 @@ fn Round.is_too_noisy(self, rating: heater.Watts) -> Bool {
   3 * (@off.power_variance() + @on.power_variance()).isqrt() > 1000 * rating
 }
 
-fn Round.response(self, socket: Socket) -> Response {
+fn Round.response(self, socket: Socket, kind: PowerKind) -> Response {
   claim every phase in 0..phase_count {
-    result[phase] == mean_milliwatts(@on, socket, phase) - mean_milliwatts(@off, socket, phase)
+    result[phase]
+      == mean_milliwatts(@on, socket, kind, phase) - mean_milliwatts(@off, socket, kind, phase)
   }
 
   var response: Response = [0; phase_count]
   for phase in Phase.all {
-    rise = @on.milliwatts(socket, phase) - @off.milliwatts(socket, phase)
+    rise = @on.milliwatts(socket, kind, phase) - @off.milliwatts(socket, kind, phase)
     response[Int(phase)] = Milliwatts.of(rise) else panic("samples have only 16 bits")
   }
 
   response
 }
 
-// Every clamp's sums against each phase, over the cycles that arrived whole, and the noise in the
-// worst of them.
-type Window { sums: [Sums; phase_count], variance: Variance, cycles: Int }
+type PowerKind = real | reactive
+
+// Every clamp's sums of each kind against each phase, over the cycles that arrived whole, and the
+// noise in the worst of them.
+type Window { sums: [[Sums; phase_count]; 2], variance: Variance, cycles: Int }
   where 1 <= cycles <= window_cycles
 
 fn read_window() -> Window {
-  var sums = [Sums {}; phase_count], variance: Variance = 0
+  var real = [Sums {}; phase_count], reactive = [Sums {}; phase_count], variance: Variance = 0
   tally = driver.capture(window_cycles, cycle => {
-    for phase in 0..phase_count { sums[phase].add(cycle, pairings[phase]) }
+    for phase in Phase.all {
+      at = Int(phase)
+      real[at].add(cycle, pairings[at])
+      reactive[at].add(power.with_late_voltage(cycle, phase), pairings[at])
+    }
+
     variance = max(variance, noise.variance_in(cycle))
   })
 
   if tally.measured == 0 { fail TooLossy { has_clipped: tally.has_clipped } }
-  Window { sums, variance, cycles: tally.measured }
+  Window { sums: [real, reactive], variance, cycles: tally.measured }
 }
 
-fn Window.milliwatts(self, socket: Socket, phase: Phase) -> Milliwatts {
-  claim result == mean_milliwatts(self, socket, Int(phase))
+fn Window.sum(self, channel: Int, kind: PowerKind, phase: Phase) -> i128 {
+  require 0 <= channel < channel_count
 
-  sum = @sums[Int(phase)].by_channel[socket]
+  @sums[Int(kind)][Int(phase)].by_channel[channel]
+}
+
+fn Window.milliwatts(self, socket: Socket, kind: PowerKind, phase: Phase) -> Milliwatts {
+  claim result == mean_milliwatts(self, socket, kind, Int(phase))
+
+  sum = @sum(socket, kind, phase)
   units_per_milliwatt = power.units_per_watt_cycle / 1000 * @cycles
   Milliwatts.of(sum / units_per_milliwatt) else panic("samples have only 16 bits")
 }
 
-spec fn mean_milliwatts(window: Window, socket: Socket, phase: Int) -> Int {
+spec fn mean_milliwatts(window: Window, socket: Socket, kind: PowerKind, phase: Int) -> Int {
   require 0 <= phase < phase_count
 
-  1000 * window.sums[phase].by_channel[socket] / (power.units_per_watt_cycle * window.cycles)
+  sum = window.sums[Int(kind)][phase].by_channel[socket]
+  1000 * sum / (power.units_per_watt_cycle * window.cycles)
 }
 
 // The mean square of the noise in a clamp's milliwatts, at the highest voltage.
@@ -145,30 +163,37 @@ fn Window.power_variance(self) -> Int {
 }
 
 fn Window.is_live(self, phase: Phase) -> Bool {
-  squares = @sums[Int(phase)].by_channel[Int(phase)]
+  squares = @sum(Int(phase), :real, phase)
   squares >= min_live_counts * min_live_counts * chip.scans_per_cycle * @cycles
 }
 
 // Rounding to milliwatts favors neither direction.
-pub proof fn turning_negates_the_response(round: Round, turned: Round, socket: Socket) {
-  require is_turned(round.off, turned.off, socket), is_turned(round.on, turned.on, socket)
-  claim if round.response(socket) returns was and turned.response(socket) returns now {
+pub proof fn turning_negates_the_response(
+  round: Round,
+  turned: Round,
+  socket: Socket,
+  kind: PowerKind,
+) {
+  require is_turned(round.off, turned.off, socket, kind),
+    is_turned(round.on, turned.on, socket, kind)
+  claim if round.response(socket, kind) returns was and turned.response(socket, kind) returns now {
     fit.is_negated(was, now)
   }
 
-  turning_negates_the_mean(round.off, turned.off, socket)
-  turning_negates_the_mean(round.on, turned.on, socket)  // The response is on less off.
+  turning_negates_the_mean(round.off, turned.off, socket, kind)
+  turning_negates_the_mean(round.on, turned.on, socket, kind)  // The response is on less off.
 }
 
-proof fn turning_negates_the_mean(window: Window, turned: Window, socket: Socket) {
-  require is_turned(window, turned, socket)
+proof fn turning_negates_the_mean(window: Window, turned: Window, socket: Socket, kind: PowerKind) {
+  require is_turned(window, turned, socket, kind)
   claim every phase in 0..phase_count {
-    mean_milliwatts(turned, socket, phase) == -mean_milliwatts(window, socket, phase)
+    mean_milliwatts(turned, socket, kind, phase) == -mean_milliwatts(window, socket, kind, phase)
   }
 }
 
-spec fn is_turned(window: Window, turned: Window, socket: Socket) -> Bool {
+spec fn is_turned(window: Window, turned: Window, socket: Socket, kind: PowerKind) -> Bool {
   turned.cycles == window.cycles and every phase in 0..phase_count {
-    turned.sums[phase].by_channel[socket] == -window.sums[phase].by_channel[socket]
+    turned.sums[Int(kind)][phase].by_channel[socket]
+      == -window.sums[Int(kind)][phase].by_channel[socket]
   }
 }

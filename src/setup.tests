@@ -103,20 +103,25 @@ test "the shifts that are allowed on three phases" {
   expect assigned_shifts(three_phases())
     == ["-76 to -44: L2 backward", "-16 to 16: L1 forward", "44 to 76: L3 backward"]
   expect assigned_shifts(three_phases(l1_volts: 207.0, other_volts: 253.0))
-    == ["-76 to -35: L2 backward", "-7 to 7: L1 forward", "35 to 76: L3 backward"]
+    == ["-76 to -44: L2 backward", "-7 to 7: L1 forward", "44 to 76: L3 backward"]
   expect assigned_shifts(three_phases(l1_volts: 253.0, other_volts: 207.0))
-    == ["-76 to -53: L2 backward", "-25 to 25: L1 forward", "53 to 76: L3 backward"]
+    == ["-76 to -53: L2 backward", "-16 to 16: L1 forward", "53 to 76: L3 backward"]
 }
 
 test "the shifts that are allowed on two phases" {
-  expect assigned_shifts(two_phases)
-    == ["-90 to -44: L2 backward", "-16 to 41: L1 forward", "79 to 89: L2 forward"]
+  expect assigned_shifts(two_phases) == ["-76 to -44: L2 backward", "-16 to 16: L1 forward"]
 }
 
 test "the shifts that are allowed on one phase" {
-  expect assigned_shifts(one_phase) == ["-41 to 41: L1 forward"]
-  expect assigned_shifts(one_phase, gain: 0.8) == ["-20 to 20: L1 forward"]
-  expect assigned_shifts(one_phase, gain: 1.2) == ["-51 to 51: L1 forward"]
+  expect assigned_shifts(one_phase, gain: each(0.8, 1.0, 1.2)) == ["-16 to 16: L1 forward"]
+}
+
+test "an appliance that keeps starting and stopping neither makes a shift nor hides one" {
+  load = Load { watts: each(2000.0, -4000.0), lag_degrees: each(-60.0, 80.0), off_seconds: 1 }
+  lag_degrees = each(-17.0, -16.0, 16.0, 17.0)
+  home = workshop(Clamp { ..shop_clamp, lag_degrees }, loads: [load])
+  expect only_role(House { ..home, supply: one_phase, hertz: each(40.0, 50.0) })
+    == if lag_degrees.abs() > 16.5 { :unassigned(:shifted) } else { on_shop }
 }
 
 test "no shift is allowed on a split phase" { expect assigned_shifts(split_phase).is_empty() }

@@ -83,7 +83,7 @@ test "a fraction of a watt-hour is rounded to the nearest, whichever way round t
 
 test "a shift that's allowed isn't corrected, so it misreads a load that lags" {
   // The load draws 100 Wh, and reads as 100 * cos(45 + shift) / cos(45).
-  (shift, reading) = each((0.0, 100), (16.0, 69), (-16.0, 124), (40.0, 12))
+  (shift, reading) = each((0.0, some(100)), (16.0, some(69)), (-16.0, some(124)), (40.0, none))
   loads: List<Load> = [Load { watts: 20_000.0, lag_degrees: 45.0 }]
   home = House {
     heater_watts: 2000,

@@ -59,7 +59,7 @@ proof fn typical_round_is_like_most(typical: Response, trial: [Response], rating
   }
 }
 
-proof fn turning_negates_the_median(trial: Trial, turned: Trial, phase: Phase) {
+proof fn turning_negates_the_median(trial: List<Response>, turned: List<Response>, phase: Phase) {
   require is_turned(trial, turned), trial.size > 0
   claim typical_rise(turned, phase) == -typical_rise(trial, phase)
 
@@ -76,8 +76,8 @@ proof fn turning_keeps_a_rounds_verdict(
 }
 
 proof fn turning_keeps_the_majority(
-  trial: Trial,
-  turned: Trial,
+  trial: List<Response>,
+  turned: List<Response>,
   rating: heater.Watts,
   found: Match,
 ) {

@@ -10,9 +10,10 @@ pub proof fn a_good_circuit_clamp_earns_its_wire(
   found: Match,
 ) {
   require not chip.is_main(seen.socket)
-  require circuit < seen.trials.size and fit.mostly_fits_well(seen.trials[circuit], rating, found)
+  require circuit < seen.trials.size
+    and fit.mostly_fits_well(seen.trials[circuit].real, rating, found)
   require every other, trial in seen.trials {
-    other == circuit or fit.is_mostly_quiet(trial, rating)
+    other == circuit or fit.is_mostly_quiet(trial.real, rating)
   }
 
   claim earns(seen, rating, :circuit(circuit), found)
@@ -20,9 +21,9 @@ pub proof fn a_good_circuit_clamp_earns_its_wire(
 
 pub proof fn a_good_main_clamp_earns_its_wire(seen: Evidence, rating: heater.Watts, found: Match) {
   require chip.is_main(seen.socket)
-  require any trial in seen.trials { fit.mostly_fits_well(trial, rating, found) }
+  require any trial in seen.trials { fit.mostly_fits_well(trial.real, rating, found) }
   require every trial in seen.trials {
-    fit.mostly_fits_well(trial, rating, found) or fit.is_mostly_quiet(trial, rating)
+    fit.mostly_fits_well(trial.real, rating, found) or fit.is_mostly_quiet(trial.real, rating)
   }
 
   claim earns(seen, rating, :main(found.phase), found)
@@ -46,7 +47,7 @@ pub proof fn refitting_keeps_the_wire(
     fits = verdicts(seen.trials, rating)
     turned = verdicts(refitted.trials, rating)
     prove every i, each in fits { turned[i] == fit.opposite_fit(each) } by {
-      fit.turning_keeps_the_verdict(seen.trials[i], refitted.trials[i], rating)
+      fit.turning_keeps_the_verdict(seen.trials[i].real, refitted.trials[i].real, rating)
     }
 
     turning_keeps_the_fits(fits, turned, found)
@@ -108,8 +109,10 @@ proof fn turning_keeps_the_fits(fits: [Fit], turned: [Fit], found: Match) {
 spec fn is_refitted(seen: Evidence, refitted: Evidence, was_turned: Bool) -> Bool {
   chip.is_main(refitted.socket) == chip.is_main(seen.socket)
     and if was_turned {
-      refitted.trials.size == seen.trials.size
-        and every i, trial in seen.trials { fit.is_turned(trial, refitted.trials[i]) }
+      refitted.trials.size == seen.trials.size and every i, trial in seen.trials {
+        fit.is_turned(trial.real, refitted.trials[i].real)
+          and fit.is_turned(trial.reactive, refitted.trials[i].reactive)
+      }
     } else {
       refitted.trials == seen.trials
     }

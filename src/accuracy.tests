@@ -1,0 +1,36 @@
+// A round in which a heater of 1 kW seemed to lag by this much.
+fn lagging(degrees: F64) -> Power {
+  angle = degrees.to_radians()
+  Power { real: milliwatts(angle.cos()), reactive: milliwatts(angle.sin()) }
+}
+
+fn milliwatts(kilowatts: F64) -> Milliwatts {
+  (kilowatts * 1e6).round().to_int() else panic("it's finite")
+}
+
+fn rounds_at(degrees: [F64]) -> Rounds { degrees.map(each => lagging(each)) }
+
+test "the limit is 16.5 degrees, either way" {
+  way = each(1.0, -1.0)
+  expect not shifts_too_much([rounds_at([way * 16.499])])
+  expect shifts_too_much([rounds_at([way * each(16.501, 90.0, 170.0)])])
+}
+
+test "a few spoiled rounds neither make a shift nor hide one" {
+  expect not shifts_too_much([rounds_at([60.0, 2.0, 135.0, 1.0, 3.0])])
+  expect shifts_too_much([rounds_at([20.0, -60.0, 21.0, -135.0, 22.0])])
+}
+
+test "a main clamp's shift is the median over its circuits" {
+  (straight, shifted) = (rounds_at([0.0]), rounds_at([30.0]))
+  expect not shifts_too_much([shifted, straight, straight])
+  expect shifts_too_much([straight, shifted, shifted])
+  expect not shifts_too_much([straight, shifted])
+  expect shifts_too_much([rounds_at([5.0]), shifted])
+}
+
+test "only the trials that fit clearly count, each on its phase and turned the right way" {
+  backward = Trial { real: [[500, -990, 490]], reactive: [[860, -70, -790]] }
+  weak = Trial { real: [[250, -500, 250]], reactive: [[0, 0, 0]] }
+  expect clear_trials([weak, backward], 1) == [[Power { real: 990, reactive: 70 }]]
+}
