@@ -157,3 +157,41 @@ test "a circuit's clamp may shift the current by 16 degrees, and not by 17" with
     """
   expect_run(source, CommandResult { stdout })
 }
+
+test "a circuit's clamp can't have another phase than the main clamps saw" with scenarios {
+  source = """
+    \{"heater_watts": 2000,
+     "circuits": [
+       \{"name": "Pump", "phase": "L1", "loads": [\{"watts": 1000, "lag_degrees": 45}]},
+       \{"name": "Oven", "phase": "L2", "loads": [\{"watts": 2000}]},
+       \{"name": "Lights", "phase": "L3", "loads": [\{"watts": 200}]}],
+     "clamps": [
+       \{"socket": "M1", "on": "L1"},
+       \{"socket": "M2", "on": "L2"},
+       \{"socket": "M3", "on": "L3"},
+       \{"socket": "C1", "on": "Pump", "lag_degrees": 45},
+       \{"socket": "C2", "on": "Oven", "lag_degrees": -60, "backward": true},
+       \{"socket": "C3", "on": "Lights"}]}
+    """
+  stdout = """
+    Clamp  Phase  Direction  Measures
+    M1     L1     forward    (main)
+    M2     L2     forward    (main)
+    M3     L3     forward    (main)
+    C1     -      -          (unassigned: fits L3, but the main clamps put Pump on L1)
+    C2     -      -          (unassigned: fits L3, but the main clamps put Oven on L2)
+    C3     L3     forward    Lights
+    Empty or no response: C4 C5 C6 C7 C8 C9 C10 C11 C12 C13 C14 C15 C16 C17 C18
+
+    Circuit                 kWh  Share
+    Lights                0.200     6%
+    Pump                      -      -  (no clamp assigned, so it's in the remainder)
+    Oven                      -      -  (no clamp assigned, so it's in the remainder)
+    Unassigned remainder  3.000    94%
+    Main total            3.200   100%
+
+    Cycles: 180,000 measured, 0 missing
+
+    """
+  expect_run(source, CommandResult { stdout })
+}
