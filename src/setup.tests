@@ -256,3 +256,36 @@ test "on any supply, an assigned clamp is within 16.5 degrees of the phase that 
     }
   }
 }
+
+test "with sound main clamps, a circuit's clamp is given its true phase or none" (
+  is_two_phase: Bool,
+  phase_index: u8,
+  gain: GainPercent,
+  shift: Degrees,
+  backward: [Bool; 4],
+) {
+  supply = if is_two_phase { two_phases } else { three_phases() }
+  phases = Phase.all[..supply.size]
+  phase = phases[Int(phase_index) % phases.size]
+  circuits = phases.map(each => Circuit { name: each.label, phase: each.label })
+  mains = phases.map(each => Clamp {
+    socket: "M{3 - Int(each)}",
+    on: each.label,
+    backward: backward[Int(each)],
+  })
+
+  for lag in shift - 180..shift + 180 by 30 {
+    clamp = Clamp {
+      socket: "C1",
+      on: phase.label,
+      backward: backward[3],
+      gain: F64(gain) / 100.0,
+      lag_degrees: F64(lag),
+    }
+
+    found = survey_of(House { heater_watts: 2000, supply, circuits, clamps: mains + [clamp] })
+    given = roles.clamp_on(found.findings, :circuit(Int(phase))).map(((_, each)) => each.phase)
+    expect given is none or given == phase
+    if lag.abs() <= 16 and 80 <= gain <= 120 { expect given == phase }
+  }
+}
