@@ -4,10 +4,6 @@
 - **Should a split-phase supply work?** Its two legs are exact opposites, so a forward clamp on one
   reads like a backward clamp on the other. Neither fits clearly better, so none is assigned, and there
   are no totals. The energy would be the same either way, so it could be metered with the phase left open.
-- **Should a circuit's clamp have to agree with the main clamps about its phase?** On three phases, a
-  forward clamp on L1 that shifts the current by 44 to 76 degrees is printed as "L3 backward", though the
-  L1 main clamp saw the same heater. L3 does fit it best, and its energy is as near as with a shift of 16
-  degrees, so it's assigned. Refusing it would drop the wrong label, but that circuit's figure too.
 - **Should a clamp that reads low or high be corrected, or flagged?** A main clamp with a gain of 0.76 is
   assigned, and 1 kWh is totaled as 0.760 with no warning. The heater shows the error, but correcting it
   would trust the heater's label over the clamp.
@@ -23,7 +19,8 @@
 5. A cycle with a lost sample is counted as missing, and adds nothing to any total.
 6. A clamp isn't misread because the chip gets to it later than to the voltage.
 7. Only integer accumulators are kept between cycles, so a long run takes no more memory.
-8. A clamp is never assigned if the heater showed it to shift the current too much.
+8. A clamp is never assigned if the heater showed it to shift the current too much, or if the main clamps
+   put its circuit on another phase.
 
 ## Other rules
 - The main clamps have their own three sockets. Their order and direction are worked out like the rest.
@@ -34,6 +31,8 @@
   the circuits where it responds, and those fits have to agree.
 - A clamp's shift is the median over a circuit's rounds, and for a main clamp, the median of those over
   the circuits where it fits clearly. Of two middle shifts, the mean of their tangents is taken.
+- A clamp gets the first reason that applies: that it doesn't fit, then its shift, then the main clamps'
+  phase, and last the same wire. So a clamp that's refused never takes a wire from another.
 - Of two clamps on one wire, the one in the lower socket is used.
 - A sample that's beyond the chip's range (about 231 A or 289 V) counts as lost. A lost sample on any
   channel makes the cycle missing for all of them.

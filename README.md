@@ -65,6 +65,11 @@ and direction that fitted.
 Those are whole degrees, for equal voltages and a `gain` of 1. On three phases, the 16 becomes 7 if the
 clamp's phase is 10% low and the others 10% high, since it then stops fitting clearly.
 
+**The main clamps catch a wrong phase.** If exactly one assigned main clamp fitted a circuit's heater
+clearly, that circuit's clamp is refused any other phase. If none or several did, there's no such check.
+Nothing checks a main clamp's own phase, or a clamp that's shifted by about 180 degrees, which passes for
+a backward one.
+
 **A smaller shift isn't corrected,** so an assigned clamp can still misread a motor. A load that lags by
 45 degrees reads as 69% of its energy through a clamp that adds 16 more.
 Nor is the `gain`: a clamp that reads a quarter low or high is assigned, and its figure is out by

@@ -17,13 +17,13 @@ pub fn clamps(findings: [Finding], names: [Text]) -> Text {
         direction = if found.is_backward { "backward" } else { "forward" }
         name: Text = match wire {
           :main(_) => "(main)"
-          :circuit(index) => names.get(index) else panic("the heater only visits named circuits")
+          :circuit(index) => name_of(index, names)
         }
 
         rows.push([label, found.phase.label, direction, name])
       }
       :unassigned(:no_response) => silent.push(label)
-      :unassigned(reason) => rows.push([label, "-", "-", "(unassigned: {explain(reason)})"])
+      :unassigned(reason) => rows.push([label, "-", "-", "(unassigned: {explain(reason, names)})"])
     }
   }
 
@@ -32,7 +32,11 @@ pub fn clamps(findings: [Finding], names: [Text]) -> Text {
   text
 }
 
-fn explain(reason: Reason) -> Text {
+fn name_of(circuit: Size, names: [Text]) -> Text {
+  names.get(circuit) else panic("the heater only visits named circuits")
+}
+
+fn explain(reason: Reason, names: [Text]) -> Text {
   match reason {
     :no_response => "no response"
     :unclear(best, runner_up) => "{best.label} doesn't fit clearly better than {runner_up.label}"
@@ -41,6 +45,8 @@ fn explain(reason: Reason) -> Text {
     :several_circuits => "responded on more than one circuit"
     :inconsistent => "its phase or direction differed between circuits"
     :shifted => "shifts the current too much"
+    :other_phase(fitted, circuit, by_mains) =>
+      "fits {fitted.label}, but the main clamps put {name_of(circuit, names)} on {by_mains.label}"
     :same_wire_as(socket) => "on the same wire as {chip.socket_label(socket)}"
   }
 }

@@ -13,9 +13,11 @@ test "every role that a socket can have" {
     :unassigned(:several_circuits),
     :unassigned(:unsteady),
     :unassigned(:no_response),
+    :unassigned(:shifted),
+    :unassigned(:other_phase(:l3, 1, :l2)),
   ]
 
-  findings = List.filled_by(10, at => Finding { socket: 3 + at, role: all_roles[at] })
+  findings = List.filled_by(all_roles.size, at => Finding { socket: 3 + at, role: all_roles[at] })
   expect clamps(findings, ["Den", "Shop"]) == """
     Clamp  Phase  Direction  Measures
     M1     L2     backward   (main)
@@ -26,6 +28,8 @@ test "every role that a socket can have" {
     C4     -      -          (unassigned: saw 60% of the heater's power)
     C5     -      -          (unassigned: responded on more than one circuit)
     C6     -      -          (unassigned: its response varied too much)
+    C8     -      -          (unassigned: shifts the current too much)
+    C9     -      -          (unassigned: fits L3, but the main clamps put Shop on L2)
     Empty or no response: M3 C7
 
     """

@@ -23,6 +23,7 @@ pub type Reason =
   | several_circuits
   | inconsistent
   | shifted
+  | other_phase(fitted: Phase, circuit: Size, by_mains: Phase)
   | same_wire_as(Socket)
 
 pub fn assign(evidence: [Evidence], rating: heater.Watts) -> List<Finding> {
@@ -30,33 +31,106 @@ pub fn assign(evidence: [Evidence], rating: heater.Watts) -> List<Finding> {
   claim every i, finding in result { is_supported(finding, evidence[i], rating) }
   claim has_no_wire_twice(result)
 
-  // A clamp is only given a wire that it has earned.
+  // A clamp is only given a wire that it has earned, and that the main clamps allow.
   claim every i, finding in result {
-    if finding.role is :assigned(wire, found) { earns(evidence[i], rating, wire, found) }
+    if finding.role is :assigned(wire, found) {
+      earns(evidence[i], rating, wire, found)
+        and not is_overruled(result, evidence, rating, wire, found.phase)
+    }
   }
 
   // And it's always given that wire, unless an earlier clamp has it.
   claim every i, finding in result {
     every wire: Wire {
       every found: Match {
-        if earns(evidence[i], rating, wire, found) {
+        if earns(evidence[i], rating, wire, found)
+            and not is_overruled(result, evidence, rating, wire, found.phase) {
           finding.role == :assigned(wire, found) or any j in 0..i { is_on(result[j], wire) }
         }
       }
     }
   }
 
+  alone = evidence.map(seen => Finding { socket: seen.socket, role: role_of(seen, rating) })
+
+  // Only the main clamps that are used have a say in a circuit's phase. And a clamp that they
+  // overrule mustn't take a wire from another, so the circuits' wires are settled afterward.
+  mains = one_per_wire(alone)
+  one_per_wire(alone.map(finding => check_phase(finding, mains, evidence, rating)))
+}
+
+fn one_per_wire(candidates: [Finding]) -> List<Finding> {
   var findings = List<Finding>()
-  for seen in evidence {
-    var role = role_of(seen, rating)
+  for candidate in candidates {
+    var role = candidate.role
     if role is :assigned(wire, _) and clamp_on(findings, wire) is some((first, _)) {
       role = :unassigned(:same_wire_as(first))
     }
 
-    findings.push(Finding { socket: seen.socket, role })
+    findings.push(Finding { socket: candidate.socket, role })
   }
 
   findings
+}
+
+fn check_phase(
+  finding: Finding,
+  mains: [Finding],
+  evidence: [Evidence],
+  rating: heater.Watts,
+) -> Finding {
+  require mains.size == evidence.size
+
+  :assigned(:circuit(circuit), found) = finding.role else return finding
+  by_mains = phase_by_mains(circuit, mains, evidence, rating) else return finding
+  if by_mains == found.phase { return finding }
+  Finding { ..finding, role: :unassigned(:other_phase(found.phase, circuit, by_mains)) }
+}
+
+// The phase of the one main clamp that fitted this circuit's heater, or none unless just one did.
+fn phase_by_mains(
+  circuit: Size,
+  findings: [Finding],
+  evidence: [Evidence],
+  rating: heater.Watts,
+) -> Phase? {
+  require findings.size == evidence.size
+
+  var only: Phase? = none
+  for i, finding in findings {
+    :assigned(:main(phase), _) = finding.role else continue
+    trial = evidence[i].trials.get(circuit) else continue
+    if fit.judge_trial(trial.real, rating) is not :clear(_) { continue }
+    if only is not none { return none }
+    only = phase
+  }
+
+  only
+}
+
+// Just one of the assigned main clamps fitted this circuit's heater, and it's on another phase.
+spec fn is_overruled(
+  findings: [Finding],
+  evidence: [Evidence],
+  rating: heater.Watts,
+  wire: Wire,
+  phase: Phase,
+) -> Bool {
+  require findings.size == evidence.size
+
+  wire is :circuit(circuit) and any i, finding in findings {
+    is_main_for(circuit, finding, evidence[i], rating)
+      and not is_on(finding, :main(phase))
+      and every j, other in findings {
+        j == i or not is_main_for(circuit, other, evidence[j], rating)
+      }
+  }
+}
+
+spec fn is_main_for(circuit: Size, finding: Finding, seen: Evidence, rating: heater.Watts) -> Bool {
+  finding.role is :assigned(:main(_), _)
+    and circuit < seen.trials.size
+    and fit.judge_trial(seen.trials[circuit].real, rating) is :clear(_)
 }
 
 // If a clamp is assigned, its phase and direction fitted clearly: for a circuit's clamp on that

@@ -54,3 +54,36 @@ test "a shift is the reason only if a clamp fits, and it then takes no wire from
   findings = assign([steady(socket, [on_l1], shifted), steady(socket + 1, [on_l1])], 1)
   expect findings[0].role == :unassigned(:shifted) and findings[1].role is :assigned(_, _)
 }
+
+// The role of a clamp that fits L2 on the first circuit, beside these main clamps.
+fn role_beside(mains: [Evidence], reactive: Response = nothing) -> Role {
+  assign(mains + [steady(6, [on_l2, nothing], reactive)], 1)[mains.size].role
+}
+
+const l1_main = steady(3, [on_l1, on_l1])
+const overruled = Role.unassigned(:other_phase(:l2, 0, :l1))
+
+test "the one main clamp that fitted a circuit's heater decides its phase" {
+  expect role_beside([l1_main]) == overruled
+  expect role_beside([l1_main, steady(4, [nothing, on_l2])]) == overruled
+  expect role_beside([steady(3, [on_l2, nothing])]) is :assigned(_, _)
+}
+
+test "if none or several of the main clamps fitted it, they have no say" {
+  expect role_beside([]) is :assigned(_, _)
+  expect role_beside([steady(3, [each(nothing, weak), on_l1, on_l1])]) is :assigned(_, _)
+  expect role_beside([l1_main, steady(4, [[-500, -500, 1000], nothing])]) is :assigned(_, _)
+}
+
+test "nor has a main clamp that's refused" {
+  expect role_beside([steady(3, [on_l1, on_l1], shifted)]) is :assigned(_, _)
+  expect role_beside([steady(3, [nothing, on_l1]), steady(4, [on_l1, on_l1])]) is :assigned(_, _)
+  expect role_beside([l1_main, steady(4, [on_l1, on_l1])]) == overruled
+}
+
+test "the shift comes before the main clamps' phase, and that before the same wire" {
+  expect role_beside([l1_main], reactive: [0, 300, 0]) == :unassigned(:shifted)
+  findings = assign([l1_main, steady(6, [on_l2]), steady(7, [on_l1]), steady(8, [on_l2])], 1)
+  expect findings[1..].map(finding => finding.role)
+    == [overruled, :assigned(:circuit(0), l1), overruled]
+}
