@@ -195,3 +195,39 @@ test "a circuit's clamp can't have another phase than the main clamps saw" with 
     """
   expect_run(source, CommandResult { stdout })
 }
+
+test "of two clamps on one wire, the truer one is used" with scenarios {
+  source = """
+    \{"heater_watts": 2000, "supply": [\{}],
+     "circuits": [
+       \{"name": "Shop", "phase": "L1", "loads": [\{"watts": 1000}]},
+       \{"name": "Oven", "phase": "L1", "loads": [\{"watts": 2000}]}],
+     "clamps": [
+       \{"socket": "M1", "on": "L1", "gain": 1.1},
+       \{"socket": "M3", "on": "L1", "backward": true},
+       \{"socket": "C1", "on": "Shop", "gain": 0.8},
+       \{"socket": "C2", "on": "Shop"},
+       \{"socket": "C3", "on": "Oven", "gain": 1.15, "lag_degrees": 30},
+       \{"socket": "C4", "on": "Oven", "gain": 0.97}]}
+    """
+  stdout = """
+    Clamp  Phase  Direction  Measures
+    M1     -      -          (unassigned: on the same wire as M3)
+    M3     L1     backward   (main)
+    C1     -      -          (unassigned: on the same wire as C2)
+    C2     L1     forward    Shop
+    C3     -      -          (unassigned: shifts the current too much)
+    C4     L1     forward    Oven
+    Empty or no response: M2 C5 C6 C7 C8 C9 C10 C11 C12 C13 C14 C15 C16 C17 C18
+
+    Circuit                 kWh  Share
+    Oven                  1.940    65%
+    Shop                  1.000    33%
+    Unassigned remainder  0.060     2%
+    Main total            3.000   100%
+
+    Cycles: 180,000 measured, 0 missing
+
+    """
+  expect_run(source, CommandResult { stdout })
+}
