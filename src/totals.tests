@@ -140,3 +140,45 @@ test "the longest capture at full scale doesn't overflow" {
 expect cycles_in(1h, 16_666_667) == 216_000
 expect cycles_in(20ms * 0xffff_ffff, 20_000_000) == 0xffff_ffff
 expect cycles_in(20ms * (1 << 32), 20_000_000) is none
+
+type GainPercent = Int where 76 <= it <= 124
+
+// The load draws 100 Wh, so a figure is the gain of the clamp that was used.
+test "of three clamps on one wire, the truest is used, in whichever sockets and directions" (
+  main_gains: [GainPercent; 3],
+  circuit_gains: [GainPercent; 3],
+  seed: Int,
+) {
+  var rng = random.new(seed)
+  circuits: List<Circuit> = [
+    Circuit { name: "Shop", phase: "L1", loads: [Load { watts: 20_000.0 }] },
+  ]
+  for _ in 0..3 {
+    var clamps = List<Clamp>()
+    for (kind, sockets, on, gains) in [
+      ("M", 3, "L1", main_gains),
+      ("C", 18, "Shop", circuit_gains),
+    ] {
+      for index, socket in rng.sample(List.filled_by(sockets, at => "{kind}{at + 1}"), 3) {
+        clamps.push(Clamp {
+          socket,
+          on,
+          backward: rng.chance(0.5),
+          gain: F64(gains[index]) / 100.0,
+        })
+      }
+    }
+
+    (totals, _) = run(House { heater_watts: 2000, supply: [Line {}], circuits, clamps }, 18s)
+    expect totals.main == truest(main_gains) and totals.circuits == [truest(circuit_gains)]
+  }
+}
+
+fn truest(gains: [GainPercent]) -> Int {
+  for error in 0..25 {
+    if gains.has(100 - error) { return 100 - error }
+    if gains.has(100 + error) { return 100 + error }
+  }
+
+  panic("no gain is further out")
+}
