@@ -7,13 +7,12 @@
 - **Should a clamp that reads low or high be corrected, or flagged?** A main clamp with a gain of 0.76 is
   assigned, and 1 kWh is totaled as 0.760 with no warning. The heater shows the error, but correcting it
   would trust the heater's label over the clamp.
-- **Of two clamps on one wire, should the better one be used?** The one in the lower socket is, which is an
-  exception to rule 2: with gains of 0.8 and 1, the wire reads 0.800 or 1.000 kWh as they're swapped.
-  The alternative is the one that's nearer to the heater's power.
 
 ## Rules that must always hold
 1. A clamp is assigned a phase only when one fits clearly better than the others.
-2. It makes no difference to my totals which way round a clamp went on, or into which socket.
+2. It makes no difference to my totals which way round a clamp went on, or into which socket. The one
+   exception is two clamps on a wire with the same reading: which is used depends on their sockets, but
+   never on their directions.
 3. Circuit totals and the unassigned remainder add up exactly to the main total, as printed.
 4. No clamp's energy is charged to two circuits, or to a circuit whose heater it didn't see.
 5. A cycle with a lost sample is counted as missing, and adds nothing to any total.
@@ -33,7 +32,7 @@
   the circuits where it fits clearly. Of two middle shifts, the mean of their tangents is taken.
 - A clamp gets the first reason that applies: that it doesn't fit, then its shift, then the main clamps'
   phase, and last the same wire. So a clamp that's refused never takes a wire from another.
-- Of two clamps on one wire, the one in the lower socket is used.
+- A clamp's reading is rounded once, after the medians, and a half goes up.
 - A sample that's beyond the chip's range (about 231 A or 289 V) counts as lost. A lost sample on any
   channel makes the cycle missing for all of them.
 - Setup gives up after 20 tries in a row at one measurement, if cycles are too scarce or too noisy to

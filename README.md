@@ -48,6 +48,9 @@ lost.
 - **The noise** is measured from the same samples (src/noise.stet). Setup gives up if it could pass for
   the heater. That takes a heater under about 80 W for each amp of `noise_amps`, or under up to 220 W if
   most cycles are missing.
+- **A clamp's reading** is the share of the heater's power that it typically saw, to the nearest percent.
+  For a main clamp, it's the median over the circuits where it fits clearly, and so is its shift. Of the
+  clamps on one wire, the one nearest to 100 is used, then the lower reading, and then the lower socket.
 - **The remainder** is what the main clamps saw and no assigned clamp did (src/totals.stet).
 
 ## A clamp that shifts the current

@@ -10,6 +10,9 @@ pub data Power { real: Milliwatts, reactive: Milliwatts }
 
 pub type Rounds = List<Power> where it.size > 0
 
+// The share of the heater's power that a clamp typically saw, to the nearest whole percent.
+pub type Reading = Int where -(1 << 40) <= it <= 1 << 40
+
 // A shift is kept as its tangent in millionths, which sorts as the angle does.
 const max_shift = 296_213  // 16.5 degrees
 
@@ -39,3 +42,17 @@ fn typical_shift(rounds: Rounds) -> Int { median.of(rounds.map(power => shift_in
 // A spoiled round may show no real power, or less. That's a shift of 90 degrees or more, so it's
 // sorted to one end.
 fn shift_in(power: Power) -> Int { 1_000_000 * power.reactive / max(power.real, 1) }
+
+pub fn reading_of(trials: [Rounds], rating: heater.Watts) -> Reading {
+  require trials.size > 0
+
+  milliwatts: Milliwatts = median.of(trials.map(rounds => typical_milliwatts(rounds)))
+  (milliwatts + 5 * rating).floor_div(10 * rating)
+}
+
+fn typical_milliwatts(rounds: Rounds) -> Int { median.of(rounds.map(power => Int(power.real))) }
+
+// It's nearer to 100, or else as near and lower.
+pub fn is_truer(reading: Reading, other: Reading) -> Bool {
+  ((reading - 100).abs(), reading) < ((other - 100).abs(), other)
+}

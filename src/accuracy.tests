@@ -34,3 +34,13 @@ test "only the trials that fit clearly count, each on its phase and turned the r
   weak = Trial { real: [[250, -500, 250]], reactive: [[0, 0, 0]] }
   expect clear_trials([weak, backward], 1) == [[Power { real: 990, reactive: 70 }]]
 }
+
+fn rounds_of(real: [Milliwatts]) -> Rounds { real.map(each => Power { real: each, reactive: 0 }) }
+
+test "a reading is the median over the rounds and then the circuits, to the nearest percent" {
+  expect [944, 945, 1054, 1055].map(real => reading_of([rounds_of([real])], 1))
+    == [94, 95, 105, 106]
+  expect reading_of([rounds_of([3000, 800, -500, 810, 790])], 1) == 80
+  expect reading_of([rounds_of([1200]), rounds_of([800]), rounds_of([900])], 1) == 90
+  expect reading_of([rounds_of([1200]), rounds_of([900])], 1) == 105
+}

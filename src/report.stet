@@ -13,7 +13,7 @@ pub fn clamps(findings: [Finding], names: [Text]) -> Text {
   for finding in findings {
     label = chip.socket_label(finding.socket)
     match finding.role {
-      :assigned(wire, found) => {
+      :assigned(wire, found, _) => {
         direction = if found.is_backward { "backward" } else { "forward" }
         name: Text = match wire {
           :main(_) => "(main)"

@@ -3,10 +3,10 @@ import ./roles { Role }
 
 test "every role that a socket can have" {
   all_roles: List<Role> = [
-    :assigned(:main(:l2), Match { phase: :l2, is_backward: true }),
+    :assigned(:main(:l2), Match { phase: :l2, is_backward: true }, 100),
     :unassigned(:inconsistent),
     :unassigned(:no_response),
-    :assigned(:circuit(1), Match { phase: :l3, is_backward: false }),
+    :assigned(:circuit(1), Match { phase: :l3, is_backward: false }, 100),
     :unassigned(:same_wire_as(6)),
     :unassigned(:unclear(:l1, :l3)),
     :unassigned(:wrong_size(60)),

@@ -3,7 +3,7 @@ must only panic explicitly
 
 part proofs/roles
 
-import ./accuracy
+import ./accuracy { Reading }
 import ./chip { Phase, Socket }
 import ./fit { Fit, Match, Trial }
 import ./heater
@@ -12,7 +12,7 @@ import ./heater
 pub data Evidence { socket: Socket, trials: List<Trial> }
 
 pub type Wire = main(Phase) | circuit(Size)
-pub type Role = assigned(Wire, Match) | unassigned(Reason)
+pub type Role = assigned(Wire, Match, Reading) | unassigned(Reason)
 pub data Finding { socket: Socket, role: Role }
 
 pub type Reason =
@@ -26,6 +26,7 @@ pub type Reason =
   | other_phase(fitted: Phase, circuit: Size, by_mains: Phase)
   | same_wire_as(Socket)
 
+// The evidence is in the order of the sockets.
 pub fn assign(evidence: [Evidence], rating: heater.Watts) -> List<Finding> {
   claim result.size == evidence.size
   claim every i, finding in result { is_supported(finding, evidence[i], rating) }
@@ -33,19 +34,21 @@ pub fn assign(evidence: [Evidence], rating: heater.Watts) -> List<Finding> {
 
   // A clamp is only given a wire that it has earned, and that the main clamps allow.
   claim every i, finding in result {
-    if finding.role is :assigned(wire, found) {
-      earns(evidence[i], rating, wire, found)
+    if finding.role is :assigned(wire, found, reading) {
+      earns(evidence[i], rating, wire, found, reading)
         and not is_overruled(result, evidence, rating, wire, found.phase)
     }
   }
 
-  // And it's always given that wire, unless an earlier clamp has it.
+  // And it's always given that wire, unless it names a clamp that has it and is to be preferred.
   claim every i, finding in result {
     every wire: Wire {
       every found: Match {
-        if earns(evidence[i], rating, wire, found)
-            and not is_overruled(result, evidence, rating, wire, found.phase) {
-          finding.role == :assigned(wire, found) or any j in 0..i { is_on(result[j], wire) }
+        every reading: Reading {
+          if earns(evidence[i], rating, wire, found, reading)
+              and not is_overruled(result, evidence, rating, wire, found.phase) {
+            finding.role == :assigned(wire, found, reading) or gives_way(result, i, wire, reading)
+          }
         }
       }
     }
@@ -59,18 +62,46 @@ pub fn assign(evidence: [Evidence], rating: heater.Watts) -> List<Finding> {
   one_per_wire(alone.map(finding => check_phase(finding, mains, evidence, rating)))
 }
 
-fn one_per_wire(candidates: [Finding]) -> List<Finding> {
-  var findings = List<Finding>()
-  for candidate in candidates {
-    var role = candidate.role
-    if role is :assigned(wire, _) and clamp_on(findings, wire) is some((first, _)) {
-      role = :unassigned(:same_wire_as(first))
-    }
+fn one_per_wire(findings: [Finding]) -> List<Finding> {
+  List.filled_by(findings.size, at => {
+    finding = findings[at]
+    :assigned(wire, _, _) = finding.role else return finding
+    best = truest_on(findings, wire) else panic("this clamp is on that wire")
+    if best == at { return finding }
+    Finding { ..finding, role: :unassigned(:same_wire_as(findings[best].socket)) }
+  })
+}
 
-    findings.push(Finding { socket: candidate.socket, role })
+// The position of the truest clamp on a wire. Of those that read the same, it's the first.
+fn truest_on(findings: [Finding], wire: Wire) -> Size? {
+  var best: Size? = none, best_reading: Reading = 0
+  for at, finding in findings {
+    :assigned(own, _, reading) = finding.role else continue
+    if own == wire and (best is none or accuracy.is_truer(reading, best_reading)) {
+      (best, best_reading) = (at, reading)
+    }
   }
 
-  findings
+  best
+}
+
+// The clamp at this position is refused in favor of the one that has the wire.
+spec fn gives_way(findings: [Finding], at: Int, wire: Wire, reading: Reading) -> Bool {
+  require 0 <= at < findings.size
+
+  any j, used in findings {
+    used.role is :assigned(own, _, its_reading)
+      and own == wire
+      and is_preferred(its_reading, j, reading, at)
+      and findings[at].role == :unassigned(:same_wire_as(used.socket))
+  }
+}
+
+// The reading that's nearest to 100 is preferred, then the lower one, and then the earlier clamp.
+spec fn is_preferred(reading: Int, at: Int, other: Int, other_at: Int) -> Bool {
+  if reading == other { return at < other_at }
+  if reading + other == 200 { return reading < other }
+  (reading - 100).abs() < (other - 100).abs()
 }
 
 fn check_phase(
@@ -81,7 +112,7 @@ fn check_phase(
 ) -> Finding {
   require mains.size == evidence.size
 
-  :assigned(:circuit(circuit), found) = finding.role else return finding
+  :assigned(:circuit(circuit), found, _) = finding.role else return finding
   by_mains = phase_by_mains(circuit, mains, evidence, rating) else return finding
   if by_mains == found.phase { return finding }
   Finding { ..finding, role: :unassigned(:other_phase(found.phase, circuit, by_mains)) }
@@ -98,7 +129,7 @@ fn phase_by_mains(
 
   var only: Phase? = none
   for i, finding in findings {
-    :assigned(:main(phase), _) = finding.role else continue
+    :assigned(:main(phase), _, _) = finding.role else continue
     trial = evidence[i].trials.get(circuit) else continue
     if fit.judge_trial(trial.real, rating) is not :clear(_) { continue }
     if only is not none { return none }
@@ -128,7 +159,7 @@ spec fn is_overruled(
 }
 
 spec fn is_main_for(circuit: Size, finding: Finding, seen: Evidence, rating: heater.Watts) -> Bool {
-  finding.role is :assigned(:main(_), _)
+  finding.role is :assigned(:main(_), _, _)
     and circuit < seen.trials.size
     and fit.judge_trial(seen.trials[circuit].real, rating) is :clear(_)
 }
@@ -138,21 +169,31 @@ spec fn is_main_for(circuit: Size, finding: Finding, seen: Evidence, rating: hea
 // this reads the rounds themselves, and not the verdicts on them.
 spec fn is_supported(finding: Finding, seen: Evidence, rating: Int) -> Bool {
   finding.socket == seen.socket and match finding.role {
-    :assigned(:circuit(circuit), found) => circuit < seen.trials.size
+    :assigned(:circuit(circuit), found, _) => circuit < seen.trials.size
       and fit.mostly_fits(seen.trials[circuit].real, rating, found)
       and every other, trial in seen.trials {
         other == circuit or not fit.mostly_responds(trial.real, rating)
       }
-    :assigned(:main(phase), found) => phase == found.phase
+    :assigned(:main(phase), found, _) => phase == found.phase
       and any trial in seen.trials { fit.mostly_fits(trial.real, rating, found) }
     :unassigned(_) => true
   }
 }
 
-// Whether the clamp is on this wire, with this phase and direction, going by its own trials.
-spec fn earns(seen: Evidence, rating: heater.Watts, wire: Wire, found: Match) -> Bool {
+// Whether the clamp is on this wire, with this phase, direction and reading, going by its own
+// trials.
+spec fn earns(
+  seen: Evidence,
+  rating: heater.Watts,
+  wire: Wire,
+  found: Match,
+  reading: Reading,
+) -> Bool {
   clear = accuracy.clear_trials(seen.trials, rating)
-  fits_wire(seen, rating, wire, found) and clear.size > 0 and not accuracy.shifts_too_much(clear)
+  fits_wire(seen, rating, wire, found)
+    and clear.size > 0
+    and not accuracy.shifts_too_much(clear)
+    and reading == accuracy.reading_of(clear, rating)
 }
 
 spec fn fits_wire(seen: Evidence, rating: heater.Watts, wire: Wire, found: Match) -> Bool {
@@ -179,7 +220,7 @@ spec fn fits_circuit(fits: [Fit], circuit: Int, found: Match) -> Bool {
 }
 
 pub spec fn is_on(finding: Finding, wire: Wire) -> Bool {
-  finding.role is :assigned(own, _) and own == wire
+  finding.role is :assigned(own, _, _) and own == wire
 }
 
 pub spec fn has_clamp(findings: [Finding], wire: Wire) -> Bool {
@@ -189,21 +230,27 @@ pub spec fn has_clamp(findings: [Finding], wire: Wire) -> Bool {
 pub spec fn has_no_wire_twice(findings: [Finding]) -> Bool {
   every i, later in findings {
     every j in 0..i {
-      if later.role is :assigned(a, _) and findings[j].role is :assigned(b, _) { a != b }
+      if later.role is :assigned(a, _, _) and findings[j].role is :assigned(b, _, _) { a != b }
     }
   }
 }
 
 pub fn clamp_on(findings: [Finding], wire: Wire) -> (Socket, Match)? {
   claim match result {
-    some((socket, found)) => findings.has(Finding { socket, role: :assigned(wire, found) })
+    some((socket, found)) => any finding in findings {
+      finding.socket == socket
+        and finding.role is :assigned(own, its_match, _)
+        and (own, its_match) == (wire, found)
+    }
     none => every finding in findings {
-      if finding.role is :assigned(other, _) { other != wire }
+      if finding.role is :assigned(other, _, _) { other != wire }
     }
   }
 
   for finding in findings {
-    if finding.role is :assigned(other, found) and other == wire { return (finding.socket, found) }
+    if finding.role is :assigned(other, found, _) and other == wire {
+      return (finding.socket, found)
+    }
   }
 
   none
@@ -213,15 +260,24 @@ fn role_of(seen: Evidence, rating: heater.Watts) -> Role {
   claim is_supported(Finding { socket: seen.socket, role: result }, seen, rating)
   claim every wire: Wire {
     every found: Match {
-      (result == :assigned(wire, found)) == earns(seen, rating, wire, found)
+      every reading: Reading {
+        (result == :assigned(wire, found, reading)) == earns(seen, rating, wire, found, reading)
+      }
     }
   }
 
   fits = verdicts(seen.trials, rating)
-  role = if chip.is_main(seen.socket) { main_role(fits) } else { circuit_role(fits) }
-  if role is :unassigned(_) { return role }
+  (wire, found) = (if chip.is_main(seen.socket) {
+    main_wire(fits)
+  } else {
+    circuit_wire(fits)
+  }) catch reason {
+    return :unassigned(reason)
+  }
+
   clear = accuracy.clear_trials(seen.trials, rating)
-  if accuracy.shifts_too_much(clear) { :unassigned(:shifted) } else { role }
+  if accuracy.shifts_too_much(clear) { return :unassigned(:shifted) }
+  :assigned(wire, found, accuracy.reading_of(clear, rating))
 }
 
 fn verdicts(trials: [Trial], rating: heater.Watts) -> List<Fit> {
@@ -232,37 +288,37 @@ fn verdicts(trials: [Trial], rating: heater.Watts) -> List<Fit> {
 }
 
 // A circuit's clamp has to see the heater on that circuit alone.
-fn circuit_role(fits: [Fit]) -> Role {
-  circuit = fits.find_where(each => each is not :quiet) else return :unassigned(:no_response)
-  if fits[circuit + 1..].any(each => each is not :quiet) { return :unassigned(:several_circuits) }
-  role_from(fits[circuit], _ => :circuit(circuit))
+fn circuit_wire(fits: [Fit]) -> (Wire, Match) {
+  circuit = fits.find_where(each => each is not :quiet) else fail Reason.no_response
+  if fits[circuit + 1..].any(each => each is not :quiet) { fail Reason.several_circuits }
+  (:circuit(circuit), match_in(fits[circuit]))
 }
 
 // A main clamp sees the heater on every circuit of its phase, along with all that switches on and
 // off there. So it's enough if most of those fit clearly, as long as the clear ones agree.
-fn main_role(fits: [Fit]) -> Role {
-  claim if result is :assigned(wire, found) {
-    wire == :main(found.phase) and fits_main(fits, found)
+fn main_wire(fits: [Fit]) -> (Wire, Match) {
+  claim if succeeds {
+    result.0 == :main(result.1.phase) and fits_main(fits, result.1)
   }
 
   claim every found: Match {
-    if fits_main(fits, found) { result == :assigned(:main(found.phase), found) }
+    if fits_main(fits, found) { succeeds and result.1 == found }
   }
 
   clear = fits.filter(each => each is :clear(_))
   doubtful = fits.filter(each => each is :unclear(_, _) | :wrong_size(_) | :unsteady)
   prove clear.size + doubtful.size == fits.count(each => each is not :quiet)
-  if clear.any(each => each != clear[0]) { return :unassigned(:inconsistent) }
-  verdict = if clear.size > doubtful.size { clear[0] } else { doubtful.first() else :quiet }
-  role_from(verdict, phase => :main(phase))
+  if clear.any(each => each != clear[0]) { fail Reason.inconsistent }
+  found = match_in(if clear.size > doubtful.size { clear[0] } else { doubtful.first() else :quiet })
+  (:main(found.phase), found)
 }
 
-fn role_from(verdict: Fit, wire_on: fn(Phase) -> Wire) -> Role {
+fn match_in(verdict: Fit) -> Match {
   match verdict {
-    :clear(found) => :assigned(wire_on(found.phase), found)
-    :quiet => :unassigned(:no_response)
-    :unclear(best, runner_up) => :unassigned(:unclear(best, runner_up))
-    :wrong_size(percent) => :unassigned(:wrong_size(percent))
-    :unsteady => :unassigned(:unsteady)
+    :clear(found) => found
+    :quiet => fail Reason.no_response
+    :unclear(best, runner_up) => fail Reason.unclear(best, runner_up)
+    :wrong_size(percent) => fail Reason.wrong_size(percent)
+    :unsteady => fail Reason.unsteady
   }
 }

@@ -22,7 +22,7 @@ fn main_clamp(responses: [Response]) -> Role { role_of(steady(5, responses), 1) 
 fn circuit_clamp(responses: [Response]) -> Role { role_of(steady(6, responses), 1) }
 
 test "a circuit's clamp has to fit clearly on that circuit, and be quiet on the others" {
-  expect circuit_clamp([nothing, on_l1, nothing]) == :assigned(:circuit(1), l1)
+  expect circuit_clamp([nothing, on_l1, nothing]) == :assigned(:circuit(1), l1, 100)
   expect circuit_clamp([nothing, between]) == :unassigned(:unclear(:l1, :l2))
   expect circuit_clamp([weak, nothing]) == :unassigned(:wrong_size(50))
   expect circuit_clamp([on_l1, nothing, each(on_l1, weak)]) == :unassigned(:several_circuits)
@@ -31,28 +31,50 @@ test "a circuit's clamp has to fit clearly on that circuit, and be quiet on the 
 }
 
 test "a main clamp needs most of its responses to be clear, and those to agree" {
-  expect main_clamp([on_l1, nothing, nothing]) == :assigned(:main(:l1), l1)
-  expect main_clamp([between, on_l1, on_l1]) == :assigned(:main(:l1), l1)
+  expect main_clamp([on_l1, nothing, nothing]) == :assigned(:main(:l1), l1, 100)
+  expect main_clamp([between, on_l1, on_l1]) == :assigned(:main(:l1), l1, 100)
   expect main_clamp([on_l1, weak]) == :unassigned(:wrong_size(50))
   expect main_clamp([on_l1, on_l1, each(on_l2, backward_on_l1)]) == :unassigned(:inconsistent)
   expect main_clamp([nothing]) == :unassigned(:no_response)
 }
 
-test "of two clamps on one wire, the first is used" {
+test "of two clamps on one wire that read the same, the first is used" {
   findings = assign([3, 4, 6, 9].map(socket => steady(socket, [on_l1])), 1)
   expect findings.map(finding => finding.role) == [
-    :assigned(:main(:l1), l1),
+    :assigned(:main(:l1), l1, 100),
     :unassigned(:same_wire_as(3)),
-    :assigned(:circuit(0), l1),
+    :assigned(:circuit(0), l1, 100),
     :unassigned(:same_wire_as(6)),
   ]
+}
+
+// A clamp on L1 that shows this many thousandths of the heater's power.
+fn showing(socket: Socket, real: Int) -> Evidence { steady(socket, [[real, 0, 0]]) }
+
+test "otherwise it's the one that's nearest to 100%, or the lower of two, and all the rest name it" {
+  (first, sign) = (each(3, 6), each(1, -1))
+  (shown, used) = each(
+    ([800, 900, 1000], 2),
+    ([900, 1050, 800], 1),
+    ([1100, 900, 1100], 1),
+    ([1101, 896, 904], 1),  // A reading is in whole percent.
+  )
+
+  findings = assign(List.filled_by(3, at => showing(first + at, sign * shown[at])), 1)
+  for at, finding in findings {
+    if at == used {
+      expect finding.role is :assigned(_, _, _)
+    } else {
+      expect finding.role == :unassigned(:same_wire_as(first + used))
+    }
+  }
 }
 
 test "a shift is the reason only if a clamp fits, and it then takes no wire from another" {
   socket = each(3, 6)
   expect role_of(steady(socket, [weak], shifted), 1) == :unassigned(:wrong_size(50))
   findings = assign([steady(socket, [on_l1], shifted), steady(socket + 1, [on_l1])], 1)
-  expect findings[0].role == :unassigned(:shifted) and findings[1].role is :assigned(_, _)
+  expect findings[0].role == :unassigned(:shifted) and findings[1].role is :assigned(_, _, _)
 }
 
 // The role of a clamp that fits L2 on the first circuit, beside these main clamps.
@@ -66,18 +88,18 @@ const overruled = Role.unassigned(:other_phase(:l2, 0, :l1))
 test "the one main clamp that fitted a circuit's heater decides its phase" {
   expect role_beside([l1_main]) == overruled
   expect role_beside([l1_main, steady(4, [nothing, on_l2])]) == overruled
-  expect role_beside([steady(3, [on_l2, nothing])]) is :assigned(_, _)
+  expect role_beside([steady(3, [on_l2, nothing])]) is :assigned(_, _, _)
 }
 
 test "if none or several of the main clamps fitted it, they have no say" {
-  expect role_beside([]) is :assigned(_, _)
-  expect role_beside([steady(3, [each(nothing, weak), on_l1, on_l1])]) is :assigned(_, _)
-  expect role_beside([l1_main, steady(4, [[-500, -500, 1000], nothing])]) is :assigned(_, _)
+  expect role_beside([]) is :assigned(_, _, _)
+  expect role_beside([steady(3, [each(nothing, weak), on_l1, on_l1])]) is :assigned(_, _, _)
+  expect role_beside([l1_main, steady(4, [[-500, -500, 1000], nothing])]) is :assigned(_, _, _)
 }
 
 test "nor has a main clamp that's refused" {
-  expect role_beside([steady(3, [on_l1, on_l1], shifted)]) is :assigned(_, _)
-  expect role_beside([steady(3, [nothing, on_l1]), steady(4, [on_l1, on_l1])]) is :assigned(_, _)
+  expect role_beside([steady(3, [on_l1, on_l1], shifted)]) is :assigned(_, _, _)
+  expect role_beside([steady(3, [nothing, on_l1]), steady(4, [on_l1, on_l1])]) is :assigned(_, _, _)
   expect role_beside([l1_main, steady(4, [on_l1, on_l1])]) == overruled
 }
 
@@ -85,5 +107,5 @@ test "the shift comes before the main clamps' phase, and that before the same wi
   expect role_beside([l1_main], reactive: [0, 300, 0]) == :unassigned(:shifted)
   findings = assign([l1_main, steady(6, [on_l2]), steady(7, [on_l1]), steady(8, [on_l2])], 1)
   expect findings[1..].map(finding => finding.role)
-    == [overruled, :assigned(:circuit(0), l1), overruled]
+    == [overruled, :assigned(:circuit(0), l1, 100), overruled]
 }

@@ -28,7 +28,8 @@ fn only_role(home: House) -> Role {
   findings[0].role
 }
 
-const on_shop = Role.assigned(:circuit(1), Match { phase: :l1, is_backward: false })
+const l1 = Match { phase: :l1, is_backward: false }
+const on_shop = Role.assigned(:circuit(1), l1, 100)
 
 test "a clamp is found in any socket, on any phase and either way round" {
   (phase, is_backward) = (each(Phase.all), each(false, true))
@@ -41,7 +42,11 @@ test "a clamp is found in any socket, on any phase and either way round" {
     }
 
     expect only_role(workshop(clamp, phase, [Load { watts: 3000.0, lag_degrees: 60.0 }]))
-      == :assigned(if is_main { :main(phase) } else { :circuit(1) }, Match { phase, is_backward })
+      == :assigned(
+        if is_main { :main(phase) } else { :circuit(1) },
+        Match { phase, is_backward },
+        100,
+      )
   }
 }
 
@@ -57,7 +62,8 @@ test "an appliance that keeps starting and stopping doesn't mislead it" {
 }
 
 test "a clamp that isn't quite shut is left unassigned" {
-  expect only_role(workshop(Clamp { ..shop_clamp, lag_degrees: each(-15.0, 15.0) })) == on_shop
+  expect only_role(workshop(Clamp { ..shop_clamp, lag_degrees: each(-15.0, 15.0) }))
+    == :assigned(:circuit(1), l1, 97)
   expect only_role(workshop(Clamp { ..shop_clamp, lag_degrees: 18.0 }))
     == :unassigned(:unclear(:l1, :l3))
   expect only_role(workshop(Clamp { ..shop_clamp, lag_degrees: -42.0 }))
@@ -121,7 +127,7 @@ test "an appliance that keeps starting and stopping neither makes a shift nor hi
   lag_degrees = each(-17.0, -16.0, 16.0, 17.0)
   home = workshop(Clamp { ..shop_clamp, lag_degrees }, loads: [load])
   expect only_role(House { ..home, supply: one_phase, hertz: each(40.0, 50.0) })
-    == if lag_degrees.abs() > 16.5 { :unassigned(:shifted) } else { on_shop }
+    == if lag_degrees.abs() > 16.5 { :unassigned(:shifted) } else { :assigned(:circuit(1), l1, 96) }
 }
 
 test "no shift is allowed on a split phase" { expect assigned_shifts(split_phase).is_empty() }
@@ -167,7 +173,8 @@ test "it gives up where the noise passes a third of the heater's power, and not 
 
 test "a strong heater is found through loud noise, with most cycles missing" {
   faults = Faults { flipped_bit: 0.7 }
-  expect only_role(House { ..workshop(), noise_amps: 2.0, faults, seed: each(0..10) }) == on_shop
+  role = only_role(House { ..workshop(), noise_amps: 2.0, faults, seed: each(0..10) })
+  expect role is :assigned(:circuit(1), found, reading) and found == l1 and 95 <= reading <= 105
 }
 
 test "on one phase, noise doesn't give a wire to an empty socket" {
@@ -209,18 +216,20 @@ test "at any noise, setup gives up or says only what's true" (
     seed,
   }
 
-  wiring: List<Finding> = [
-    Finding { socket: 5, role: :assigned(:main(:l1), Match { phase: :l1, is_backward: true }) },
-    Finding { socket: 23, role: :assigned(:circuit(0), Match { phase: :l1, is_backward: false }) },
+  wiring: List<(Socket, roles.Wire, Match)> = [
+    (5, :main(:l1), Match { ..l1, is_backward: true }),
+    (23, :circuit(0), l1),
   ]
-
   for step in 0..29 {
     found = survey_of(House { ..home, noise_amps: 100.0 / F64(1.5).powi(step) }) catch _ {
       continue
     }
 
-    assigned = found.findings.filter(finding => finding.role is :assigned(_, _))
-    expect assigned.filter(finding => not wiring.has(finding)) == []
+    for finding in found.findings {
+      :assigned(wire, fitted, _) = finding.role else continue
+      expect wiring.has((finding.socket, wire, fitted))
+    }
+
     expect found.live_phases == Phase.all[..size]
   }
 }
@@ -249,7 +258,7 @@ test "on any supply, an assigned clamp is within 16.5 degrees of the phase that 
     }
 
     for finding in survey_of(House { ..workshop(clamp), supply }).findings {
-      :assigned(_, found) = finding.role else continue
+      :assigned(_, found, _) = finding.role else continue
       turn = if found.is_backward == backward { 0 } else { 180 }
       apart = (lines[0].1 + lag + turn - lines[Int(found.phase)].1).floor_mod(360)
       expect min(apart, 360 - apart) <= 16

@@ -60,7 +60,7 @@ fn pairing_for(survey: Survey) -> Pairing {
 
   var pairing = Pairing()
   for finding in survey.findings {
-    if finding.role is :assigned(_, found) { pairing.pair(finding.socket, found.phase) }
+    if finding.role is :assigned(_, found, _) { pairing.pair(finding.socket, found.phase) }
   }
 
   pairing
@@ -68,7 +68,7 @@ fn pairing_for(survey: Survey) -> Pairing {
 
 spec fn pairs_as_found(pairing: Pairing, findings: [Finding]) -> Bool {
   every finding in findings {
-    if finding.role is :assigned(_, found) { pairing.pairs(finding.socket, found.phase) }
+    if finding.role is :assigned(_, found, _) { pairing.pairs(finding.socket, found.phase) }
   }
 }
 
@@ -135,7 +135,7 @@ spec fn reading_on(wire: Wire, findings: [Finding], sums: Sums, period: Period) 
 // What a clamp's sum would be if it had gone on forward.
 spec fn forward_sum(finding: Finding, sums: Sums) -> Int {
   sum = sums.by_channel[finding.socket]
-  if finding.role is :assigned(_, found) and found.is_backward { -sum } else { sum }
+  if finding.role is :assigned(_, found, _) and found.is_backward { -sum } else { sum }
 }
 
 fn energy_in(wire: Wire, findings: [Finding], sums: Sums, period: Period) -> Int? {
@@ -202,7 +202,7 @@ pub proof fn refitting_keeps_the_totals(
   claim refitted_totals == totals
 
   prove every i, finding in findings {
-    if finding.role is :assigned(_, _) {
+    if finding.role is :assigned(_, _, _) {
       forward_sum(refitted[i], refitted_sums) == forward_sum(finding, sums)
     }
   }

@@ -16,7 +16,7 @@ pub proof fn a_good_circuit_clamp_earns_its_wire(
     other == circuit or fit.is_mostly_quiet(trial.real, rating)
   }
 
-  claim earns(seen, rating, :circuit(circuit), found)
+  claim fits_wire(seen, rating, :circuit(circuit), found)
 }
 
 pub proof fn a_good_main_clamp_earns_its_wire(seen: Evidence, rating: heater.Watts, found: Match) {
@@ -26,7 +26,7 @@ pub proof fn a_good_main_clamp_earns_its_wire(seen: Evidence, rating: heater.Wat
     fit.mostly_fits_well(trial.real, rating, found) or fit.is_mostly_quiet(trial.real, rating)
   }
 
-  claim earns(seen, rating, :main(found.phase), found)
+  claim fits_wire(seen, rating, :main(found.phase), found)
 }
 
 // A clamp earns the same wire and phase in any socket of its kind, and either way round. Only its
@@ -38,10 +38,11 @@ pub proof fn refitting_keeps_the_wire(
   rating: heater.Watts,
   wire: Wire,
   found: Match,
+  reading: Reading,
 ) {
   require is_refitted(seen, refitted, was_turned)
-  claim earns(refitted, rating, wire, turned_if(was_turned, found))
-    == earns(seen, rating, wire, found)
+  claim earns(refitted, rating, wire, turned_if(was_turned, found), reading)
+    == earns(seen, rating, wire, found, reading)
 
   if was_turned {
     fits = verdicts(seen.trials, rating)
@@ -70,9 +71,17 @@ pub proof fn turning_keeps_the_roles(
   was = assign(evidence, rating)
   now = assign(refitted, rating)
   prove every i in 0..evidence.size { is_same_role(was[i].role, now[i].role, was_turned[i]) } by {
-    if was[i].role is :assigned(wire, found) {
-      refitting_keeps_the_wire(evidence[i], refitted[i], was_turned[i], rating, wire, found)
-    } else if now[i].role is :assigned(wire, found) {
+    if was[i].role is :assigned(wire, found, reading) {
+      refitting_keeps_the_wire(
+        evidence[i],
+        refitted[i],
+        was_turned[i],
+        rating,
+        wire,
+        found,
+        reading,
+      )
+    } else if now[i].role is :assigned(wire, found, reading) {
       refitting_keeps_the_wire(
         evidence[i],
         refitted[i],
@@ -80,6 +89,7 @@ pub proof fn turning_keeps_the_roles(
         rating,
         wire,
         turned_if(was_turned[i], found),
+        reading,
       )
     }
   }
@@ -87,7 +97,7 @@ pub proof fn turning_keeps_the_roles(
 
 pub spec fn is_same_role(was: Role, now: Role, was_turned: Bool) -> Bool {
   match was {
-    :assigned(wire, found) => now == :assigned(wire, turned_if(was_turned, found))
+    :assigned(wire, found, reading) => now == :assigned(wire, turned_if(was_turned, found), reading)
     :unassigned(_) => now is :unassigned(_)
   }
 }
