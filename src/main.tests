@@ -231,3 +231,106 @@ test "of two clamps on one wire, the truer one is used" with scenarios {
     """
   expect_run(source, CommandResult { stdout })
 }
+
+test "a main clamp that reads low is warned of, and not corrected" with scenarios {
+  source = """
+    \{"heater_watts": 2000, "supply": [\{}],
+     "circuits": [
+       \{"name": "Shop", "phase": "L1", "loads": [\{"watts": 1000}]}],
+     "clamps": [
+       \{"socket": "M1", "on": "L1", "gain": 0.76},
+       \{"socket": "C1", "on": "Shop"}]}
+    """
+  stdout = """
+    Clamp  Phase  Direction  Measures
+    M1     L1     forward    (main)
+    C1     L1     forward    Shop
+    Empty or no response: M2 M3 C2 C3 C4 C5 C6 C7 C8 C9 C10 C11 C12 C13 C14 C15 C16 C17 C18
+    Check M1: it saw 76% of the heater's power, so its energy may be out by as much.
+
+    Circuit                  kWh  Share
+    Shop                   1.000   132%
+    Unassigned remainder  -0.240   -32%
+    Main total             0.760   100%
+
+    Cycles: 180,000 measured, 0 missing
+
+    """
+  expect_run(source, CommandResult { stdout })
+}
+
+test "readings from 95% to 105% get no warning" with scenarios {
+  source = """
+    \{"heater_watts": 2000, "supply": [\{}],
+     "circuits": [
+       \{"name": "Hall", "phase": "L1", "loads": [\{"watts": 1000}]},
+       \{"name": "Shed", "phase": "L1", "loads": [\{"watts": 1000}]},
+       \{"name": "Loft", "phase": "L1", "loads": [\{"watts": 1000}]},
+       \{"name": "Barn", "phase": "L1", "loads": [\{"watts": 1000}]}],
+     "clamps": [
+       \{"socket": "M1", "on": "L1"},
+       \{"socket": "C1", "on": "Hall", "gain": 0.94},
+       \{"socket": "C2", "on": "Shed", "gain": 0.95},
+       \{"socket": "C3", "on": "Loft", "gain": 1.05},
+       \{"socket": "C10", "on": "Barn", "gain": 1.06, "backward": true}]}
+    """
+  stdout = """
+    Clamp  Phase  Direction  Measures
+    M1     L1     forward    (main)
+    C1     L1     forward    Hall
+    C2     L1     forward    Shed
+    C3     L1     forward    Loft
+    C10    L1     backward   Barn
+    Empty or no response: M2 M3 C4 C5 C6 C7 C8 C9 C11 C12 C13 C14 C15 C16 C17 C18
+    Check C1: it saw 94% of the heater's power, so its energy may be out by as much.
+    Check C10: it saw 106% of the heater's power, so its energy may be out by as much.
+
+    Circuit                 kWh  Share
+    Barn                  1.060    27%
+    Loft                  1.050    26%
+    Shed                  0.950    24%
+    Hall                  0.940    24%
+    Unassigned remainder  0.000     0%
+    Main total            4.000   100%
+
+    Cycles: 180,000 measured, 0 missing
+
+    """
+  expect_run(source, CommandResult { stdout })
+}
+
+test "of two clamps that are as far out, the lower is used, and only it is warned of"
+    with scenarios {
+  source = """
+    \{"heater_watts": 2000, "supply": [\{}],
+     "circuits": [
+       \{"name": "Shop", "phase": "L1", "loads": [\{"watts": 1000}]},
+       \{"name": "Oven", "phase": "L1", "loads": [\{"watts": 2000}]}],
+     "clamps": [
+       \{"socket": "M1", "on": "L1"},
+       \{"socket": "C1", "on": "Shop", "gain": 1.1},
+       \{"socket": "C2", "on": "Shop", "gain": 0.9},
+       \{"socket": "C3", "on": "Oven", "backward": true},
+       \{"socket": "C4", "on": "Oven"}]}
+    """
+  stdout = """
+    Clamp  Phase  Direction  Measures
+    M1     L1     forward    (main)
+    C1     -      -          (unassigned: on the same wire as C2)
+    C2     L1     forward    Shop
+    C3     L1     backward   Oven
+    C4     -      -          (unassigned: on the same wire as C3)
+    Empty or no response: M2 M3 C5 C6 C7 C8 C9 C10 C11 C12 C13 C14 C15 C16 C17 C18
+    Check C2: it saw 90% of the heater's power, so its energy may be out by as much.
+
+    Circuit                 kWh  Share
+    Oven                  2.000    67%
+    Shop                  0.900    30%
+    Unassigned remainder  0.100     3%
+    Main total            3.000   100%
+
+    Cycles: 180,000 measured, 0 missing
+
+    """
+  expect_run(source, CommandResult { stdout })
+}
