@@ -334,3 +334,31 @@ test "of two clamps that are as far out, the lower is used, and only it is warne
     """
   expect_run(source, CommandResult { stdout })
 }
+
+type GainPercent = Int where 70 <= it <= 130
+
+// A main clamp that's too far out leaves no totals, and the others' warnings are printed anyway.
+test "every clamp in use that's over 5% out is warned of, and no other" (
+  gains: [GainPercent; 3],
+  backward: [Bool; 3],
+) with scenarios {
+  var clamps = List<Text>(), warnings = ""
+  for at, (socket, on) in [("M3", "L1"), ("C2", "Shop"), ("C10", "Hall")] {
+    // Each gain is a little nearer to 1, so that noise doesn't decide whether 75% or 125% fits.
+    gain = F64(gains[at]) / 100.0 + 0.002 * F64((100 - gains[at]).sign())
+    clamps.push(
+      "\{\"socket\": \"{socket}\", \"on\": \"{on}\", \"gain\": {gain}, \"backward\": {backward[at]}}"
+    )
+    if 5 < (gains[at] - 100).abs() <= 25 {
+      warnings.add("Check {socket}: it saw {gains[at]}% of the heater's power, ")
+      warnings.add("so its energy may be out by as much.\n")
+    }
+  }
+
+  with_house("{flat.cut_text(`"clamps"`).0}\"clamps\": [{clamps.join(", ")}]}", () => {
+    run = run_command("house --for 1s")
+    table = run.stdout.cut_text("\nCircuit").0
+    expect table.ends_with("C18\n{warnings}")
+    expect run.exit_code == if 75 <= gains[0] <= 125 { 0 } else { 1 }
+  })
+}
