@@ -4,9 +4,6 @@
 - **Should a split-phase supply work?** Its two legs are exact opposites, so a forward clamp on one
   reads like a backward clamp on the other. Neither fits clearly better, so none is assigned, and there
   are no totals. The energy would be the same either way, so it could be metered with the phase left open.
-- **Should a clamp that reads low or high be corrected, or flagged?** A main clamp with a gain of 0.76 is
-  assigned, and 1 kWh is totaled as 0.760 with no warning. The heater shows the error, but correcting it
-  would trust the heater's label over the clamp.
 
 ## Rules that must always hold
 1. A clamp is assigned a phase only when one fits clearly better than the others.

@@ -75,9 +75,14 @@ a backward one.
 
 **A smaller shift isn't corrected,** so an assigned clamp can still misread a motor. A load that lags by
 45 degrees reads as 69% of its energy through a clamp that adds 16 more.
-Nor is the `gain`: a clamp that reads a quarter low or high is assigned, and its figure is out by
-as much. For a circuit's clamp, the difference shows in the remainder. For a main clamp, the main total
-itself is wrong, with no warning.
+For a circuit's clamp, the difference shows in the remainder. For a main clamp, the main total itself is
+wrong.
+
+**Nor is a low or high reading,** since the heater's label may be what's wrong. A clamp that reads up to a
+quarter out is assigned. If its reading is under 95 or over 105, a line after the clamp table says so,
+even if no totals follow, and the exit code doesn't change:
+
+    Check M1: it saw 76% of the heater's power, so its energy may be out by as much.
 
 ## The house file
 See houses/family.json. The meter is only told the circuits' names and the heater's rating, and the

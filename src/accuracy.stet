@@ -56,3 +56,6 @@ fn typical_milliwatts(rounds: Rounds) -> Int { median.of(rounds.map(power => Int
 pub fn is_truer(reading: Reading, other: Reading) -> Bool {
   ((reading - 100).abs(), reading) < ((other - 100).abs(), other)
 }
+
+// The clamp is still used as it reads, since the heater's label may be what's wrong.
+pub fn needs_checking(reading: Reading) -> Bool { reading < 95 or reading > 105 }

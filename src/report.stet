@@ -2,6 +2,7 @@
 must only panic explicitly
 
 import unicode
+import ./accuracy
 import ./chip
 import ./driver { Tally }
 import ./roles { Finding, Reason }
@@ -29,6 +30,20 @@ pub fn clamps(findings: [Finding], names: [Text]) -> Text {
 
   var text = unicode.format_table(rows, [])
   if not silent.is_empty() { text.add("Empty or no response: {silent.join(" ")}\n") }
+  text + warnings(findings)
+}
+
+fn warnings(findings: [Finding]) -> Text {
+  var text = ""
+  for finding in findings {
+    if finding.role is :assigned(_, _, reading) and accuracy.needs_checking(reading) {
+      text.add(
+        "Check {chip.socket_label(finding.socket)}: it saw {reading}% of the heater's power, "
+      )
+      text.add("so its energy may be out by as much.\n")
+    }
+  }
+
   text
 }
 

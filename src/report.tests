@@ -35,6 +35,16 @@ test "every role that a socket can have" {
     """
 }
 
+test "with no socket empty, a warning comes straight after the table" {
+  role = Role.assigned(:main(:l1), Match { phase: :l1, is_backward: false }, 76)
+  expect clamps([Finding { socket: 3, role }], []) == """
+    Clamp  Phase  Direction  Measures
+    M1     L1     forward    (main)
+    Check M1: it saw 76% of the heater's power, so its energy may be out by as much.
+
+    """
+}
+
 test "the largest circuit comes first, and one that generates is negative" {
   tally = Tally { measured: 1500, missing: 2, has_clipped: true }
   expect energy(Totals([2000], [-40, none, 1500]), tally, ["Solar", "Den", "Shop"]) == """
