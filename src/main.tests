@@ -29,6 +29,13 @@ fn no_main_clamp(phase: Str) -> CommandResult {
   )
 }
 
+fn split_phase(first: Str, second: Str) -> CommandResult {
+  refusal(
+    1,
+    "no totals, as {first} and {second} are opposites, and a split-phase supply isn't supported",
+  )
+}
+
 test "a whole run" with scenarios {
   stdout = """
     Clamp  Phase  Direction  Measures
@@ -361,4 +368,24 @@ test "every clamp in use that's over 5% out is warned of, and no other" (
     expect table.ends_with("C18\n{warnings}")
     expect run.exit_code == if 75 <= gains[0] <= 125 { 0 } else { 1 }
   })
+}
+
+test "a split-phase house is told that it isn't supported" with scenarios {
+  source = """
+    \{"heater_watts": 2000, "hertz": 60, "supply": [\{"volts": 120}, \{"volts": 120, "lag_degrees": 177}],
+     "circuits": [
+       \{"name": "Den", "phase": "L1", "loads": [\{"watts": 1000}]},
+       \{"name": "Porch", "phase": "L2", "loads": [\{"watts": 1000}]}],
+     "clamps": [
+       \{"socket": "M1", "on": "L1"},
+       \{"socket": "M2", "on": "L2"}]}
+    """
+  stdout = """
+    Clamp  Phase  Direction  Measures
+    M1     -      -          (unassigned: L1 doesn't fit clearly better than L2)
+    M2     -      -          (unassigned: L2 doesn't fit clearly better than L1)
+    Empty or no response: M3 C1 C2 C3 C4 C5 C6 C7 C8 C9 C10 C11 C12 C13 C14 C15 C16 C17 C18
+
+    """
+  expect_run(source, CommandResult { ..split_phase("L1", "L2"), stdout })
 }
