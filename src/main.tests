@@ -389,3 +389,48 @@ test "a split-phase house is told that it isn't supported" with scenarios {
     """
   expect_run(source, CommandResult { ..split_phase("L1", "L2"), stdout })
 }
+
+// Meters a house with a sound main clamp and a circuit on each of these phases.
+fn run_on_supply(lines: [(Int, F64)], check: fn(CommandResult)) {
+  supply = lines.map(((volts, lag)) => "\{\"volts\": {volts}, \"lag_degrees\": {lag}}")
+  numbers = List.filled_by(lines.size, at => at + 1)
+  circuits = numbers.map(n => "\{\"name\": \"Room {n}\", \"phase\": \"L{n}\"}")
+  clamps = numbers.map(n => "\{\"socket\": \"M{n}\", \"on\": \"L{n}\"}")
+  source = """
+    \{"heater_watts": 2000, "supply": [{supply.join(", ")}],
+     "circuits": [{circuits.join(", ")}], "clamps": [{clamps.join(", ")}]}
+    """
+  with_house(source, () => check(run_command("house --for 1s")))
+}
+
+type Volts = Int where 50 <= it <= 280
+type FewDegrees = Int where -6 <= it <= 6
+
+// A scenario test is given few inputs, so each one is tried with every arrangement of the phases.
+test "on any supply, the first pair of opposites is named, and no other pair ever is" (
+  phases: [(Volts, FewDegrees); 3],
+) with scenarios {
+  angles: List<Int> = each(
+    [0, 180],
+    [-90, 90],
+    [0, 120],
+    [0, 0],
+    [0, 180, 180],
+    [0, 90, -180],
+    [0, 90, 270],
+    [0, 120, 240],
+  )
+  lines = List.filled_by(angles.size, at => (Int(phases[at].0), F64(angles[at] + phases[at].1)))
+  pairs: List<(Int, Int)> = [(0, 1), (0, 2), (1, 2)]
+  opposites = pairs.first_where(
+    ((a, b)) => b < lines.size and ((lines[a].1 - lines[b].1).abs() - 180.0).abs() <= 5.0
+  )
+
+  run_on_supply(lines, run => {
+    match opposites {
+      some((a, b)) =>
+        expect CommandResult { ..run, stdout: "" } == split_phase("L{a + 1}", "L{b + 1}")
+      none => expect not run.stderr.contains("opposites")
+    }
+  })
+}
