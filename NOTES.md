@@ -1,9 +1,7 @@
 # Notes
 
 ## Open questions
-- **Should a split-phase supply work?** Its two legs are exact opposites, so a forward clamp on one
-  reads like a backward clamp on the other. Neither fits clearly better, so none is assigned, and there
-  are no totals. The energy would be the same either way, so it could be metered with the phase left open.
+None.
 
 ## Rules that must always hold
 1. A clamp is assigned a phase only when one fits clearly better than the others.
@@ -22,6 +20,8 @@
 - The main clamps have their own three sockets. Their order and direction are worked out like the rest.
 - If a phase has voltage but no main clamp is matched to it, there are no totals, since the main
   total would be short. So every phase needs at least one circuit listed, with or without a clamp.
+- The angle between two phases is taken to the nearest tenth of a degree, so 175 counts as opposite.
+  A split phase is only named once setup has ended. If it gives up, the message says why it did.
 - A clamp that shows under a quarter of the heater's power didn't respond.
 - A circuit's clamp has to respond on that circuit alone. A main clamp has to fit clearly on most of
   the circuits where it responds, and those fits have to agree.

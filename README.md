@@ -37,6 +37,10 @@ That meters a simulated day, which takes about ten seconds. The default is an ho
 It exits with 1 if the meter couldn't be set up, 2 for a bad command line or file, and 3 if output was
 lost.
 
+A split-phase supply isn't supported, as a forward clamp on one leg reads like a backward one on the
+other. It gets its clamp table, no totals and exit code 1. If two live phases are within 5 degrees of
+opposite, the message names the first such pair, and doesn't blame a clamp.
+
 ## How it works
 - **The chip** reads 3 voltages and 21 clamps one after another, 32 times a cycle (src/chip.stet). The
   driver drops any cycle that lost a sample, and counts it as missing (src/driver.stet).

@@ -67,6 +67,11 @@ fn main() -> u8 {
           "no totals, as no main clamp was matched to {e.phase.label}. "
             + "Check that clamp, and that a circuit on that phase is listed",
         )
+        totals.SplitPhase(e) => stop(
+          1,
+          "no totals, as {e.first.label} and {e.second.label} are opposites, "
+            + "and a split-phase supply isn't supported",
+        )
         TooLong(_) => stop(2, "--for is more cycles than the chip can count")
         io.Error(e) => stop(3, "the output is incomplete: {e}")
       }

@@ -416,6 +416,7 @@ test "on any supply, the first pair of opposites is named, and no other pair eve
     [0, 120],
     [0, 0],
     [0, 180, 180],
+    [0, 0, 180],
     [0, 90, -180],
     [0, 90, 270],
     [0, 120, 240],

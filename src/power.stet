@@ -34,13 +34,13 @@ pub type Pairing {
 // No channel is paired at first, so each reads as 0.
 pub fn Pairing.new() -> Pairing { Pairing {} }
 
-// Pairs every clamp with this phase, and the phase's own channel too, which gives volts squared.
+// Pairs every clamp with this phase. So are the phase's own channel, which gives volts squared, and
+// the later phases', which gives their angles from it.
 pub fn Pairing.all_with(phase: Phase) -> Pairing {
-  claim every socket in chip.first_socket..channel_count { result.pairs(socket, phase) }
+  claim every channel in Int(phase)..channel_count { result.pairs(channel, phase) }
 
   var pairing = Pairing()
-  pairing.pair(Int(phase), phase)
-  for socket in chip.first_socket..channel_count { pairing.pair(socket, phase) }
+  for channel in Int(phase)..channel_count { pairing.pair(channel, phase) }
   pairing
 }
 

@@ -21,12 +21,21 @@ const max_tries = 20
 const min_live_volts = 40
 const min_live_counts = min_live_volts * chip.counts_per_volt
 
+// Two phases are opposites if they're within 5 degrees of it. That's to the nearest tenth, so that
+// noise doesn't decide for a supply that's just 5 degrees out.
+const opposite_tangent = 88_368  // Of 5.05 degrees, in millionths.
+
 // The chip reads no voltage above this.
 const max_volts = 290
 
 const pairings = Phase.all.map(phase => Pairing.all_with(phase))
 
-pub type Survey { pub readonly live_phases: List<Phase>, pub readonly findings: List<Finding> }
+pub type Survey {
+  pub readonly live_phases: List<Phase>,
+  // The first two live phases that are, as in a split phase.
+  pub readonly opposites: (Phase, Phase)?,
+  pub readonly findings: List<Finding>,
+}
   // Each socket has just one finding, so no clamp has two wires. And no wire has two clamps.
   claim @findings.size == channel_count - chip.first_socket
   claim every i, finding in @findings { finding.socket == chip.first_socket + i }
@@ -39,7 +48,9 @@ pub data TooLossy { has_clipped: Bool }
 pub data TooNoisy {}
 
 pub fn survey(circuit_count: Size, rating: heater.Watts) -> Survey {
-  live_phases = with_retries(() => find_live_phases())
+  idle = with_retries(() => read_supply())
+  live_phases = Phase.all.filter(phase => idle.is_live(phase))
+  opposites = idle.first_opposites(live_phases)
   var evidence = List<Evidence>()
   for socket in chip.first_socket..channel_count { evidence.push(Evidence { socket, trials: [] }) }
 
@@ -54,7 +65,7 @@ pub fn survey(circuit_count: Size, rating: heater.Watts) -> Survey {
     }
   }
 
-  Survey { live_phases, findings: roles.assign(evidence, rating) }
+  Survey { live_phases, opposites, findings: roles.assign(evidence, rating) }
 }
 
 fn with_retries<T>(measure: fn() -> T fails TooLossy | TooNoisy) -> T {
@@ -66,10 +77,10 @@ fn with_retries<T>(measure: fn() -> T fails TooLossy | TooNoisy) -> T {
 }
 
 // The noise has to be at most half of the lowest live voltage.
-fn find_live_phases() -> List<Phase> {
+fn read_supply() -> Window {
   idle = read_window()
   if 4 * idle.variance > min_live_counts * min_live_counts { fail TooNoisy {} }
-  Phase.all.filter(phase => idle.is_live(phase))
+  idle
 }
 
 type Round { off: Window, on: Window }
@@ -112,6 +123,7 @@ fn Round.response(self, socket: Socket, kind: PowerKind) -> Response {
   response
 }
 
+type Channel = Int where 0 <= it < channel_count
 type PowerKind = real | reactive
 
 // Every clamp's sums of each kind against each phase, over the cycles that arrived whole, and the
@@ -135,24 +147,22 @@ fn read_window() -> Window {
   Window { sums: [real, reactive], variance, cycles: tally.measured }
 }
 
-fn Window.sum(self, channel: Int, kind: PowerKind, phase: Phase) -> i128 {
-  require 0 <= channel < channel_count
-
+fn Window.sum(self, channel: Channel, kind: PowerKind, phase: Phase) -> i128 {
   @sums[Int(kind)][Int(phase)].by_channel[channel]
 }
 
-fn Window.milliwatts(self, socket: Socket, kind: PowerKind, phase: Phase) -> Milliwatts {
-  claim result == mean_milliwatts(self, socket, kind, Int(phase))
+fn Window.milliwatts(self, channel: Channel, kind: PowerKind, phase: Phase) -> Milliwatts {
+  claim result == mean_milliwatts(self, channel, kind, Int(phase))
 
-  sum = @sum(socket, kind, phase)
+  sum = @sum(channel, kind, phase)
   units_per_milliwatt = power.units_per_watt_cycle / 1000 * @cycles
   Milliwatts.of(sum / units_per_milliwatt) else panic("samples have only 16 bits")
 }
 
-spec fn mean_milliwatts(window: Window, socket: Socket, kind: PowerKind, phase: Int) -> Int {
+spec fn mean_milliwatts(window: Window, channel: Channel, kind: PowerKind, phase: Int) -> Int {
   require 0 <= phase < phase_count
 
-  sum = window.sums[Int(kind)][phase].by_channel[socket]
+  sum = window.sums[Int(kind)][phase].by_channel[channel]
   1000 * sum / (power.units_per_watt_cycle * window.cycles)
 }
 
@@ -165,6 +175,23 @@ fn Window.power_variance(self) -> Int {
 fn Window.is_live(self, phase: Phase) -> Bool {
   squares = @sum(Int(phase), :real, phase)
   squares >= min_live_counts * min_live_counts * chip.scans_per_cycle * @cycles
+}
+
+fn Window.first_opposites(self, phases: [Phase]) -> (Phase, Phase)? {
+  for at, first in phases {
+    for second in phases[at + 1..] {
+      if @are_opposite(first, second) { return (first, second) }
+    }
+  }
+
+  none
+}
+
+// The later phase's voltage is measured as if it were a clamp's current.
+fn Window.are_opposite(self, first: Phase, later: Phase) -> Bool {
+  real = @milliwatts(Int(later), :real, first)
+  reactive = @milliwatts(Int(later), :reactive, first)
+  1_000_000 * reactive.abs() < -real * opposite_tangent
 }
 
 // Rounding to milliwatts favors neither direction.

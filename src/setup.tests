@@ -141,6 +141,26 @@ test "a single phase is enough, but the legs of a split phase can't be told apar
   expect only_role(split) is :unassigned(:unclear(_, _))
 }
 
+test "two phases are opposites up to 5 degrees from it, either way" {
+  (way, (off, is_opposite)) = (each(1.0, -1.0), each((0.0, true), (5.0, true), (5.1, false)))
+  supply: List<Line> = [Line { volts: 50.0 }, Line { volts: 50.0, lag_degrees: 180.0 + way * off }]
+  expect survey_of(House { ..workshop(), supply }).opposites
+    == if is_opposite { some((Phase.l1, Phase.l2)) } else { none }
+}
+
+test "loud noise doesn't hide a split phase, or make one of a phase that isn't live" {
+  home = House { ..workshop(), heater_watts: 5000, noise_amps: 14.0, seed: each(0..20) }
+  expect survey_of(House { ..home, supply: split_phase }).opposites == (:l1, :l2)
+  expect survey_of(House { ..home, supply: one_phase }).opposites is none
+}
+
+test "setup takes 8 cycles for the supply, and 144 for each circuit" {
+  with Chip, Heater = Simulator(workshop()) {
+    _ = survey(2, 2000)
+    expect Chip.write_register.calls.sum(call => Int(call.args.value)) == 8 + 2 * 144
+  }
+}
+
 test "every phase of the supply is live, even at the lowest voltage and with most cycles missing" {
   size = each(1..=3)
   supply = copy three_phases(l1_volts: 50.0, other_volts: 50.0)[..size]

@@ -28,6 +28,9 @@ pub fn Totals.new(mains: [Int], circuits: [Int?]) -> Totals {
 // Without this phase's main clamp, the main total would be short by an unknown amount.
 pub data NoMainClamp { phase: Phase }
 
+// No clamp can tell these two phases apart, so a main clamp that wasn't matched isn't to blame.
+pub data SplitPhase { first: Phase, second: Phase }
+
 pub fn meter(survey: Survey, circuit_count: Size, cycles: u32, period: Period) -> (Totals, Tally) {
   // There are totals if every live phase has its main clamp, and only then.
   claim succeeds
@@ -48,7 +51,9 @@ pub fn meter(survey: Survey, circuit_count: Size, cycles: u32, period: Period) -
   }
 
   for phase in survey.live_phases {
-    if roles.clamp_on(survey.findings, :main(phase)) is none { fail NoMainClamp { phase } }
+    if roles.clamp_on(survey.findings, :main(phase)) is not none { continue }
+    if survey.opposites is some((first, second)) { fail SplitPhase { first, second } }
+    fail NoMainClamp { phase }
   }
 
   (sums, tally) = accumulate(pairing_for(survey), cycles)
