@@ -7,6 +7,7 @@ part proofs/median
 pub fn of(values: [Int]) -> Int {
   require values.size > 0
   claim follows_majority(result, values)
+  claim (any value in values { value <= result }) and (any value in values { value >= result })
 
   lower = ranked(values, (values.size - 1) / 2)
   upper = ranked(values, values.size / 2)

@@ -31,38 +31,77 @@ pub fn assign(evidence: [Evidence], rating: heater.Watts) -> List<Finding> {
   claim result.size == evidence.size
   claim every i, finding in result { is_supported(finding, evidence[i], rating) }
   claim has_no_wire_twice(result)
-
-  // A clamp is only given a wire that it has earned, and that the main clamps allow.
-  claim every i, finding in result {
-    if finding.role is :assigned(wire, found, reading) {
-      earns(evidence[i], rating, wire, found, reading)
-        and not is_overruled(result, evidence, rating, wire, found.phase)
-    }
-  }
-
-  // And it's always given that wire, unless it names a clamp that has it and is to be preferred.
-  claim every i, finding in result {
-    every wire: Wire {
-      every found: Match {
-        every reading: Reading {
-          if earns(evidence[i], rating, wire, found, reading)
-              and not is_overruled(result, evidence, rating, wire, found.phase) {
-            finding.role == :assigned(wire, found, reading) or gives_way(result, i, wire, reading)
-          }
-        }
-      }
-    }
-  }
+  claim gives_only_what_is_due(result, evidence, rating)
+  claim gives_all_that_is_due(result, evidence, rating)
 
   alone = evidence.map(seen => Finding { socket: seen.socket, role: role_of(seen, rating) })
 
   // Only the main clamps that are used have a say in a circuit's phase. And a clamp that they
   // overrule mustn't take a wire from another, so the circuits' wires are settled afterward.
   mains = one_per_wire(alone)
-  one_per_wire(alone.map(finding => check_phase(finding, mains, evidence, rating)))
+  checked = alone.map(finding => check_phase(finding, mains, evidence, rating))
+  findings = one_per_wire(checked)
+  proof {
+    prove every i, finding in alone {
+      if finding.role is :assigned(:main(phase), _, _) {
+        is_truest(checked, i, :main(phase)) == is_truest(alone, i, :main(phase))
+      }
+    }
+
+    prove has_same_mains(mains, findings)
+    same_mains_overrule_alike(mains, findings, evidence, evidence, rating)
+  }
+
+  findings
+}
+
+// A clamp is only given a wire that it has earned, and on a phase that the main clamps allow.
+spec fn gives_only_what_is_due(
+  findings: [Finding],
+  evidence: [Evidence],
+  rating: heater.Watts,
+) -> Bool {
+  findings.size == evidence.size and every i, finding in findings {
+    if finding.role is :assigned(wire, found, reading) {
+      earns(evidence[i], rating, wire, found, reading)
+        and not is_overruled(findings, evidence, rating, wire, found.phase)
+    }
+  }
+}
+
+// And it's always given that wire, unless it names a clamp that has it and is to be preferred.
+spec fn gives_all_that_is_due(
+  findings: [Finding],
+  evidence: [Evidence],
+  rating: heater.Watts,
+) -> Bool {
+  findings.size == evidence.size and every i, finding in findings {
+    every wire: Wire {
+      every found: Match {
+        every reading: Reading {
+          if earns(evidence[i], rating, wire, found, reading)
+              and not is_overruled(findings, evidence, rating, wire, found.phase) {
+            finding.role == :assigned(wire, found, reading) or gives_way(findings, i, wire, reading)
+          }
+        }
+      }
+    }
+  }
 }
 
 fn one_per_wire(findings: [Finding]) -> List<Finding> {
+  claim result.size == findings.size and has_no_wire_twice(result)
+  claim every at, finding in findings {
+    result[at].socket == finding.socket and match finding.role {
+      :assigned(wire, _, reading) => if is_truest(findings, at, wire) {
+        result[at] == finding
+      } else {
+        gives_way(result, at, wire, reading)
+      }
+      :unassigned(_) => result[at] == finding
+    }
+  }
+
   List.filled_by(findings.size, at => {
     finding = findings[at]
     :assigned(wire, _, _) = finding.role else return finding
@@ -74,8 +113,26 @@ fn one_per_wire(findings: [Finding]) -> List<Finding> {
 
 // The position of the truest clamp on a wire. Of those that read the same, it's the first.
 fn truest_on(findings: [Finding], wire: Wire) -> Size? {
+  claim match result {
+    some(at) => is_truest(findings, at, wire)
+    none => not has_clamp(findings, wire)
+  }
+
   var best: Size? = none, best_reading: Reading = 0
   for at, finding in findings {
+    invariant match best {
+      some(i) => i < at
+        and findings[i].role is :assigned(own, _, reading)
+        and own == wire
+        and reading == best_reading
+        and every j in 0..at {
+          if j != i and findings[j].role is :assigned(other, _, its_reading) and other == wire {
+            is_preferred(reading, i, its_reading, j)
+          }
+        }
+      none => every j in 0..at { not is_on(findings[j], wire) }
+    }
+
     :assigned(own, _, reading) = finding.role else continue
     if own == wire and (best is none or accuracy.is_truer(reading, best_reading)) {
       (best, best_reading) = (at, reading)
@@ -83,6 +140,18 @@ fn truest_on(findings: [Finding], wire: Wire) -> Size? {
   }
 
   best
+}
+
+// The clamp at this position is on the wire, and is to be preferred to every other that is.
+spec fn is_truest(findings: [Finding], at: Int, wire: Wire) -> Bool {
+  0 <= at < findings.size
+    and findings[at].role is :assigned(own, _, reading)
+    and own == wire
+    and every j, other in findings {
+      if j != at and other.role is :assigned(its_wire, _, its_reading) and its_wire == wire {
+        is_preferred(reading, at, its_reading, j)
+      }
+    }
 }
 
 // The clamp at this position is refused in favor of the one that has the wire.
@@ -111,6 +180,13 @@ fn check_phase(
   rating: heater.Watts,
 ) -> Finding {
   require mains.size == evidence.size
+  claim result.socket == finding.socket
+  claim if finding.role is :assigned(wire, found, _)
+      and is_overruled(mains, evidence, rating, wire, found.phase) {
+    result.role is :unassigned(:other_phase(_, _, _))
+  } else {
+    result == finding
+  }
 
   :assigned(:circuit(circuit), found, _) = finding.role else return finding
   by_mains = phase_by_mains(circuit, mains, evidence, rating) else return finding
@@ -126,14 +202,29 @@ fn phase_by_mains(
   rating: heater.Watts,
 ) -> Phase? {
   require findings.size == evidence.size
+  claim every phase: Phase {
+    is_overruled(findings, evidence, rating, :circuit(circuit), phase)
+      == (result is some(only) and only != phase)
+  }
 
   var only: Phase? = none
+  spec var only_at = -1
   for i, finding in findings {
+    invariant every j in 0..i {
+      is_main_for(circuit, findings[j], evidence[j], rating) == (j == only_at)
+    }
+
+    invariant match only {
+      some(phase) => 0 <= only_at < i and is_on(findings[only_at], :main(phase))
+      none => only_at == -1
+    }
+
     :assigned(:main(phase), _, _) = finding.role else continue
     trial = evidence[i].trials.get(circuit) else continue
     if fit.judge_trial(trial.real, rating) is not :clear(_) { continue }
     if only is not none { return none }
     only = phase
+    spec only_at = i
   }
 
   only

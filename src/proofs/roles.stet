@@ -52,6 +52,7 @@ pub proof fn refitting_keeps_the_wire(
     }
 
     turning_keeps_the_fits(fits, turned, found)
+    accuracy.turning_keeps_the_rounds(seen.trials, refitted.trials, rating)
   }
 }
 
@@ -70,27 +71,145 @@ pub proof fn turning_keeps_the_roles(
 
   was = assign(evidence, rating)
   now = assign(refitted, rating)
+  prove every i, seen in evidence { is_refitted(refitted[i], seen, was_turned[i]) }
+
+  // The main clamps come first, since nothing overrules them.
+  prove every i, finding in was { main_phase(finding) == main_phase(now[i]) } by {
+    if finding.role is :assigned(:main(_), _, _) {
+      keeps_its_wire(evidence, refitted, was_turned, rating, was, now, i)
+    } else if now[i].role is :assigned(:main(_), _, _) {
+      keeps_its_wire(refitted, evidence, was_turned, rating, now, was, i)
+    }
+  }
+
+  prove every i, seen in evidence { is_clear_alike(seen, refitted[i], rating) } by {
+    refitting_keeps_what_is_clear(seen, refitted[i], was_turned[i], rating)
+  }
+
+  same_mains_overrule_alike(was, now, evidence, refitted, rating)
   prove every i in 0..evidence.size { is_same_role(was[i].role, now[i].role, was_turned[i]) } by {
-    if was[i].role is :assigned(wire, found, reading) {
-      refitting_keeps_the_wire(
-        evidence[i],
-        refitted[i],
-        was_turned[i],
-        rating,
-        wire,
-        found,
-        reading,
-      )
-    } else if now[i].role is :assigned(wire, found, reading) {
-      refitting_keeps_the_wire(
-        evidence[i],
-        refitted[i],
-        was_turned[i],
-        rating,
-        wire,
-        turned_if(was_turned[i], found),
-        reading,
-      )
+    if was[i].role is :assigned(_, _, _) {
+      keeps_its_wire(evidence, refitted, was_turned, rating, was, now, i)
+    } else if now[i].role is :assigned(_, _, _) {
+      keeps_its_wire(refitted, evidence, was_turned, rating, now, was, i)
+    }
+  }
+}
+
+// If the clamp lost its wire to another, each would have to be preferred to the other.
+proof fn keeps_its_wire(
+  evidence: List<Evidence>,
+  refitted: List<Evidence>,
+  was_turned: List<Bool>,
+  rating: heater.Watts,
+  was: List<Finding>,
+  now: List<Finding>,
+  at: Int,
+) {
+  require refitted.size == evidence.size and was_turned.size == evidence.size
+  require every i, seen in evidence { is_refitted(seen, refitted[i], was_turned[i]) }
+  require has_no_wire_twice(was)
+  require gives_only_what_is_due(was, evidence, rating),
+    gives_all_that_is_due(was, evidence, rating)
+  require gives_only_what_is_due(now, refitted, rating),
+    gives_all_that_is_due(now, refitted, rating)
+  require 0 <= at < was.size
+  require was[at].role is :assigned(wire, _, _) and every phase: Phase {
+    is_overruled(now, refitted, rating, wire, phase)
+      == is_overruled(was, evidence, rating, wire, phase)
+  }
+
+  claim is_same_role(was[at].role, now[at].role, was_turned[at])
+
+  if was[at].role is :assigned(wire, found, reading) {
+    refitting_keeps_the_wire(
+      evidence[at],
+      refitted[at],
+      was_turned[at],
+      rating,
+      wire,
+      found,
+      reading,
+    )
+    prove every j, used in now {
+      if j != at and used.role is :assigned(own, _, its_reading) and own == wire {
+        is_preferred(reading, at, its_reading, j)
+      }
+    } by {
+      if used.role is :assigned(_, its_match, its_reading) {
+        former = turned_if(was_turned[j], its_match)
+        refitting_keeps_the_wire(
+          evidence[j],
+          refitted[j],
+          was_turned[j],
+          rating,
+          wire,
+          former,
+          its_reading,
+        )
+        prove earns(evidence[j], rating, wire, former, its_reading)
+        prove gives_way(was, j, wire, its_reading)
+      }
+    }
+
+    prove not gives_way(now, at, wire, reading)
+  }
+}
+
+spec fn has_same_mains(was: [Finding], now: [Finding]) -> Bool {
+  now.size == was.size and every i, finding in was { main_phase(finding) == main_phase(now[i]) }
+}
+
+spec fn main_phase(finding: Finding) -> Phase? {
+  if finding.role is :assigned(:main(phase), _, _) { phase } else { none }
+}
+
+spec fn is_clear_alike(seen: Evidence, refitted: Evidence, rating: heater.Watts) -> Bool {
+  refitted.trials.size == seen.trials.size and every circuit, trial in seen.trials {
+    (fit.judge_trial(trial.real, rating) is :clear(_))
+      == (fit.judge_trial(refitted.trials[circuit].real, rating) is :clear(_))
+  }
+}
+
+proof fn refitting_keeps_what_is_clear(
+  seen: Evidence,
+  refitted: Evidence,
+  was_turned: Bool,
+  rating: heater.Watts,
+) {
+  require is_refitted(seen, refitted, was_turned)
+  claim is_clear_alike(seen, refitted, rating)
+
+  if was_turned {
+    prove every i, trial in seen.trials {
+      fit.judge_trial(refitted.trials[i].real, rating)
+        == fit.opposite_fit(fit.judge_trial(trial.real, rating))
+    } by {
+      fit.turning_keeps_the_verdict(trial.real, refitted.trials[i].real, rating)
+    }
+  }
+}
+
+proof fn same_mains_overrule_alike(
+  was: [Finding],
+  now: [Finding],
+  evidence: [Evidence],
+  refitted: [Evidence],
+  rating: heater.Watts,
+) {
+  require was.size == evidence.size, refitted.size == evidence.size, has_same_mains(was, now)
+  require every i, seen in evidence { is_clear_alike(seen, refitted[i], rating) }
+  claim every wire: Wire {
+    every phase: Phase {
+      is_overruled(now, refitted, rating, wire, phase)
+        == is_overruled(was, evidence, rating, wire, phase)
+    }
+  }
+
+  prove every circuit: Size {
+    every i, finding in was {
+      is_main_for(circuit, finding, evidence[i], rating)
+        == is_main_for(circuit, now[i], refitted[i], rating)
     }
   }
 }
@@ -119,10 +238,8 @@ proof fn turning_keeps_the_fits(fits: [Fit], turned: [Fit], found: Match) {
 spec fn is_refitted(seen: Evidence, refitted: Evidence, was_turned: Bool) -> Bool {
   chip.is_main(refitted.socket) == chip.is_main(seen.socket)
     and if was_turned {
-      refitted.trials.size == seen.trials.size and every i, trial in seen.trials {
-        fit.is_turned(trial.real, refitted.trials[i].real)
-          and fit.is_turned(trial.reactive, refitted.trials[i].reactive)
-      }
+      refitted.trials.size == seen.trials.size
+        and every i, trial in seen.trials { accuracy.is_turned(trial, refitted.trials[i]) }
     } else {
       refitted.trials == seen.trials
     }
