@@ -20,10 +20,28 @@ const max_shift = 296_213  // 16.5 degrees
 
 // The rounds on each circuit where the clamp fits clearly. A circuit's clamp has just one.
 pub fn clear_trials(trials: [Trial], rating: heater.Watts) -> List<Rounds> {
+  claim result.size == trials.count(trial => fit.judge_trial(trial.real, rating) is :clear(_))
+  claim every trial in trials {
+    if fit.judge_trial(trial.real, rating) is :clear(found) {
+      any rounds in result { is_shown_in(trial, found, rounds) }
+    }
+  }
+
+  claim every rounds in result {
+    any trial in trials {
+      fit.judge_trial(trial.real, rating) is :clear(found) and is_shown_in(trial, found, rounds)
+    }
+  }
+
   trials.filter_map(trial => rounds_if_clear(trial, rating))
 }
 
 fn rounds_if_clear(trial: Trial, rating: heater.Watts) -> Rounds? {
+  claim match fit.judge_trial(trial.real, rating) {
+    :clear(found) => result is some(rounds) and is_shown_in(trial, found, rounds)
+    else => result is none
+  }
+
   :clear(found) = fit.judge_trial(trial.real, rating) else return none
   phase = Int(found.phase)
   sign = if found.is_backward { -1 } else { 1 }
@@ -33,28 +51,104 @@ fn rounds_if_clear(trial: Trial, rating: heater.Watts) -> Rounds? {
   })
 }
 
+pub spec fn is_shown_in(trial: Trial, found: Match, rounds: [Power]) -> Bool {
+  phase = Int(found.phase)
+  rounds.size == trial.real.size and every i, power in rounds {
+    (real, reactive) = (trial.real[i][phase], trial.reactive[i][phase])
+    if found.is_backward {
+      power.real == -real and power.reactive == -reactive
+    } else {
+      power.real == real and power.reactive == reactive
+    }
+  }
+}
+
 pub fn shifts_too_much(trials: [Rounds]) -> Bool {
   require trials.size > 0
+
+  // A shift isn't overlooked, and nor is one made out of a few spoiled rounds.
+  claim if mostly_shifts(trials, :lag) or mostly_shifts(trials, :lead) { result }
+  claim if mostly_keeps_in_step(trials, :lag) and mostly_keeps_in_step(trials, :lead) { not result }
 
   shift: Shift = median.of(trials.map(rounds => Int(typical_shift(rounds))))
   shift.abs() > max_shift
 }
 
-fn typical_shift(rounds: Rounds) -> Shift { median.of(rounds.map(power => Int(shift_in(power)))) }
+fn typical_shift(rounds: Rounds) -> Shift {
+  claim if 2 * count_shifted(rounds, :lag) > rounds.size { result > max_shift }
+  claim if 2 * count_shifted(rounds, :lag) < rounds.size { result <= max_shift }
+  claim if 2 * count_shifted(rounds, :lead) > rounds.size { result < -max_shift }
+  claim if 2 * count_shifted(rounds, :lead) < rounds.size { result >= -max_shift }
+
+  shifts = rounds.map(power => Int(shift_in(power)))
+  prove median.count_at_most(shifts, max_shift) + count_shifted(rounds, :lag) == rounds.size
+  prove median.count_at_least(shifts, -max_shift) + count_shifted(rounds, :lead) == rounds.size
+  median.of(shifts)
+}
 
 // A spoiled round may show no real power, or less. That's a shift of 90 degrees or more, so it's
 // sorted to one end.
-fn shift_in(power: Power) -> Shift { 1_000_000 * power.reactive / max(power.real, 1) }
+fn shift_in(power: Power) -> Shift {
+  claim (result > max_shift) == is_shifted(power, :lag)
+  claim (result < -max_shift) == is_shifted(power, :lead)
+
+  1_000_000 * power.reactive / max(power.real, 1)
+}
+
+pub type Way = lag | lead
+
+// The tangent of 16.5 degrees is 0.2962135.
+pub spec fn is_shifted(power: Power, way: Way) -> Bool {
+  reactive = if way is :lag { power.reactive } else { -power.reactive }
+  reactive > 0 and 1_000_000 * reactive >= 296_214 * power.real
+}
+
+pub spec fn count_shifted(rounds: [Power], way: Way) -> Int {
+  rounds.count(power => is_shifted(power, way))
+}
+
+// Most of the trials show too much of a shift this way, each in most of its rounds.
+pub spec fn mostly_shifts(trials: [Rounds], way: Way) -> Bool {
+  2 * trials.count(rounds => 2 * count_shifted(rounds, way) > rounds.size) > trials.size
+}
+
+pub spec fn mostly_keeps_in_step(trials: [Rounds], way: Way) -> Bool {
+  2 * trials.count(rounds => 2 * count_shifted(rounds, way) < rounds.size) > trials.size
+}
 
 pub fn reading_of(trials: [Rounds], rating: heater.Watts) -> Reading {
   require trials.size > 0
+
+  // It keeps to any limit that most of the trials do, each in most of its rounds.
+  claim every percent: Int {
+    if mostly_at_least(trials, (10 * percent - 5) * rating) { result >= percent }
+  }
+
+  claim every percent: Int {
+    if mostly_at_most(trials, (10 * percent + 5) * rating - 1) { result <= percent }
+  }
 
   milliwatts: Milliwatts = median.of(trials.map(rounds => Int(typical_milliwatts(rounds))))
   (milliwatts + 5 * rating).floor_div(10 * rating)
 }
 
 fn typical_milliwatts(rounds: Rounds) -> Milliwatts {
+  claim every limit: Int {
+    (if 2 * rounds.count(power => power.real >= limit) > rounds.size { result >= limit })
+      and (if 2 * rounds.count(power => power.real <= limit) > rounds.size { result <= limit })
+  }
+
   median.of(rounds.map(power => Int(power.real)))
+}
+
+spec fn mostly_at_least(trials: [Rounds], limit: Int) -> Bool {
+  2 * trials.count(rounds => 2 * rounds.count(power => power.real >= limit) > rounds.size)
+    > trials.size
+}
+
+spec fn mostly_at_most(trials: [Rounds], limit: Int) -> Bool {
+  2 * trials.count(rounds => 2 * rounds.count(power => power.real <= limit) > rounds.size)
+    > trials.size
 }
 
 // It's nearer to 100, or else as near and lower.

@@ -2,7 +2,7 @@
 part of roles
 
 // However trials are judged, a clamp that plainly saw the heater, and only where it should have,
-// isn't left out.
+// isn't left out unless it shifted the current.
 pub proof fn a_good_circuit_clamp_earns_its_wire(
   seen: Evidence,
   rating: heater.Watts,
@@ -16,7 +16,9 @@ pub proof fn a_good_circuit_clamp_earns_its_wire(
     other == circuit or fit.is_mostly_quiet(trial.real, rating)
   }
 
-  claim fits_wire(seen, rating, :circuit(circuit), found)
+  require keeps_in_step(seen, rating)
+  claim reading_in(seen, rating) is some(reading)
+    and earns(seen, rating, :circuit(circuit), found, reading)
 }
 
 pub proof fn a_good_main_clamp_earns_its_wire(seen: Evidence, rating: heater.Watts, found: Match) {
@@ -26,7 +28,124 @@ pub proof fn a_good_main_clamp_earns_its_wire(seen: Evidence, rating: heater.Wat
     fit.mostly_fits_well(trial.real, rating, found) or fit.is_mostly_quiet(trial.real, rating)
   }
 
-  claim fits_wire(seen, rating, :main(found.phase), found)
+  require keeps_in_step(seen, rating)
+  claim reading_in(seen, rating) is some(reading)
+    and earns(seen, rating, :main(found.phase), found, reading)
+}
+
+spec fn keeps_in_step(seen: Evidence, rating: heater.Watts) -> Bool {
+  clear = accuracy.clear_trials(seen.trials, rating)
+  accuracy.mostly_keeps_in_step(clear, :lag) and accuracy.mostly_keeps_in_step(clear, :lead)
+}
+
+// Whatever else is so, a clamp that the heater showed to be shifted has no wire.
+pub proof fn a_shifted_clamp_is_never_assigned(
+  evidence: List<Evidence>,
+  rating: heater.Watts,
+  at: Size,
+  way: accuracy.Way,
+) {
+  require at < evidence.size
+  claim if accuracy.mostly_shifts(accuracy.clear_trials(evidence[at].trials, rating), way) {
+    assign(evidence, rating)[at].role is :unassigned(_)
+  }
+}
+
+// Take two clamps that are each used in place of the other, in two fittings of a house. Whatever
+// their sockets and directions, and whatever the other clamps are, they have the same reading.
+pub proof fn only_a_tie_depends_on_the_fitting(
+  evidence: List<Evidence>,
+  refitted: List<Evidence>,
+  rating: heater.Watts,
+  first: Refit,
+  second: Refit,
+  wire: Wire,
+) {
+  require is_refit(first, evidence, refitted), is_refit(second, evidence, refitted)
+  claim if is_used_instead(
+    assign(evidence, rating),
+    evidence,
+    rating,
+    first.from,
+    second.from,
+    wire,
+  ) and is_used_instead(assign(refitted, rating), refitted, rating, second.to, first.to, wire) {
+    reading_in(evidence[first.from], rating) == reading_in(evidence[second.from], rating)
+  } by {
+    truer_is_used(assign(evidence, rating), evidence, rating, first.from, second.from, wire)
+    truer_is_used(assign(refitted, rating), refitted, rating, second.to, first.to, wire)
+    refitting_keeps_the_reading(evidence[first.from], refitted[first.to], first.was_turned, rating)
+    refitting_keeps_the_reading(
+      evidence[second.from],
+      refitted[second.to],
+      second.was_turned,
+      rating,
+    )
+  }
+}
+
+proof fn truer_is_used(
+  findings: List<Finding>,
+  evidence: List<Evidence>,
+  rating: heater.Watts,
+  used: Size,
+  unused: Size,
+  wire: Wire,
+) {
+  require has_no_wire_twice(findings), gives_only_what_is_due(findings, evidence, rating)
+  require gives_all_that_is_due(findings, evidence, rating)
+  require used < findings.size, unused < findings.size
+  require is_used_instead(findings, evidence, rating, used, unused, wire)
+  claim reading_in(evidence[used], rating) is some(reading)
+    and reading_in(evidence[unused], rating) is some(other)
+    and (used == unused or is_preferred(reading, used, other, unused))
+}
+
+proof fn refitting_keeps_the_reading(
+  seen: Evidence,
+  refitted: Evidence,
+  was_turned: Bool,
+  rating: heater.Watts,
+) {
+  require is_refitted(seen, refitted, was_turned)
+  claim reading_in(refitted, rating) == reading_in(seen, rating)
+
+  if was_turned {
+    accuracy.turning_keeps_the_rounds(seen.trials, refitted.trials, rating)
+  }
+}
+
+spec fn reading_in(seen: Evidence, rating: heater.Watts) -> Reading? {
+  clear = accuracy.clear_trials(seen.trials, rating)
+  if clear.size > 0 { accuracy.reading_of(clear, rating) } else { none }
+}
+
+// A clamp's position in the evidence before and after it was refitted.
+pub data Refit { from: Size, to: Size, was_turned: Bool }
+
+spec fn is_refit(refit: Refit, evidence: [Evidence], refitted: [Evidence]) -> Bool {
+  refit.from < evidence.size
+    and refit.to < refitted.size
+    and is_refitted(evidence[refit.from], refitted[refit.to], refit.was_turned)
+}
+
+// One clamp has the wire, and another would have had it.
+spec fn is_used_instead(
+  findings: [Finding],
+  evidence: [Evidence],
+  rating: heater.Watts,
+  used: Size,
+  unused: Size,
+  wire: Wire,
+) -> Bool {
+  require findings.size == evidence.size, used < findings.size, unused < findings.size
+
+  is_on(findings[used], wire) and any found: Match {
+    any reading: Reading {
+      earns(evidence[unused], rating, wire, found, reading)
+        and not is_overruled(findings, evidence, rating, wire, found.phase)
+    }
+  }
 }
 
 // A clamp earns the same wire and phase in any socket of its kind, and either way round. Only its
