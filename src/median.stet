@@ -28,7 +28,6 @@ fn ranked(values: [Int], rank: Size) -> Int {
   claim count_at_least(values, result) >= values.size - rank
 
   sorted = values.sorted()
-  proof counts_around_rank(values, sorted, rank)
   sorted[rank]
 }
 

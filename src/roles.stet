@@ -48,7 +48,6 @@ pub fn assign(evidence: [Evidence], rating: heater.Watts) -> List<Finding> {
       }
     }
 
-    prove has_same_mains(mains, findings)
     same_mains_overrule_alike(mains, findings, evidence, evidence, rating)
   }
 

@@ -74,6 +74,8 @@ pub proof fn only_a_tie_depends_on_the_fitting(
   } by {
     truer_is_used(assign(evidence, rating), evidence, rating, first.from, second.from, wire)
     truer_is_used(assign(refitted, rating), refitted, rating, second.to, first.to, wire)
+
+    // Neither reading changed, so each is at least as true as the other.
     refitting_keeps_the_reading(evidence[first.from], refitted[first.to], first.was_turned, rating)
     refitting_keeps_the_reading(
       evidence[second.from],
@@ -190,7 +192,6 @@ pub proof fn turning_keeps_the_roles(
 
   was = assign(evidence, rating)
   now = assign(refitted, rating)
-  prove every i, seen in evidence { is_refitted(refitted[i], seen, was_turned[i]) }
 
   // The main clamps come first, since nothing overrules them.
   prove every i, finding in was { main_phase(finding) == main_phase(now[i]) } by {
@@ -266,12 +267,9 @@ proof fn keeps_its_wire(
           former,
           its_reading,
         )
-        prove earns(evidence[j], rating, wire, former, its_reading)
         prove gives_way(was, j, wire, its_reading)
       }
     }
-
-    prove not gives_way(now, at, wire, reading)
   }
 }
 
