@@ -1,7 +1,10 @@
 # Notes
 
 ## Open questions
-None.
+- **Should two main clamps that fit the same circuit's heater be refused?** If L3 has no main clamp, and a
+  second one on L1 shifts the current by 44 to 76 degrees, that one is taken for L3's. The main total then
+  has L1 twice and no L3, with no warning. The rule on phases is only for circuits' clamps, and doesn't
+  apply when several main clamps fit, so both are assigned.
 
 ## Rules that must always hold
 1. A clamp is assigned a phase only when one fits clearly better than the others.

@@ -57,7 +57,7 @@ opposite, the message names the first such pair, and doesn't blame a clamp.
   clamps on one wire, the one nearest to 100 is used, then the lower reading, and then the lower socket.
 - **The remainder** is what the main clamps saw and no assigned clamp did (src/totals.stet).
 
-## A clamp that shifts the current
+## A badly shut clamp
 A clamp that isn't quite shut shifts the current's angle. Setup measures that from the heater's reactive
 power (src/accuracy.stet). On any supply, it refuses a clamp that's more than 16.5 degrees from the phase
 and direction that fitted.
@@ -74,19 +74,25 @@ clamp's phase is 10% low and the others 10% high, since it then stops fitting cl
 
 **The main clamps catch a wrong phase.** If exactly one assigned main clamp fitted a circuit's heater
 clearly, that circuit's clamp is refused any other phase. If none or several did, there's no such check.
-Nothing checks a main clamp's own phase, or a clamp that's shifted by about 180 degrees, which passes for
-a backward one.
+Nothing checks a main clamp's own phase.
 
+### The limits that remain
 **A smaller shift isn't corrected,** so an assigned clamp can still misread a motor. A load that lags by
-45 degrees reads as 69% of its energy through a clamp that adds 16 more.
-For a circuit's clamp, the difference shows in the remainder. For a main clamp, the main total itself is
-wrong.
+45 degrees reads as 69% of its energy through a clamp that adds 16 more, with no warning. For a circuit's
+clamp, the difference shows in the remainder. For a main clamp, the main total itself is wrong.
 
 **Nor is a low or high reading,** since the heater's label may be what's wrong. A clamp that reads up to a
 quarter out is assigned. If its reading is under 95 or over 105, a line after the clamp table says so,
 even if no totals follow, and the exit code doesn't change:
 
     Check M1: it saw 76% of the heater's power, so its energy may be out by as much.
+
+**Two clamps with the same reading can still differ,** by a fraction of a percent or in their shifts. One
+that adds 16 degrees and one that takes off 16 both read 96, but show that motor as 69% and 124%. So if
+they're on one wire, swapping their sockets changes the figure.
+
+**Noise can tip a close call:** a shift near 16.5 degrees, a reading near the limit for a warning, or which
+of two clamps is nearer to 100.
 
 ## The house file
 See houses/family.json. The meter is only told the circuits' names and the heater's rating, and the
@@ -104,16 +110,26 @@ rest is for the simulator. Defaults are in brackets.
 | `noise_amps`, `seed` | The converter's noise [0.02], and the seed for noise and faults [0] |
 
 ## What's proved
-**Assigning clamps,** from whatever was measured in the heater's rounds (src/fit.stet, src/roles.stet).
-A *trial* is the rounds on one circuit. It fits clearly if its median and most of its rounds do.
+**Assigning clamps,** from whatever was measured in the heater's rounds (src/fit.stet, src/accuracy.stet,
+src/roles.stet). A *trial* is the rounds on one circuit. It fits clearly if its median and most of its
+rounds do.
 - A circuit's clamp is assigned only if that circuit's trial fits clearly and every other is quiet. A
   trial is never called quiet if most of its rounds show a quarter of the heater's power, on one phase
   and the same way round.
 - A main clamp is assigned only if most of its trials that aren't quiet fit clearly, and all the clear
   ones agree.
-- A clamp that meets those is always assigned, unless an earlier one has its wire. A trial always fits
-  clearly if most of its rounds show 75% to 125% on the clamp's phase and at most 56% on the others, and
-  is always quiet if most show under 25% on every phase.
+- A clamp is never assigned if most of its clear trials show it over 16.5 degrees out the same way, each in
+  most of their rounds. If they keep within that in the same sense, it's never found to shift too much.
+- A circuit's clamp is never assigned if just one assigned main clamp fitted that circuit, on another phase.
+- A clamp that passes all those is always assigned, unless it names another that has its wire. That one's
+  reading is nearer to 100, or as near and lower, or the same and in a lower socket. Which other reason a
+  refused clamp is given is only tested.
+- So two clamps can only change places on a wire, as they're moved or turned, if their readings are the
+  same.
+- A reading keeps to any limit, in whole percent, that most of the clear trials keep to in most of their
+  rounds. That it's midway between two middle trials is only tested, and so is that for a shift.
+- A trial always fits clearly if most of its rounds show 75% to 125% on the clamp's phase and at most 56% on
+  the others, and is always quiet if most show under 25% on every phase.
 - In any round, a tie is never a clear fit.
 - No circuit or main has two clamps, and no clamp has two wires.
 
@@ -132,9 +148,9 @@ A *trial* is the rounds on one circuit. It fits clearly if its median and most o
 
 **Turning a clamp round,** if that just negates its samples. Each stage is proved by itself, and that they
 join up is only tested.
-- A cycle's power is exactly negated, and so is a round's response.
-- Every trial has the same verdict but for its direction, and the same clamps get the same wires and
-  phases.
+- A cycle's power is exactly negated, and so is a round's response, real or reactive.
+- Every trial has the same verdict but for its direction, and the same clamps get the same wires, phases
+  and readings.
 - No total changes by a watt-hour, so rounding favors neither direction.
 - The last two also hold for clamps that are moved to other sockets of their kind, if they read the same
   there and no two are on one wire. In a real run, the noise and the interpolation's error depend on the
@@ -144,7 +160,7 @@ join up is only tested.
 the simulated chip.
 
 All of this takes a clamp's phase and direction to be the ones that fitted. That they're the true ones is
-only tested, and a large shift makes them wrong, as the table above shows.
+only tested, and a large shift makes them wrong where the main clamps can't catch it.
 
 These are about runs that don't panic. That the sums stay within their ranges is checked at run time.
 
@@ -155,7 +171,11 @@ These are about runs that don't panic. That the sums stay within their ranges is
   real house.
 - Noise isn't taken for the heater or for a live phase, on any number of phases.
 - The table of shifts above, at each whole degree from -90 to 89.
-- Power is right to 2 W in 23 kVA, in any socket and at any power factor.
+- Real and reactive power are right to 2 W in 23 kVA, in any socket and at any power factor. So the shift
+  and the reading that are measured are the clamp's true ones.
+- With sound main clamps, a circuit's clamp gets its true phase or none.
+- The warnings are for just the assigned clamps that read under 95 or over 105.
+- Opposite phases are found, at any voltage and through loud noise, and the first pair is named.
 - Over a few seconds, the totals are what the loads drew, to the nearest watt-hour, whichever sockets and
   directions good clamps have. In a long run the error adds up: 240 kWh can read 6 Wh low.
 - The time after `--for` is turned into the right number of cycles.
