@@ -1,10 +1,7 @@
 # Notes
 
 ## Open questions
-- **Should two main clamps that fit the same circuit's heater be refused?** If L3 has no main clamp, and a
-  second one on L1 shifts the current by 44 to 76 degrees, that one is taken for L3's. The main total then
-  has L1 twice and no L3, with no warning. The rule on phases is only for circuits' clamps, and doesn't
-  apply when several main clamps fit, so both are assigned.
+None.
 
 ## Rules that must always hold
 1. A clamp is assigned a phase only when one fits clearly better than the others.
@@ -18,6 +15,11 @@
 7. Only integer accumulators are kept between cycles, so a long run takes no more memory.
 8. A clamp is never assigned if the heater showed it to shift the current too much, or if the main clamps
    put its circuit on another phase.
+9. There are no totals if two assigned main clamps fitted one circuit's heater clearly.
+10. As printed, the circuits' costs, the remainder and the standing charge add up exactly to the bill's
+    total, and the bill's kWh add up exactly to the main total.
+11. Every measured cycle is priced exactly once, whichever way round the clamps went on.
+12. A tariff changes nothing that's printed without one.
 
 ## Other rules
 - The main clamps have their own three sockets. Their order and direction are worked out like the rest.
@@ -44,3 +46,10 @@
   printed that way.
 - Each share is rounded by itself, so the shares needn't add up to 100%. There are none unless the
   main total is above zero.
+- A missing main clamp or a split phase is reported ahead of two main clamps that saw one heater.
+- An amount in a tariff goes by its value, so `1e-5` and `0.300000` have at most five decimals.
+- A cycle in which the main clamps add up to exactly zero isn't exported.
+- The meter's clock counts cycles, each as long as the chip says, to the nanosecond. It reads `--start`
+  when setup ends. The standing charge goes by `--for` itself, before that's rounded to whole cycles.
+- Circuits are ranked, and their shares are taken, by their costs as printed. So two that round to the
+  same cent are a tie.
