@@ -9,6 +9,7 @@ import ./driver
 import ./heater { Heater }
 import ./house
 import ./report
+import ./roles
 import ./setup
 import ./simulator { Simulator }
 import ./totals
@@ -71,6 +72,11 @@ fn main() -> u8 {
           1,
           "no totals, as {e.first.label} and {e.second.label} are opposites, "
             + "and a split-phase supply isn't supported",
+        )
+        roles.Overlap(e) => stop(
+          1,
+          "no totals, as {chip.socket_label(e.first)} and {chip.socket_label(e.second)} "
+            + "both saw the heater on {names[e.circuit]}",
         )
         TooLong(_) => stop(2, "--for is more cycles than the chip can count")
         io.Error(e) => stop(3, "the output is incomplete: {e}")

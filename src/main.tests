@@ -435,3 +435,37 @@ test "on any supply, the first pair of opposites is named, and no other pair eve
     }
   })
 }
+
+// M3 is on L1 with M1, and shifts the current so far that it passes for L3's.
+const doubled_main = """
+  \{"heater_watts": 2000,
+   "circuits": [
+     \{"name": "Oven", "phase": "L2", "loads": [\{"watts": 200}]},
+     \{"name": "Pump", "phase": "L1", "loads": [\{"watts": 1000}]},
+     \{"name": "Lights", "phase": "L3", "loads": [\{"watts": 100}]}],
+   "clamps": [
+     \{"socket": "M1", "on": "L1"},
+     \{"socket": "M2", "on": "L2"},
+     \{"socket": "M3", "on": "L1", "lag_degrees": 60},
+     \{"socket": "C1", "on": "Pump"}]}
+  """
+
+test "two main clamps that saw one heater leave no totals" with scenarios {
+  stdout = """
+    Clamp  Phase  Direction  Measures
+    M1     L1     forward    (main)
+    M2     L2     forward    (main)
+    M3     L3     backward   (main)
+    C1     L1     forward    Pump
+    Empty or no response: C2 C3 C4 C5 C6 C7 C8 C9 C10 C11 C12 C13 C14 C15 C16 C17 C18
+
+    """
+  expected = refusal(1, "no totals, as M1 and M3 both saw the heater on Pump")
+  expect_run(doubled_main, CommandResult { ..expected, stdout })
+}
+
+test "a missing main clamp is reported ahead of that" with scenarios {
+  with_house(doubled_main.replace(`"M2"`, `"M2", "gain": 0.5`), () => {
+    expect CommandResult { ..run_command("house"), stdout: "" } == no_main_clamp("L2")
+  })
+}

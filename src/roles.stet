@@ -218,9 +218,7 @@ fn phase_by_mains(
       none => only_at == -1
     }
 
-    :assigned(:main(phase), _, _) = finding.role else continue
-    trial = evidence[i].trials.get(circuit) else continue
-    if fit.judge_trial(trial.real, rating) is not :clear(_) { continue }
+    phase = main_phase_for(circuit, finding, evidence[i], rating) else continue
     if only is not none { return none }
     only = phase
     spec only_at = i
@@ -252,6 +250,38 @@ spec fn is_main_for(circuit: Size, finding: Finding, seen: Evidence, rating: hea
   finding.role is :assigned(:main(_), _, _)
     and circuit < seen.trials.size
     and fit.judge_trial(seen.trials[circuit].real, rating) is :clear(_)
+}
+
+// Two assigned main clamps fitted this circuit's heater clearly. A circuit is on just one phase, so
+// one of them has been taken for a phase that it isn't on.
+pub data Overlap { circuit: Size, first: Socket, second: Socket }
+
+// The first such circuit, and the first two such clamps.
+pub fn first_overlap(
+  circuit_count: Size,
+  findings: [Finding],
+  evidence: [Evidence],
+  rating: heater.Watts,
+) -> Overlap? {
+  require findings.size == evidence.size
+
+  for circuit in 0..circuit_count {
+    var earlier: Socket? = none
+    for i, finding in findings {
+      if main_phase_for(circuit, finding, evidence[i], rating) is none { continue }
+      if earlier is some(first) { return Overlap { circuit, first, second: finding.socket } }
+      earlier = finding.socket
+    }
+  }
+
+  none
+}
+
+// The clamp's phase, if it's an assigned main clamp that fitted this circuit's heater clearly.
+fn main_phase_for(circuit: Size, finding: Finding, seen: Evidence, rating: heater.Watts) -> Phase? {
+  :assigned(:main(phase), _, _) = finding.role else return none
+  trial = try seen.trials.get(circuit)
+  if fit.judge_trial(trial.real, rating) is :clear(_) { phase } else { none }
 }
 
 // If a clamp is assigned, its phase and direction fitted clearly: for a circuit's clamp on that

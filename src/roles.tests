@@ -109,3 +109,29 @@ test "the shift comes before the main clamps' phase, and that before the same wi
   expect findings[1..].map(finding => finding.role)
     == [overruled, :assigned(:circuit(0), l1, 100), overruled]
 }
+
+const on_l3: Response = [-500, -500, 1000]
+
+fn overlap_among(evidence: [Evidence]) -> Overlap? {
+  first_overlap(evidence[0].trials.size, assign(evidence, 1), evidence, 1)
+}
+
+test "the first circuit that two main clamps fitted is named, with its lowest two sockets" {
+  m1 = steady(3, [on_l1, nothing, on_l1])
+  m2 = steady(4, [nothing, on_l2, on_l2])
+  expect overlap_among([m1, m2, steady(5, [nothing, nothing, on_l3])])
+    == Overlap { circuit: 2, first: 3, second: 4 }
+  expect overlap_among([m1, m2, steady(5, [nothing, on_l3, on_l3])])
+    == Overlap { circuit: 1, first: 4, second: 5 }
+}
+
+test "a clamp only overlaps if it's a main one, is assigned and fitted that circuit clearly" {
+  other = each(
+    steady(6, [on_l1, nothing, nothing]),
+    steady(4, [on_l1, nothing, nothing]),
+    steady(4, [on_l2, nothing, nothing], [0, 300, 0]),
+    steady(4, [between, on_l2, on_l2]),
+  )
+
+  expect overlap_among([steady(3, [on_l1, nothing, nothing]), other]) is none
+}

@@ -35,6 +35,7 @@ pub type Survey {
   // The first two live phases that are, as in a split phase.
   pub readonly opposites: (Phase, Phase)?,
   pub readonly findings: List<Finding>,
+  pub readonly overlap: roles.Overlap?,
 }
   // Each socket has just one finding, so no clamp has two wires. And no wire has two clamps.
   claim @findings.size == channel_count - chip.first_socket
@@ -65,7 +66,9 @@ pub fn survey(circuit_count: Size, rating: heater.Watts) -> Survey {
     }
   }
 
-  Survey { live_phases, opposites, findings: roles.assign(evidence, rating) }
+  findings = roles.assign(evidence, rating)
+  overlap = roles.first_overlap(circuit_count, findings, evidence, rating)
+  Survey { live_phases, opposites, findings, overlap }
 }
 
 fn with_retries<T>(measure: fn() -> T fails TooLossy | TooNoisy) -> T {

@@ -32,9 +32,11 @@ pub data NoMainClamp { phase: Phase }
 pub data SplitPhase { first: Phase, second: Phase }
 
 pub fn meter(survey: Survey, circuit_count: Size, cycles: u32, period: Period) -> (Totals, Tally) {
-  // There are totals if every live phase has its main clamp, and only then.
+  // There are totals if every live phase has its main clamp and no two of those saw one heater, and
+  // only then.
   claim succeeds
-    == every phase in survey.live_phases { roles.has_clamp(survey.findings, :main(phase)) }
+    == (survey.overlap is none
+      and every phase in survey.live_phases { roles.has_clamp(survey.findings, :main(phase)) })
 
   // Each clamp is measured against its own phase.
   claim before accumulate(pairing, _) { pairs_as_found(pairing, survey.findings) }
@@ -55,6 +57,8 @@ pub fn meter(survey: Survey, circuit_count: Size, cycles: u32, period: Period) -
     if survey.opposites is some((first, second)) { fail SplitPhase { first, second } }
     fail NoMainClamp { phase }
   }
+
+  if survey.overlap is some(overlap) { fail overlap }
 
   (sums, tally) = accumulate(pairing_for(survey), cycles)
   (total_up(survey.findings, circuit_count, sums, period), tally)
