@@ -8,10 +8,12 @@ import ./chip { Chip }
 import ./driver
 import ./heater { Heater }
 import ./house
+import ./ledger { Schedule }
 import ./report
 import ./roles
 import ./setup
 import ./simulator { Simulator }
+import ./tariff
 import ./totals
 
 // Finds each current clamp's phase and direction, and then totals energy by circuit.
@@ -34,8 +36,9 @@ fn run_meter(names: [Text], rating: heater.Watts, length: Length) {
   survey = setup.survey(names.size, rating)
   io.write_stdout(report.clamps(survey.findings, names))
 
-  (used, tally) = totals.meter(survey, names.size, cycles, period)
-  io.write_stdout("\n{report.energy(used, tally, names)}")
+  schedule = Schedule { tariff: tariff.free, start: tariff.midnight }
+  metered = totals.meter(survey, names.size, cycles, period, schedule)
+  io.write_stdout("\n{report.energy(metered.whole(), metered.tally, names)}")
 }
 
 fn stop(exit_code: u8, message: Str) -> u8 {

@@ -121,7 +121,18 @@ pub fn Sums.add(edit self, cycle: Cycle, pairing: Pairing) {
     @by_channel[channel] == (old @by_channel)[channel] + power_in(cycle, pairing, channel)
   }
 
-  for channel, sum in cycle_sums(cycle, pairing) {
+  @add_powers(cycle_sums(cycle, pairing))
+}
+
+// What one cycle adds to each channel's sum.
+pub type Powers = [Int; channel_count]
+
+pub fn Sums.add_powers(edit self, powers: Powers) {
+  claim every channel in 0..channel_count {
+    @by_channel[channel] == (old @by_channel)[channel] + powers[channel]
+  }
+
+  for channel, sum in powers {
     @by_channel[channel] = @by_channel[channel].checked_add(sum)
       else panic("a capture has under 2^32 cycles, and each adds under 2^63")
   }
@@ -160,7 +171,7 @@ spec fn voltage_sample(cycle: Cycle, scan: Int, phase: Int) -> Int {
   cycle[(scan + scans_per_cycle) % scans_per_cycle].samples[phase]
 }
 
-simd fn cycle_sums(cycle: Cycle, pairing: Pairing) -> [Int; channel_count] {
+pub simd fn cycle_sums(cycle: Cycle, pairing: Pairing) -> Powers {
   claim every channel in 0..channel_count { result[channel] == power_in(cycle, pairing, channel) }
 
   // Each channel's voltage, from the scan before the cycle's first to two after its last.

@@ -62,6 +62,13 @@ pub type Tariff {
     every j in 0..i { @rates[j].from.minute < later.from.minute }
   }
 
+// What's metered against if there's no file.
+pub const free = Tariff {
+  rates: [Rate { from: midnight, price: Amount {} }],
+  export_price: Amount {},
+  standing_charge: Amount {},
+}
+
 pub data Invalid { message: Text }
 
 pub fn parse(source: [u8]) -> Tariff {

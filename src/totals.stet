@@ -3,6 +3,7 @@ must only panic explicitly
 
 import ./chip { Period, Phase }
 import ./driver { Tally }
+import ./ledger { Ledger, Schedule }
 import ./power { Pairing, Sums }
 import ./roles { Finding, Wire }
 import ./setup { Survey }
@@ -31,7 +32,18 @@ pub data NoMainClamp { phase: Phase }
 // No clamp can tell these two phases apart, so a main clamp that wasn't matched isn't to blame.
 pub data SplitPhase { first: Phase, second: Phase }
 
-pub fn meter(survey: Survey, circuit_count: Size, cycles: u32, period: Period) -> (Totals, Tally) {
+// The totals from the bill's first row down to each of its rows.
+pub data Metered { running: List<Totals>, tally: Tally } where running.size > 0
+
+pub fn Metered.whole(self) -> read Totals { @running[@running.size - 1] }
+
+pub fn meter(
+  survey: Survey,
+  circuit_count: Size,
+  cycles: u32,
+  period: Period,
+  schedule: Schedule,
+) -> Metered {
   // There are totals if every live phase has its main clamp and no two of those saw one heater, and
   // only then.
   claim succeeds
@@ -39,16 +51,19 @@ pub fn meter(survey: Survey, circuit_count: Size, cycles: u32, period: Period) -
       and every phase in survey.live_phases { roles.has_clamp(survey.findings, :main(phase)) })
 
   // Each clamp is measured against its own phase.
-  claim before accumulate(pairing, _) { pairs_as_found(pairing, survey.findings) }
+  claim before accumulate(pairing, _, _, _, _) { pairs_as_found(pairing, survey.findings) }
 
   // The totals come from one capture, of the length that was asked for.
   claim accumulate.calls.size <= 1
   claim if succeeds {
-    any accumulate(_, count) returned (sums, tally) {
+    any accumulate(_, count, _, _, _) returned (kept, tally) {
       count == cycles
-        and result.1 == tally
-        and result.0.circuits.size == circuit_count
-        and is_read_from(result.0, survey.findings, sums, period)
+        and result.tally == tally
+        and result.running.size == schedule.tariff.rates.size + 1
+        and every row, totals in result.running {
+          totals.circuits.size == circuit_count
+            and is_read_from(totals, survey.findings, kept.down_to(row), period)
+        }
     }
   }
 
@@ -60,8 +75,12 @@ pub fn meter(survey: Survey, circuit_count: Size, cycles: u32, period: Period) -
 
   if survey.overlap is some(overlap) { fail overlap }
 
-  (sums, tally) = accumulate(pairing_for(survey), cycles)
-  (total_up(survey.findings, circuit_count, sums, period), tally)
+  (kept, tally) = accumulate(pairing_for(survey), cycles, schedule, survey.findings, period)
+  running = List.filled_by(
+    schedule.tariff.rates.size + 1,
+    row => total_up(survey.findings, circuit_count, kept.down_to(row), period),
+  )
+  Metered { running, tally }
 }
 
 fn pairing_for(survey: Survey) -> Pairing {
@@ -81,7 +100,13 @@ spec fn pairs_as_found(pairing: Pairing, findings: [Finding]) -> Bool {
   }
 }
 
-fn accumulate(pairing: Pairing, cycles: u32) -> (Sums, Tally) {
+fn accumulate(
+  pairing: Pairing,
+  cycles: u32,
+  schedule: Schedule,
+  findings: [Finding],
+  period: Period,
+) -> (Ledger, Tally) {
   // Only whole cycles are measured, and the rest are counted as missing.
   claim before power.cycle_sums(cycle, used) {
     driver.is_unbroken(cycle, chip.scans_per_cycle) and used == pairing
@@ -90,9 +115,9 @@ fn accumulate(pairing: Pairing, cycles: u32) -> (Sums, Tally) {
   claim result.1.measured == power.cycle_sums.calls.size
   claim result.1.measured + result.1.missing == cycles
 
-  // Each sum holds those cycles and nothing else.
+  // Between them, the rows hold those cycles and nothing else.
   claim every channel in 0..chip.channel_count {
-    result.0.by_channel[channel]
+    result.0.down_to(schedule.tariff.rates.size).by_channel[channel]
       == power.cycle_sums.calls.sum(call => if call.result is some(added) {
         added[channel]
       } else {
@@ -103,9 +128,13 @@ fn accumulate(pairing: Pairing, cycles: u32) -> (Sums, Tally) {
   // However long it runs, it takes no more memory.
   claim never allocates
 
-  var sums = Sums {}
-  tally = driver.capture(cycles, cycle => sums.add(cycle, pairing))
-  (sums, tally)
+  var kept = Ledger {}
+  tally = driver.capture(cycles, cycle => {
+    powers = power.cycle_sums(cycle, pairing)
+    kept.rows[schedule.row_for(cycle[0].cycle, powers, findings, period)].add_powers(powers)
+  })
+
+  (kept, tally)
 }
 
 fn total_up(findings: [Finding], circuit_count: Size, sums: Sums, period: Period) -> Totals {

@@ -3,13 +3,20 @@ import ./chip { Chip }
 import ./heater { Heater }
 import ./house { Circuit, Clamp, Faults, House, Line, Load }
 import ./simulator { Simulator }
+import ./tariff { TimeOfDay }
 
-fn run(home: House, length: Duration) -> (Totals, Tally) {
+fn run_on(schedule: Schedule, home: House, length: Duration) -> Metered {
   with Chip, Heater = Simulator(home) {
     period = driver.read_period()
     cycles = cycles_in(length, period) else panic("it's a short run")
-    meter(setup.survey(home.circuits.size, home.heater_watts), home.circuits.size, cycles, period)
+    survey = setup.survey(home.circuits.size, home.heater_watts)
+    meter(survey, home.circuits.size, cycles, period, schedule)
   }
+}
+
+fn run(home: House, length: Duration) -> (Totals, Tally) {
+  metered = run_on(Schedule { tariff: tariff.free, start: tariff.midnight }, home, length)
+  (metered.whole(), metered.tally)
 }
 
 // A steady load on its own circuit. In 3.6 seconds, each kilowatt uses one watt-hour.
@@ -181,4 +188,46 @@ fn truest(gains: [GainPercent]) -> Int {
   }
 
   panic("no gain is further out")
+}
+
+// A run's first minute is in the last of these rates, and its second is in the first.
+fn over_midnight() -> Schedule {
+  source = `{"rates": [{"from": "00:00", "price": 1}, {"from": "00:01", "price": 2},`
+    + `{"from": "23:00", "price": 3}]}`
+  Schedule { tariff: tariff.parse(source), start: TimeOfDay { minute: 23 * 60 + 59 } }
+}
+
+test "every clamp's energy in a cycle goes in that cycle's row, however the clamps went on" {
+  // Setup takes 8.8 s. For 30 s of the first minute, a generator on L2 outweighs the other phases.
+  var home = wire_up(one_on_each_phase, each(0..6))
+  home.circuits[0].loads = [Load { watts: 1200.0 }]
+  home.circuits[1].loads = [
+    Load { watts: -4800.0, start_seconds: 20, on_seconds: 30, off_seconds: 999 },
+  ]
+  home.circuits[2].loads = [Load { watts: 2400.0 }]
+  running = run_on(over_midnight(), home, 150s).running
+  expect running.map(totals => totals.circuits)
+    == [[20, 0, 40], [30, 0, 60], [40, 0, 80], [50, -40, 100]]
+  expect running.map(totals => totals.main) == [60, 90, 120, 110]
+}
+
+test "it's each clamp's running total that's rounded, and not its rows" {
+  // Each clamp sees 1.4 Wh in each of three rates.
+  var home = wire_up(one_on_each_phase, 1)
+  for edit circuit in home.circuits { circuit.loads = [Load { watts: 84.0 }] }
+  running = run_on(over_midnight(), home, 3m).running
+  expect running.map(totals => totals.circuits[0]) == [1, 3, 4, 4]
+  expect running.map(totals => totals.main) == [3, 9, 12, 12]
+}
+
+test "a tariff changes no total, even if noise decides which cycles are exported" {
+  var home = wire_up(one_on_each_phase, each(0..4))
+  home.circuits[1].loads = [Load { watts: -8000.0 }]
+  home.heater_watts = 8000
+  (home.noise_amps, home.faults) = (10.0, Faults { overrun: 0.1, flipped_bit: 0.1 })
+  metered = run_on(over_midnight(), home, 130s)
+  expect (metered.whole(), metered.tally) == run(home, 130s)
+
+  // The house is balanced, and yet it both buys and exports.
+  expect 0 < metered.running[2].main and metered.running[2].main > metered.whole().main
 }
