@@ -86,3 +86,10 @@ pub fn parse(source: [u8]) -> Tariff {
 pub fn Tariff.rate_at(self, time: TimeOfDay) -> Size {
   @rates.find_last_where(rate => rate.from.minute <= time.minute) else (@rates.size - 1)
 }
+
+// A bill has a row for each rate, and then one for exports.
+pub fn Tariff.price_in(self, row: Size) -> Amount {
+  require row <= @rates.size
+
+  if row < @rates.size { @rates[row].price } else { @export_price }
+}
