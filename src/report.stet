@@ -1,11 +1,13 @@
-// The two tables that the family reads.
+// The tables that the family reads.
 must only panic explicitly
 
 import unicode
 import ./accuracy
+import ./bill { Bill }
 import ./chip
 import ./driver { Tally }
 import ./roles { Finding, Reason }
+import ./tariff { Rate }
 import ./totals { Totals }
 
 pub fn clamps(findings: [Finding], names: [Text]) -> Text {
@@ -114,4 +116,53 @@ fn coverage(tally: Tally) -> Text {
   }
 
   text
+}
+
+pub fn costs(owed: Bill, rates: [Rate], names: [Text]) -> Text {
+  "{costs_by_rate(owed, rates)}\n{costs_by_circuit(owed, names)}"
+}
+
+fn costs_by_rate(owed: Bill, rates: [Rate]) -> Text {
+  var rows: List<List<Text>> = [["Bill", "kWh", "Cost"]]
+  for index, row in owed.rows {
+    label: Text = if rates.get(index) is some(rate) { "From {rate.from}" } else { "Exported" }
+    rows.push([label, kilowatt_hours(row.watt_hours), money(row.cents)])
+  }
+
+  rows.push(["Standing charge", "-", money(owed.standing_charge)])
+  rows.push(["Total", kilowatt_hours(owed.watt_hours), money(owed.total)])
+  unicode.format_table(rows, [:left, :right, :right])
+}
+
+// The dearest circuits come first.
+fn costs_by_circuit(owed: Bill, names: [Text]) -> Text {
+  var parts = List<(Text, i128?)>()
+  for index, cost in owed.circuits {
+    parts.push((names.get(index) else panic("only named circuits are metered"), cost))
+  }
+
+  parts.sort_with((a, b) => (a.1 is not none, a.1 else 0) > (b.1 is not none, b.1 else 0))
+  parts.push(("Unassigned remainder", owed.remainder))
+  parts.push(("Standing charge", owed.standing_charge))
+
+  var spent = i128(0)
+  for (_, cost) in parts {
+    spent = spent.checked_add(max(cost else 0, 0)) else panic("costs are far below 2^120")
+  }
+
+  var rows: List<List<Text>> = [["Circuit", "Cost", "Share"]]
+  for (name, cost) in parts {
+    rows.push(match cost {
+      some(cents) => [name, money(cents), if cents < 0 { "-" } else { share(cents, spent) }]
+      none => [name, "-", "-"]
+    })
+  }
+
+  rows.push(["Total", money(owed.total), "-"])
+  unicode.format_table(rows, [:left, :right, :right])
+}
+
+fn money(cents: i128) -> Text {
+  sign = if cents < 0 { "-" } else { "" }
+  "{sign}{(cents / 100).abs()}.{Int(cents % 100).abs().zero_pad(2)}"
 }

@@ -93,3 +93,77 @@ test "each figure is printed once, beside its own circuit's name" (circuits: Lis
 test "there are no shares of a total that's zero or negative" {
   expect share(5, each(0, -5)) == "-"
 }
+
+// A watt-hour costs a cent, bought or sold.
+const ten = tariff.parse(`{"rates": [{"from": "07:00", "price": 10}], "export_price": 10}`)
+
+fn costs_of(main: Int, circuits: [Int?]) -> Text {
+  names: List<Text> = List.filled_by(circuits.size, index => "Room{index}")
+  used = Totals([main], circuits)
+  costs(Bill([used, used], ten, 1h), ten.rates, names)
+}
+
+test "the dearest circuit comes first, ties keep their order, and half a percent goes up" {
+  expect costs_of(150, [none, 1, -50, 198, none, 0, 1]) == """
+    Bill               kWh  Cost
+    From 07:00       0.150  1.50
+    Exported         0.000  0.00
+    Standing charge      -  0.00
+    Total            0.150  1.50
+
+    Circuit                Cost  Share
+    Room3                  1.98    99%
+    Room1                  0.01     1%
+    Room6                  0.01     1%
+    Room5                  0.00     0%
+    Room2                 -0.50      -
+    Room0                     -      -
+    Room4                     -      -
+    Unassigned remainder   0.00     0%
+    Standing charge        0.00     0%
+    Total                  1.50      -
+
+    """
+}
+
+test "there are no shares unless some cost is above zero" {
+  expect costs_of(-7, [-5, 0]).cut_text("\n\n").1 == """
+    Circuit                Cost  Share
+    Room1                  0.00      -
+    Room0                 -0.05      -
+    Unassigned remainder  -0.02      -
+    Standing charge        0.00      -
+    Total                 -0.07      -
+
+    """
+}
+
+// A table's figures in one column, counted from the right, without their points.
+fn figures_in(table: Str, column: Int) -> List<Int> {
+  table.lines().filter_map(line => line.words().list().reversed()[column].replace(".", "").to_int())
+}
+
+fn adds_up(figures: [Int]) -> Bool { figures[..figures.size - 1].sum() == figures.last() }
+
+test "the printed costs add up to the total in both tables, and the kWh to the main total" (
+  mains: [i32; 3],
+  circuits: List<[i32; 3]?>,
+  amounts: [tariff.Amount; 4],
+  seconds: u32,
+) {
+  [day, night, export, standing] = amounts
+  prices = tariff.parse("""
+    \{"rates": [\{"from": "07:00", "price": {day.value}}, \{"from": "23:00", "price": {night.value}}],
+     "export_price": {export.value}, "standing_charge": {standing.value}}
+    """)
+  running =
+    List.filled_by(3, row => Totals([mains[row]], circuits.map(each => each.map(n => Int(n[row])))))
+  text = costs(Bill(running, prices, 1s * Int(seconds)), prices.rates, circuits.map(_ => "Room"))
+  (by_rate, some(by_circuit)) = text.cut_text("\n\n") else panic("there are two tables")
+  (energies, by_row, by_name) =
+    (figures_in(by_rate, 1), figures_in(by_rate, 0), figures_in(by_circuit, 1))
+  expect adds_up(energies) and energies.size == 4 and energies.last() == Int(mains[2])
+  expect adds_up(by_row) and by_row.size == 5
+  expect adds_up(by_name) and by_name.size == circuits.count(each => each is not none) + 3
+  expect by_name.last() == by_row.last()
+}
