@@ -1,9 +1,11 @@
-// clampmeter HOUSE [--for TIME]
+// clampmeter HOUSE [--for TIME] [--tariff FILE [--start HH:MM]]
 //
-// Connects the meter to a simulated house, sets up its clamps, and prints its energy totals.
+// Connects the meter to a simulated house, sets up its clamps, and prints its energy totals and
+// what they cost.
 import cli
 import io
 import system
+import ./bill { Bill }
 import ./chip { Chip }
 import ./driver
 import ./heater { Heater }
@@ -13,33 +15,48 @@ import ./report
 import ./roles
 import ./setup
 import ./simulator { Simulator }
-import ./tariff
+import ./tariff { Tariff, TimeOfDay }
 import ./totals
 
 // Finds each current clamp's phase and direction, and then totals energy by circuit.
 data Options {
   file: cli.File,       // the JSON file that describes the simulated house
   length: Length = 1h,  // how much simulated time to meter, such as 90s or 24h
-}
+  prices: cli.File?,    // the JSON file of prices, to show what each circuit costs
+  start: TimeOfDay?,    // the time of day when the totals start, which is 00:00 by default
+} where start is none or prices is not none, "--start needs --tariff"
 
-Options is cli.Cli { file as "HOUSE", length as "--for TIME" }
+Options is cli.Cli {
+  file as "HOUSE", length as "--for TIME", prices as "--tariff FILE", start as "--start HH:MM"
+}
 
 type Length = Duration where it > 0s, "must be more than 0"
 
 data TooLong {}
 
 // This knows nothing of the house but what the family would tell it.
-fn run_meter(names: [Text], rating: heater.Watts, length: Length) {
+fn run_meter(
+  names: [Text],
+  rating: heater.Watts,
+  length: Length,
+  prices: Tariff?,
+  start: TimeOfDay,
+) {
   period = driver.read_period()
   cycles = totals.cycles_in(length, period) else fail TooLong {}
 
   survey = setup.survey(names.size, rating)
   io.write_stdout(report.clamps(survey.findings, names))
 
-  schedule = Schedule { tariff: tariff.free, start: tariff.midnight }
+  schedule = Schedule { tariff: prices else tariff.free, start }
   metered = totals.meter(survey, names.size, cycles, period, schedule)
   io.write_stdout("\n{report.energy(metered.whole(), metered.tally, names)}")
+  if prices is some(given) {
+    io.write_stdout("\n{report.costs(Bill(metered.running, given, length), given.rates, names)}")
+  }
 }
+
+fn read_tariff(file: cli.File?) -> Tariff? { tariff.parse(io.read((try file).path())) }
 
 fn stop(exit_code: u8, message: Str) -> u8 {
   io.report(exit_code, "clampmeter: {system.unquoted_line(message)}")
@@ -50,9 +67,16 @@ fn main() -> u8 {
   source = io.read(options.file.path()) catch e { return stop(2, "{e}") }
   home = house.parse(source) catch e { return stop(2, e.message) }
   names: List<Text> = home.circuits.map(circuit => circuit.name)
+  prices = read_tariff(options.prices) catch failure {
+    return match failure {
+      io.Error(e) => stop(2, "{e}")
+      tariff.Invalid(e) => stop(2, "in the tariff, {e.message}")
+    }
+  }
 
+  start = options.start else tariff.midnight
   with Chip, Heater = Simulator(home) {
-    run_meter(names, home.heater_watts, options.length) catch failure {
+    run_meter(names, home.heater_watts, options.length, prices, start) catch failure {
       return match failure {
         driver.NoSupply(_) => stop(1, "the chip can't lock on to the supply")
         setup.TooLossy(e) => {

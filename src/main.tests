@@ -469,3 +469,93 @@ test "a missing main clamp is reported ahead of that" with scenarios {
     expect CommandResult { ..run_command("house"), stdout: "" } == no_main_clamp("L2")
   })
 }
+
+fn with_tariff(source: Str, prices: Str, scene: fn()) {
+  scenarios.run(main, autostart: false, files: [("house", source), ("tariff", prices)], scene)
+}
+
+fn expect_bill(source: Str, prices: Str, options: Str, stdout: Str) {
+  with_tariff(source, prices, () => {
+    expect run_command("house --tariff tariff {options}") == CommandResult { stdout }
+  })
+}
+
+test "a bill follows the totals" with scenarios {
+  source = """
+    \{"heater_watts": 2000, "supply": [\{}],
+     "circuits": [
+       \{"name": "Lights", "phase": "L1", "loads": [\{"watts": 200}]},
+       \{"name": "Oven", "phase": "L1", "loads": [\{"watts": 2000}]},
+       \{"name": "Office", "phase": "L1", "loads": [\{"watts": 300}]}],
+     "clamps": [
+       \{"socket": "M1", "on": "L1"},
+       \{"socket": "C1", "on": "Lights"},
+       \{"socket": "C2", "on": "Oven", "backward": true}]}
+    """
+  prices = """
+    \{"rates": [\{"from": "07:00", "price": 0.3}], "standing_charge": 1.2}
+    """
+  stdout = """
+    Clamp  Phase  Direction  Measures
+    M1     L1     forward    (main)
+    C1     L1     forward    Lights
+    C2     L1     backward   Oven
+    Empty or no response: M2 M3 C3 C4 C5 C6 C7 C8 C9 C10 C11 C12 C13 C14 C15 C16 C17 C18
+
+    Circuit                 kWh  Share
+    Oven                  2.000    80%
+    Lights                0.200     8%
+    Office                    -      -  (no clamp assigned, so it's in the remainder)
+    Unassigned remainder  0.300    12%
+    Main total            2.500   100%
+
+    Cycles: 180,000 measured, 0 missing
+
+    Bill               kWh  Cost
+    From 07:00       2.500  0.75
+    Exported         0.000  0.00
+    Standing charge      -  0.05
+    Total            2.500  0.80
+
+    Circuit               Cost  Share
+    Oven                  0.60    75%
+    Lights                0.06     8%
+    Office                   -      -
+    Unassigned remainder  0.09    11%
+    Standing charge       0.05     6%
+    Total                 0.80      -
+
+    """
+  expect_bill(source, prices, "", stdout)
+}
+
+const one_rate = `{"rates": [{"from": "00:00", "price": 0.3}]}`
+
+test "a bad tariff or --start exits with 2 before any output" with scenarios {
+  repeated = `{"rates": [{"from": "07:00", "price": 0.3}, {"from": "23:00", "price": 0.1},`
+    + `{"from": "07:00", "price": 0.2}]}`
+  with_tariff(flat, repeated, () => {
+    expect run_command("house --tariff tariff")
+      == refusal(2, "in the tariff, two rates are from 07:00")
+    expect run_command("house --tariff x") == refusal(2, `"x": no such file or folder`)
+  })
+
+  with_tariff(flat, one_rate, () => {
+    for (options, message) in [
+      ("--tariff house", "in the tariff"),
+      ("--tariff tariff --start 24:00", "00:00 to 23:59"),
+      ("--tariff tariff --start 7:00", "00:00 to 23:59"),
+      ("--start 00:00", "--start needs --tariff"),
+    ] {
+      run = run_command("house {options}")
+      expect run.exit_code == 2 and run.stdout == "" and run.stderr.contains(message)
+    }
+  })
+}
+
+test "with no totals, there's no bill" with scenarios {
+  with_tariff(each(doubled_main, flat.replace(`"M2"`, `"M2", "gain": 0.5`)), one_rate, () => {
+    run = run_command("house --tariff tariff")
+    expect run.exit_code == 1 and run == run_command("house")
+  })
+}
