@@ -559,3 +559,272 @@ test "with no totals, there's no bill" with scenarios {
     expect run.exit_code == 1 and run == run_command("house")
   })
 }
+
+test "each circuit pays the rates at which it ran" with scenarios {
+  source = """
+    \{"heater_watts": 2000, "supply": [\{}],
+     "circuits": [
+       \{"name": "Car", "phase": "L1", "loads": [
+         \{"watts": 3600, "start_seconds": 2400, "on_seconds": 3600, "off_seconds": 86400}]},
+       \{"name": "Oven", "phase": "L1", "loads": [
+         \{"watts": 2400, "start_seconds": 60, "on_seconds": 1500, "off_seconds": 86400}]},
+       \{"name": "Fridge", "phase": "L1", "loads": [\{"watts": 100}]}],
+     "clamps": [
+       \{"socket": "M1", "on": "L1"},
+       \{"socket": "C1", "on": "Car"},
+       \{"socket": "C2", "on": "Oven"},
+       \{"socket": "C3", "on": "Fridge"}]}
+    """
+  prices = """
+    \{"rates": [
+       \{"from": "23:30", "price": 0.07},
+       \{"from": "05:30", "price": 0.24567},
+       \{"from": "16:00", "price": 0.4}],
+     "standing_charge": 0.6}
+    """
+  stdout = """
+    Clamp  Phase  Direction  Measures
+    M1     L1     forward    (main)
+    C1     L1     forward    Car
+    C2     L1     forward    Oven
+    C3     L1     forward    Fridge
+    Empty or no response: M2 M3 C4 C5 C6 C7 C8 C9 C10 C11 C12 C13 C14 C15 C16 C17 C18
+
+    Circuit                 kWh  Share
+    Car                   3.600    75%
+    Oven                  1.000    21%
+    Fridge                0.200     4%
+    Unassigned remainder  0.000     0%
+    Main total            4.800   100%
+
+    Cycles: 360,000 measured, 0 missing
+
+    Bill               kWh  Cost
+    From 05:30       0.000  0.00
+    From 16:00       1.050  0.42
+    From 23:30       3.750  0.26
+    Exported         0.000  0.00
+    Standing charge      -  0.05
+    Total            4.800  0.73
+
+    Circuit               Cost  Share
+    Oven                  0.40    55%
+    Car                   0.25    34%
+    Fridge                0.03     4%
+    Unassigned remainder  0.00     0%
+    Standing charge       0.05     7%
+    Total                 0.73      -
+
+    """
+  expect_bill(source, prices, "--for 2h --start 23:00", stdout)
+}
+
+test "a circuit that runs on spare sunshine costs the export price" with scenarios {
+  source = """
+    \{"heater_watts": 2000,
+     "circuits": [
+       \{"name": "Pool", "phase": "L1", "loads": [\{"watts": 1000}]},
+       \{"name": "Solar", "phase": "L2", "loads": [
+         \{"watts": -3000, "start_seconds": 900, "on_seconds": 1800, "off_seconds": 86400}]},
+       \{"name": "Lights", "phase": "L3", "loads": [\{"watts": 200}]}],
+     "clamps": [
+       \{"socket": "M1", "on": "L3"},
+       \{"socket": "M2", "on": "L1", "backward": true},
+       \{"socket": "M3", "on": "L2"},
+       \{"socket": "C1", "on": "Pool"},
+       \{"socket": "C7", "on": "Solar", "backward": true},
+       \{"socket": "C18", "on": "Lights"}]}
+    """
+  prices = """
+    \{"rates": [\{"from": "00:00", "price": 0.3}], "export_price": 0.1}
+    """
+  stdout = """
+    Clamp  Phase  Direction  Measures
+    M1     L3     forward    (main)
+    M2     L1     backward   (main)
+    M3     L2     forward    (main)
+    C1     L1     forward    Pool
+    C7     L2     backward   Solar
+    C18    L3     forward    Lights
+    Empty or no response: C2 C3 C4 C5 C6 C8 C9 C10 C11 C12 C13 C14 C15 C16 C17
+
+    Circuit                  kWh  Share
+    Pool                   1.000      -
+    Lights                 0.200      -
+    Solar                 -1.500      -
+    Unassigned remainder   0.000      -
+    Main total            -0.300      -
+
+    Cycles: 180,000 measured, 0 missing
+
+    Bill                kWh   Cost
+    From 00:00        0.600   0.18
+    Exported         -0.900  -0.09
+    Standing charge       -   0.00
+    Total            -0.300   0.09
+
+    Circuit                Cost  Share
+    Pool                   0.20    83%
+    Lights                 0.04    17%
+    Solar                 -0.15      -
+    Unassigned remainder   0.00     0%
+    Standing charge        0.00     0%
+    Total                  0.09      -
+
+    """
+  expect_bill(source, prices, "--start 12:00", stdout)
+}
+
+test "a house that only exports is paid, and its half cents go to the even one" with scenarios {
+  source = """
+    \{"heater_watts": 2000, "supply": [\{}],
+     "circuits": [
+       \{"name": "Solar", "phase": "L1", "loads": [\{"watts": -2000}]},
+       \{"name": "Shed", "phase": "L1", "loads": [\{"watts": 200}]},
+       \{"name": "Hall", "phase": "L1", "loads": [\{"watts": 200}]},
+       \{"name": "Den", "phase": "L1", "loads": [\{"watts": 600}]}],
+     "clamps": [
+       \{"socket": "M1", "on": "L1"},
+       \{"socket": "C1", "on": "Solar"},
+       \{"socket": "C2", "on": "Hall"},
+       \{"socket": "C3", "on": "Shed"},
+       \{"socket": "C4", "on": "Den"}]}
+    """
+  prices = """
+    \{"rates": [\{"from": "00:00", "price": 0.3}],
+     "export_price": 0.125, "standing_charge": 0.6}
+    """
+  stdout = """
+    Clamp  Phase  Direction  Measures
+    M1     L1     forward    (main)
+    C1     L1     forward    Solar
+    C2     L1     forward    Hall
+    C3     L1     forward    Shed
+    C4     L1     forward    Den
+    Empty or no response: M2 M3 C5 C6 C7 C8 C9 C10 C11 C12 C13 C14 C15 C16 C17 C18
+
+    Circuit                  kWh  Share
+    Den                    0.600      -
+    Shed                   0.200      -
+    Hall                   0.200      -
+    Solar                 -2.000      -
+    Unassigned remainder   0.000      -
+    Main total            -1.000      -
+
+    Cycles: 180,000 measured, 0 missing
+
+    Bill                kWh   Cost
+    From 00:00        0.000   0.00
+    Exported         -1.000  -0.12
+    Standing charge       -   0.02
+    Total            -1.000  -0.10
+
+    Circuit                Cost  Share
+    Den                    0.08    53%
+    Shed                   0.02    13%
+    Hall                   0.02    13%
+    Solar                 -0.25      -
+    Unassigned remainder   0.01     7%
+    Standing charge        0.02    13%
+    Total                 -0.10      -
+
+    """
+  expect_bill(source, prices, "", stdout)
+}
+
+test "the clock runs through missing cycles" with scenarios {
+  source = """
+    \{"heater_watts": 2000, "supply": [\{}],
+     "circuits": [
+       \{"name": "Pump", "phase": "L1", "loads": [\{"watts": 1200}]},
+       \{"name": "Welder", "phase": "L1", "loads": [
+         \{"watts": 60000, "start_seconds": 600, "on_seconds": 600, "off_seconds": 86400}]}],
+     "clamps": [
+       \{"socket": "M1", "on": "L1"},
+       \{"socket": "C1", "on": "Pump"}]}
+    """
+  prices = """
+    \{"rates": [\{"from": "00:00", "price": 0.5}, \{"from": "00:30", "price": 0.1}],
+     "standing_charge": 2.4}
+    """
+  stdout = """
+    Clamp  Phase  Direction  Measures
+    M1     L1     forward    (main)
+    C1     L1     forward    Pump
+    Empty or no response: M2 M3 C2 C3 C4 C5 C6 C7 C8 C9 C10 C11 C12 C13 C14 C15 C16 C17 C18
+
+    Circuit                 kWh  Share
+    Pump                  1.000   100%
+    Welder                    -      -  (no clamp assigned, so it's in the remainder)
+    Unassigned remainder  0.000     0%
+    Main total            1.000   100%
+
+    Cycles: 150,000 measured, 30,000 missing
+    The energy used in missing cycles is in none of the totals.
+    Some are missing because a signal was beyond the meter's range.
+
+    Bill               kWh  Cost
+    From 00:00       0.400  0.20
+    From 00:30       0.600  0.06
+    Exported         0.000  0.00
+    Standing charge      -  0.10
+    Total            1.000  0.36
+
+    Circuit               Cost  Share
+    Pump                  0.26    72%
+    Welder                   -      -
+    Unassigned remainder  0.00     0%
+    Standing charge       0.10    28%
+    Total                 0.36      -
+
+    """
+  expect_bill(source, prices, "", stdout)
+}
+
+test "rates change past midnight, and the rows' kWh add up" with scenarios {
+  source = """
+    \{"heater_watts": 2000, "hertz": 60, "supply": [\{}],
+     "circuits": [
+       \{"name": "Kiln", "phase": "L1", "loads": [\{"watts": 1000}]}],
+     "clamps": [
+       \{"socket": "M1", "on": "L1", "backward": true},
+       \{"socket": "C1", "on": "Kiln"}]}
+    """
+  prices = """
+    \{"rates": [
+       \{"from": "23:59", "price": 30},
+       \{"from": "00:00", "price": 10},
+       \{"from": "00:01", "price": 20},
+       \{"from": "12:00", "price": 1000}]}
+    """
+  stdout = """
+    Clamp  Phase  Direction  Measures
+    M1     L1     backward   (main)
+    C1     L1     forward    Kiln
+    Empty or no response: M2 M3 C2 C3 C4 C5 C6 C7 C8 C9 C10 C11 C12 C13 C14 C15 C16 C17 C18
+
+    Circuit                 kWh  Share
+    Kiln                  0.050   100%
+    Unassigned remainder  0.000     0%
+    Main total            0.050   100%
+
+    Cycles: 10,800 measured, 0 missing
+
+    Bill               kWh  Cost
+    From 00:00       0.017  0.17
+    From 00:01       0.016  0.32
+    From 12:00       0.000  0.00
+    From 23:59       0.017  0.51
+    Exported         0.000  0.00
+    Standing charge      -  0.00
+    Total            0.050  1.00
+
+    Circuit               Cost  Share
+    Kiln                  1.00   100%
+    Unassigned remainder  0.00     0%
+    Standing charge       0.00     0%
+    Total                 1.00      -
+
+    """
+  expect_bill(source, prices, "--for 3m --start 23:59", stdout)
+}
