@@ -16,13 +16,20 @@ cat > house.json << 'END'
  "faults": {"overrun": 0.1, "flipped_bit": 0.1, "skipped_sample": 0.1}}
 END
 
+echo '{"rates": [{"from": "00:00", "price": 1}, {"from": "02:00", "price": 2}]}' > tariff.json
+
 peak_kilobytes() {
-  env time -f %M -o peak "$PROGRAM" house.json --for "$1" > out && cat peak
+  env time -f %M -o peak "$PROGRAM" house.json "$@" > out && cat peak
 }
 
-short=$(peak_kilobytes 1m)
-long=$(peak_kilobytes "${hours}h")
-echo "Peak memory: $short KB for a minute, and $long KB for $hours hours"
+check_growth() {
+  short=$(peak_kilobytes --for 1m "$@")
+  long=$(peak_kilobytes --for "${hours}h" "$@")
+  echo "Peak memory: $short KB for a minute, and $long KB for $hours hours $*"
 
-# The peak may vary a little by itself. Keeping a byte a cycle would add 1,000 KB in six hours.
-[ "$long" -le $((short + 512)) ]
+  # The peak may vary a little by itself. Keeping a byte a cycle would add 1,000 KB in six hours.
+  [ "$long" -le $((short + 512)) ]
+}
+
+check_growth
+check_growth --tariff tariff.json

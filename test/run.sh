@@ -29,3 +29,29 @@ awk -v hours="$hours" '
   /^Main total/ { total = watt_hours($3) }
   END { exit !(right == 18 && is_close(total, 8550 * hours) && sum == total) }
 ' out
+
+# The same again, with 12 rates of two hours each. The nth from 01:00 has a price of n.
+rates=
+for n in $(seq 12); do
+  rates="{\"from\": \"$(printf %02d $((2 * n - 1))):00\", \"price\": $n}${rates:+,}$rates"
+done
+echo "{\"rates\": [$rates], \"export_price\": 1000, \"standing_charge\": 24}" > tariff.json
+
+"$PROGRAM" house.json --for "${hours}h" --tariff tariff.json --start 23:00 > billed
+lines=$(wc -l < out)
+head -n "$lines" billed | cmp - out
+tail -n "+$((lines + 1))" billed | tee bill
+
+# Each cost is within 0.1% of what it should be, and both tables add up to the cent.
+awk -v hours="$hours" -v main="$(awk '/^Main total/ { print $3 }' out)" '
+  function units(text) { sub(/\./, "", text); return text + 0 }
+  function is_close(got, due) { return got > 0.999 * due && got < 1.001 * due }
+  BEGIN { for (turn = 0; turn < hours / 2; turn++) prices += (turn + 11) % 12 + 1 }
+  /^Circuit/ { by_circuit = 1 }
+  /^(From|Exported)/ { energy += units($(NF - 1)); sum += units($NF) }
+  /^Room/ { sum += units($3); right += is_close(units($3), 10 * $2 * prices) }
+  /^Unassigned remainder/ { sum += units($3) }
+  /^Standing charge/ { sum += 100 * hours }
+  /^Total/ { totals += sum == units(by_circuit ? $2 : $3); sum = 0 }
+  END { exit !(right == 18 && totals == 2 && energy == units(main)) }
+' bill
