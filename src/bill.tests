@@ -36,7 +36,7 @@ test "half a cent goes to the even one, bought or sold" {
   sign = each(1, -1)
   (energy, cents) = each((49, 0), (50, 0), (51, 1), (149, 1), (150, 2), (250, 2), (251, 3))
   bill = bill_for([0, 0, sign * energy])
-  expect bill.rows[2].cents == sign * cents and bill.circuits == [i128(sign * cents)]
+  expect bill.rows[2].cents == sign * cents and bill.circuits == [sign * cents]
 }
 
 test "a circuit's cost is rounded once, and the remainder takes up the difference" {

@@ -264,21 +264,74 @@ pub fn first_overlap(
   rating: heater.Watts,
 ) -> Overlap? {
   require findings.size == evidence.size
+  claim every circuit in 0..if result is some(found) { found.circuit } else { circuit_count } {
+    not has_two_mains(circuit, findings, evidence, rating)
+  }
+
+  claim if result is some(found) {
+    found.circuit < circuit_count and are_first_mains(found, findings, evidence, rating)
+  }
 
   for circuit in 0..circuit_count {
-    var earlier: Socket? = none
+    invariant every done in 0..circuit { not has_two_mains(done, findings, evidence, rating) }
+
+    var earlier: Size? = none
     for i, finding in findings {
+      invariant if earlier is some(first) { first < i }
+      invariant every j in 0..i {
+        is_main_for(circuit, findings[j], evidence[j], rating) == (earlier == some(j))
+      }
+
       if main_phase_for(circuit, finding, evidence[i], rating) is none { continue }
-      if earlier is some(first) { return Overlap { circuit, first, second: finding.socket } }
-      earlier = finding.socket
+      if earlier is some(first) {
+        return Overlap { circuit, first: findings[first].socket, second: finding.socket }
+      }
+
+      earlier = i
     }
   }
 
   none
 }
 
+spec fn has_two_mains(
+  circuit: Size,
+  findings: [Finding],
+  evidence: [Evidence],
+  rating: heater.Watts,
+) -> Bool {
+  require findings.size == evidence.size
+
+  any i, later in findings {
+    is_main_for(circuit, later, evidence[i], rating)
+      and any j in 0..i { is_main_for(circuit, findings[j], evidence[j], rating) }
+  }
+}
+
+spec fn are_first_mains(
+  overlap: Overlap,
+  findings: [Finding],
+  evidence: [Evidence],
+  rating: heater.Watts,
+) -> Bool {
+  require findings.size == evidence.size
+
+  any second in 0..findings.size {
+    any first in 0..second {
+      (findings[first].socket, findings[second].socket) == (overlap.first, overlap.second)
+        and every i in 0..second + 1 {
+          is_main_for(overlap.circuit, findings[i], evidence[i], rating)
+            == (i == first or i == second)
+        }
+    }
+  }
+}
+
 // The clamp's phase, if it's an assigned main clamp that fitted this circuit's heater clearly.
 fn main_phase_for(circuit: Size, finding: Finding, seen: Evidence, rating: heater.Watts) -> Phase? {
+  claim (result is not none) == is_main_for(circuit, finding, seen, rating)
+  claim if result is some(phase) { is_on(finding, :main(phase)) }
+
   :assigned(:main(phase), _, _) = finding.role else return none
   trial = try seen.trials.get(circuit)
   if fit.judge_trial(trial.real, rating) is :clear(_) { phase } else { none }

@@ -49,6 +49,13 @@ pub data TooLossy { has_clipped: Bool }
 pub data TooNoisy {}
 
 pub fn survey(circuit_count: Size, rating: heater.Watts) -> Survey {
+  // Every circuit is checked for an overlap, among the clamps as they were assigned.
+  claim if succeeds {
+    any roles.first_overlap(count, assigned, _, _) returned found {
+      count == circuit_count and assigned == result.findings and found == result.overlap
+    }
+  }
+
   idle = with_retries(() => read_supply())
   live_phases = Phase.all.filter(phase => idle.is_live(phase))
   opposites = idle.first_opposites(live_phases)

@@ -84,7 +84,20 @@ pub fn parse(source: [u8]) -> Tariff {
 
 // The position of the rate that's in force. Before the day's first, the day before's last still is.
 pub fn Tariff.rate_at(self, time: TimeOfDay) -> Size {
+  claim every at: Int { @is_in_force(at, time.minute) == (at == result) }
+
   @rates.find_last_where(rate => rate.from.minute <= time.minute) else (@rates.size - 1)
+}
+
+// Going back by the clock from this minute of the day, no other rate's start is met sooner.
+pub spec fn Tariff.is_in_force(self, at: Int, minute: Int) -> Bool {
+  0 <= at < @rates.size and every rate in @rates {
+    minutes_since(@rates[at], minute) <= minutes_since(rate, minute)
+  }
+}
+
+spec fn minutes_since(rate: Rate, minute: Int) -> Int {
+  minute - rate.from.minute + if minute < rate.from.minute { 24 * 60 } else { 0 }
 }
 
 // A bill has a row for each rate, and then one for exports.

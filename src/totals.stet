@@ -53,6 +53,11 @@ pub fn meter(
   // Each clamp is measured against its own phase.
   claim before accumulate(pairing, _, _, _, _) { pairs_as_found(pairing, survey.findings) }
 
+  // Cycles are put in rows by this schedule and these clamps.
+  claim before accumulate(_, _, its_schedule, findings, its_period) {
+    (its_schedule, findings, its_period) == (schedule, survey.findings, period)
+  }
+
   // The totals come from one capture, of the length that was asked for.
   claim accumulate.calls.size <= 1
   claim if succeeds {
@@ -117,7 +122,7 @@ fn accumulate(
 
   // Between them, the rows hold those cycles and nothing else.
   claim every channel in 0..chip.channel_count {
-    result.0.down_to(schedule.tariff.rates.size).by_channel[channel]
+    result.0.sum_to(schedule.tariff.rates.size, channel)
       == power.cycle_sums.calls.sum(call => if call.result is some(added) {
         added[channel]
       } else {
@@ -125,16 +130,49 @@ fn accumulate(
       })
   }
 
+  // Each of them is entered once, and each row holds just its own entries.
+  claim result.1.measured == entry_for.calls.size
+  claim every entry_for(cycle, _, _, _, _) returned entry {
+    schedule.belongs_in(entry.row, cycle[0].cycle, entry.powers, findings, period)
+      and every channel in 0..chip.channel_count {
+        entry.powers[channel] == power.power_in(cycle, pairing, channel)
+      }
+  }
+
+  claim every row in 0..ledger.max_rows {
+    every channel in 0..chip.channel_count {
+      result.0.rows[row].by_channel[channel]
+        == entry_for.calls.sum(call => if call.result is some(entry) and entry.row == row {
+          entry.powers[channel]
+        } else {
+          0
+        })
+    }
+  }
+
   // However long it runs, it takes no more memory.
   claim never allocates
 
-  var kept = Ledger {}
+  var kept = Ledger()
   tally = driver.capture(cycles, cycle => {
-    powers = power.cycle_sums(cycle, pairing)
-    kept.rows[schedule.row_for(cycle[0].cycle, powers, findings, period)].add_powers(powers)
+    entry = entry_for(cycle, pairing, schedule, findings, period)
+    kept.add(entry.row, entry.powers)
   })
 
   (kept, tally)
+}
+
+data Entry { row: ledger.Row, powers: power.Powers }
+
+fn entry_for(
+  cycle: driver.Cycle,
+  pairing: Pairing,
+  schedule: Schedule,
+  findings: [Finding],
+  period: Period,
+) -> Entry {
+  powers = power.cycle_sums(cycle, pairing)
+  Entry { row: schedule.row_for(cycle[0].cycle, powers, findings, period), powers }
 }
 
 fn total_up(findings: [Finding], circuit_count: Size, sums: Sums, period: Period) -> Totals {
