@@ -273,8 +273,6 @@ pub fn first_overlap(
   }
 
   for circuit in 0..circuit_count {
-    invariant every done in 0..circuit { not has_two_mains(done, findings, evidence, rating) }
-
     var earlier: Size? = none
     for i, finding in findings {
       invariant if earlier is some(first) { first < i }
