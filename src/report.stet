@@ -134,16 +134,12 @@ fn costs_by_rate(owed: Bill, rates: [Rate]) -> Text {
   unicode.format_table(rows, [:left, :right, :right])
 }
 
-// The dearest circuits come first.
+// The dearest circuits come first, and those with no clamp last.
 fn costs_by_circuit(owed: Bill, names: [Text]) -> Text {
   var parts = List<(Text, i128?)>()
   for index, cost in owed.circuits {
-    parts.push(
-      (
-        names.get(index) else panic("only named circuits are metered"),
-        cost.map(cents => i128(cents)),
-      )
-    )
+    name = names.get(index) else panic("only named circuits are metered")
+    parts.push((name, cost.map(cents => i128(cents))))
   }
 
   parts.sort_with((a, b) => (a.1 is not none, a.1 else 0) > (b.1 is not none, b.1 else 0))
