@@ -1,7 +1,8 @@
 # clampmeter
 Sets up a household electricity meter whose clip-on sensors went on in no particular order. It
 switches a known heater on each circuit, works out each clamp's circuit, phase and direction, and then
-totals energy by circuit. The meter chip and the house are simulated.
+totals energy by circuit. Given a tariff, it also shows what each circuit costs. The meter chip and the
+house are simulated.
 
     stet build -o tmp/clampmeter
     tmp/clampmeter houses/family.json --for 24h
@@ -41,6 +42,56 @@ A split-phase supply isn't supported, as a forward clamp on one leg reads like a
 other. It gets its clamp table, no totals and exit code 1. If two live phases are within 5 degrees of
 opposite, the message names the first such pair, and doesn't blame a clamp.
 
+## What each circuit costs
+    tmp/clampmeter houses/family.json --for 24h --tariff houses/tariff.json
+
+That prints the same, and then the bill. `--start HH:MM` is the time of day when the totals start, which
+is 00:00 by default. It needs `--tariff`.
+
+    Bill                kWh  Cost
+    From 07:00       23.251  6.98
+    From 23:30       12.958  0.91
+    Exported          0.000  0.00
+    Standing charge       -  0.60
+    Total            36.209  8.49
+
+    Circuit               Cost  Share
+    Heat pump             4.92    58%
+    Water heater          1.11    13%
+    Lights                0.46     5%
+    Kitchen               0.41     5%
+    Laundry               0.05     1%
+    Garage                   -      -
+    Office                   -      -
+    Unassigned remainder  0.94    11%
+    Standing charge       0.60     7%
+    Total                 8.49      -
+
+| Field | Meaning |
+|-|-|
+| `rates` | 1 to 12, in any order. Each has a `price` for a kWh, and lasts `from` its time until the next rate's by the clock |
+| `export_price` | For a kWh [0] |
+| `standing_charge` | For a day, and charged in proportion to the whole `--for` time [0] |
+
+Amounts are numbers from 0 to 1000, with at most five decimals. Times run from 00:00 to 23:59, always with
+four digits, and no two rates may have the same one.
+
+- **A cycle is exported** if the main clamps together show power leaving the house. Otherwise it belongs to
+  the rate in force when it begins. Every clamp's energy in it takes that price, so a dishwasher that's run
+  on spare sunshine costs only the export price.
+- **Energy** is rounded to a watt-hour in each clamp's running total down the rows, so the rows add up to
+  the main total.
+- **Costs** are rounded once for each row and for each circuit, and half a cent goes to the even one. The
+  remainder is what's left of the total, so it takes up that rounding too.
+- **A share** is of the costs that are above zero, and a negative cost has none.
+
+The bill has three limits:
+- **Every day has the same rates,** so there are no weekend prices, seasons or clock changes.
+- **Missing cycles make the bill short.** The clock and the standing charge run through them, but their
+  energy is neither bought nor sold.
+- **Noise can count a balanced house as both buying and exporting,** since each cycle is judged by itself.
+  The kWh cancel out, but the costs don't unless the two prices are the same.
+
 ## How it works
 - **The chip** reads 3 voltages and 21 clamps one after another, 32 times a cycle (src/chip.stet). The
   driver drops any cycle that lost a sample, and counts it as missing (src/driver.stet).
@@ -56,6 +107,7 @@ opposite, the message names the first such pair, and doesn't blame a clamp.
   For a main clamp, it's the median over the circuits where it fits clearly, and so is its shift. Of the
   clamps on one wire, the one nearest to 100 is used, then the lower reading, and then the lower socket.
 - **The remainder** is what the main clamps saw and no assigned clamp did (src/totals.stet).
+- **The bill** comes from one integer for each clamp in each of its rows (src/ledger.stet, src/bill.stet).
 
 ## A badly shut clamp
 A clamp that isn't quite shut shifts the current's angle. Setup measures that from the heater's reactive
@@ -74,7 +126,10 @@ clamp's phase is 10% low and the others 10% high, since it then stops fitting cl
 
 **The main clamps catch a wrong phase.** If exactly one assigned main clamp fitted a circuit's heater
 clearly, that circuit's clamp is refused any other phase. If none or several did, there's no such check.
-Nothing checks a main clamp's own phase.
+
+**If several did, there are no totals,** since one of them has been taken for a phase that it isn't on. The
+clamp table is printed, and it exits with 1: `no totals, as M1 and M3 both saw the heater on Pump`. Nothing
+else checks a main clamp's own phase.
 
 ### The limits that remain
 **A smaller shift isn't corrected,** so an assigned clamp can still misread a motor. A load that lags by
@@ -137,8 +192,9 @@ rounds do.
 - A circuit's figure is its own clamp's sum, against that clamp's phase, turned the right way and rounded
   to the nearest. A circuit with no clamp has none.
 - The main total adds up the main clamps' figures, made in the same way. There are totals only if every
-  phase that was found live has its main clamp, and once metering is reached, that's the only reason to
-  refuse them. Finding the live phases is only tested.
+  phase that was found live has its main clamp, and no two assigned main clamps fitted one circuit clearly.
+  Once metering is reached, those are the only reasons to refuse them. Finding the live phases is only
+  tested, and so is which reason is given.
 - Circuit totals and the remainder add up exactly to the main total. Printing them is only tested.
 - The sums hold only cycles that have all 32 of their scans, in order, with none flagged by the chip. The
   missing count is the cycles asked for, less those. Spotting a damaged packet is only tested.
@@ -146,13 +202,29 @@ rounds do.
   cubic's, to a 2,000th, for the moment when that clamp is read (src/power.stet). How close that comes to
   the true power is only tested.
 
+**The bill,** in watt-hours and cents, from the tariff as it was read (src/ledger.stet, src/bill.stet). That
+the command passes the meter's figures to the bill, and prints it, is only tested.
+- Each measured cycle is added to just one row, for every clamp. That's Exported if the main clamps add up
+  to less than zero, and otherwise the rate that began most lately, going by the chip's count of cycles.
+- Whatever the tariff and the start, the rows between them hold all the measured cycles, and the totals are
+  read from that sum.
+- A row's energy is the difference between two of the main clamps' running totals, and the rows add up
+  exactly to the main total.
+- A row's cost, a circuit's cost and the standing charge are each the exact amount, rounded once to the
+  nearest cent, with a half going to the even one.
+- The rows and the standing charge add up exactly to the total. So do the circuits, the remainder and the
+  standing charge.
+- A circuit with no negative energy in any row pays for its own kWh at between the lowest price and the
+  highest, counting the export price, to half a cent.
+
 **Turning a clamp round,** if that just negates its samples. Each stage is proved by itself, and that they
 join up is only tested.
 - A cycle's power is exactly negated, and so is a round's response, real or reactive.
 - Every trial has the same verdict but for its direction, and the same clamps get the same wires, phases
   and readings.
+- A cycle goes in the same row of the bill.
 - No total changes by a watt-hour, so rounding favors neither direction.
-- The last two also hold for clamps that are moved to other sockets of their kind, if they read the same
+- The last three also hold for clamps that are moved to other sockets of their kind, if they read the same
   there and no two are on one wire. In a real run, the noise and the interpolation's error depend on the
   socket, and the noise doesn't turn with the clamp, so either can tip a close call.
 
@@ -182,6 +254,10 @@ These are about runs that don't panic. That the sums stay within their ranges is
 - No cycle that arrived whole is counted as missing, and none is counted twice.
 - Each clamp is printed with the phase and direction that were found. Each figure is printed beside its
   own circuit's name, and the printed figures add up.
+- A tariff's amounts and times are read exactly, and a bad one is refused before any output.
+- The bill's printed figures add up, its circuits are in order of cost, and its shares are right.
+- A tariff changes nothing that's printed without one.
 
-test/run.sh runs the built program with every socket in use. test/memory.sh checks that its peak memory
-is no more for six hours than for a minute, to within 512 KB. slow/week.sh runs both for a week.
+test/run.sh runs the built program with every socket in use, and then again with twelve rates.
+test/memory.sh checks that its peak memory is no more for six hours than for a minute, to within 512 KB,
+with and without a tariff. slow/week.sh runs both for a week.
