@@ -35,7 +35,9 @@ rates=
 for n in $(seq 12); do
   rates="{\"from\": \"$(printf %02d $((2 * n - 1))):00\", \"price\": $n}${rates:+,}$rates"
 done
-echo "{\"rates\": [$rates], \"export_price\": 1000, \"standing_charge\": 24}" > tariff.json
+
+# In the idle hours, noise counts a few watt-hours as exported, so those mustn't be worth much.
+echo "{\"rates\": [$rates], \"export_price\": 0.5, \"standing_charge\": 24}" > tariff.json
 
 "$PROGRAM" house.json --for "${hours}h" --tariff tariff.json --start 23:00 > billed
 lines=$(wc -l < out)
