@@ -1,7 +1,10 @@
 # Notes
 
 ## Open questions
-None.
+- **What should happen to a circuit that's in two groups,** as "Garage lights" is with `--group garage
+  --group lights`? The ticket gives each group every circuit with its word, but adding one to both rows would
+  break rules 3, 4 and 10. For now that exits with 2, if the circuit has a clamp assigned. The other
+  way would be to give it to the first group, whose rival would then be short with nothing to show it.
 
 ## Rules that must always hold
 1. A clamp is assigned a phase only when one fits clearly better than the others.
@@ -20,6 +23,8 @@ None.
     total, and the bill's kWh add up exactly to the main total.
 11. Every measured cycle is priced exactly once, whichever way round the clamps went on.
 12. A tariff changes nothing that's printed without one.
+13. A group's kWh and cost are exactly those of the circuits that its row stands for, added together.
+14. Without `--group`, each circuit has its own row, under its own name.
 
 ## Other rules
 - The main clamps have their own three sockets. Their order and direction are worked out like the rest.
@@ -51,5 +56,10 @@ None.
 - A cycle in which the main clamps add up to exactly zero isn't exported.
 - The meter's clock counts cycles, each as long as the chip says, to the nanosecond. It reads `--start`
   when setup ends. The standing charge goes by `--for` itself, before that's rounded to whole cycles.
-- Circuits are ranked, and their shares are taken, by their costs as printed. So two that round to the
-  same cent are a tie.
+- Circuits and groups are ranked, and their shares are taken, by their costs as printed. So two that
+  round to the same cent are a tie.
+- Only a space separates the words of a name, so a tab doesn't. An empty `--group`, or one with a space in
+  it, is a word that no circuit has. A word may begin with a dash.
+- A word that's given to `--group` again, in either case, is the same group, and keeps its first spelling.
+- A word that no circuit has is refused before setup. Two groups that share a circuit are refused when
+  setup ends, ahead of the clamp table and of any reason for having no totals.
