@@ -1,0 +1,31 @@
+test "a word is whole, and only A to Z match in either case" {
+  for name in ["Car L1", "Second car", "CAR", " Old  cAr shed "] { expect has_word(name, "car") }
+  for name in ["Carport", "Car-wash", "Sidecar", "Ca r", "Car,", "Car\tL1", "Car\u{a0}L1"] {
+    expect not has_word(name, "car")
+  }
+
+  expect has_word("Büro 2", "BüRO") and not has_word("Büro 2", "BÜRO")
+  expect not has_word("Shed [1]", "\{1}")
+}
+
+test "no name has an empty word, or one with a space in it" {
+  expect not has_word(each("Heat pump", " Heat  pump "), each("", " ", "Heat pump", "Heat "))
+}
+
+test "the first word that no circuit has is refused" {
+  names: List<Text> = ["Heat pump", "Car L1"]
+  check_words([], names)
+  check_words(["l1", "HEAT"], names)
+  expect check_words(["car", "Sauna", "Pool"], names) fails NoSuchWord { word: "Sauna" }
+  expect check_words(["car"], []) fails NoSuchWord { word: "car" }
+}
+
+test "a circuit can't be in two groups, but a word that's repeated is one group" {
+  words: List<Text> = ["Car", "lights", "LIGHTS", "garage", "lights"]
+  check_unshared(words, each("Oven", "Hall lights", "Car car"))
+  expect check_unshared(words, "Garage lights") fails SharedCircuit {
+    name: "Garage lights",
+    first: "lights",
+    second: "garage",
+  }
+}
