@@ -29,3 +29,15 @@ test "a circuit can't be in two groups, but a word that's repeated is one group"
     second: "garage",
   }
 }
+
+test "a group stands where the first circuit that it adds up is" {
+  names: List<Text> = ["Shed saw", "Den", "Shed lights", "Office", "Old shed", "Bread oven"]
+  rows = rows_for([none, 5, 100, none, -30, 0], names, ["OVEN", "office", "shed", "Shed"])
+  expect rows.map(row => (row.label(names), row.figure)) == [
+    ("Shed saw", none),
+    ("Den", 5),
+    ("shed (2 circuits)", 70),
+    ("Office", none),
+    ("OVEN (1 circuit)", 0),
+  ]
+}

@@ -6,6 +6,7 @@ import ./accuracy
 import ./bill { Bill }
 import ./chip
 import ./driver { Tally }
+import ./groups
 import ./roles { Finding, Reason }
 import ./tariff { Rate }
 import ./totals { Totals }
@@ -68,12 +69,12 @@ fn explain(reason: Reason, names: [Text]) -> Text {
   }
 }
 
-// The circuits that used most come first.
-pub fn energy(used: Totals, tally: Tally, names: [Text]) -> Text {
-  var metered = List<(Text, Int)>(), unmetered = List<List<Text>>()
-  for index, circuit in used.circuits {
-    name = names.get(index) else panic("only named circuits are metered")
-    match circuit {
+// The circuits that used most come first. Each of `words` names a group, which has one row.
+pub fn energy(used: Totals, tally: Tally, names: [Text], words: [Text] = []) -> Text {
+  var metered = List<(Text, i128)>(), unmetered = List<List<Text>>()
+  for row in groups.rows_for(used.circuits, names, words) {
+    name = row.label(names)
+    match row.figure {
       some(watt_hours) => metered.push((name, watt_hours))
       none => unmetered.push([name, "-", "-", "(no clamp assigned, so it's in the remainder)"])
     }
@@ -118,8 +119,8 @@ fn coverage(tally: Tally) -> Text {
   text
 }
 
-pub fn costs(owed: Bill, rates: [Rate], names: [Text]) -> Text {
-  "{costs_by_rate(owed, rates)}\n{costs_by_circuit(owed, names)}"
+pub fn costs(owed: Bill, rates: [Rate], names: [Text], words: [Text] = []) -> Text {
+  "{costs_by_rate(owed, rates)}\n{costs_by_circuit(owed, names, words)}"
 }
 
 fn costs_by_rate(owed: Bill, rates: [Rate]) -> Text {
@@ -135,13 +136,9 @@ fn costs_by_rate(owed: Bill, rates: [Rate]) -> Text {
 }
 
 // The dearest circuits come first, and those with no clamp last.
-fn costs_by_circuit(owed: Bill, names: [Text]) -> Text {
-  var parts = List<(Text, i128?)>()
-  for index, cost in owed.circuits {
-    name = names.get(index) else panic("only named circuits are metered")
-    parts.push((name, cost.map(cents => i128(cents))))
-  }
-
+fn costs_by_circuit(owed: Bill, names: [Text], words: [Text]) -> Text {
+  var parts =
+    groups.rows_for(owed.circuits, names, words).map(row => (row.label(names), row.figure))
   parts.sort_with((a, b) => (a.1 is not none, a.1 else 0) > (b.1 is not none, b.1 else 0))
   parts.push(("Unassigned remainder", owed.remainder))
   parts.push(("Standing charge", owed.standing_charge))

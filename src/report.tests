@@ -167,3 +167,62 @@ test "the printed costs add up to the total in both tables, and the kWh to the m
   expect adds_up(by_name) and by_name.size == circuits.count(each => each is not none) + 3
   expect by_name.last() == by_row.last()
 }
+
+test "a group is ranked and shared out as one row, and its column grows to fit" {
+  names: List<Text> = ["Outbuilding saw", "Den", "Outbuilding solar", "Hall", "Outbuilding pump"]
+  used = Totals([200], [none, 50, -100, 50, 150])
+  words: List<Text> = ["outbuilding"]
+  expect energy(used, Tally { measured: 1, missing: 0 }, names, words) == """
+    Circuit                     kWh  Share
+    Den                       0.050    25%
+    outbuilding (2 circuits)  0.050    25%
+    Hall                      0.050    25%
+    Outbuilding saw               -      -  (no clamp assigned, so it's in the remainder)
+    Unassigned remainder      0.050    25%
+    Main total                0.200   100%
+
+    Cycles: 1 measured, 0 missing
+
+    """
+  expect costs_by_circuit(Bill([used, used], ten, 1h), names, words) == """
+    Circuit                   Cost  Share
+    Den                       0.50    25%
+    outbuilding (2 circuits)  0.50    25%
+    Hall                      0.50    25%
+    Outbuilding saw              -      -
+    Unassigned remainder      0.50    25%
+    Standing charge           0.00     0%
+    Total                     2.00      -
+
+    """
+}
+
+type Kind = car | shed | oven
+
+test "a group's row is that of one circuit with the sum of its circuits' figures" (
+  main: i16,
+  circuits: List<(Kind, i8?)>,
+  grouped: List<Kind>,
+) {
+  names: List<Text> = List.filled_by(circuits.size, at => "{circuits[at].0.name} {at}")
+  words: List<Text> = grouped.map(kind => kind.name.upper_ascii())
+
+  // The same house, with each group's circuits wired as one, and named as its row should be.
+  var joined = List<(Text, Int?)>()
+  for at, (kind, figure) in circuits {
+    if figure is none or not grouped.has(kind) {
+      joined.push((names[at], figure.map(n => Int(n))))
+    } else if not circuits[..at].any(other => other.0 == kind and other.1 is not none) {
+      figures = circuits.filter(other => other.0 == kind).filter_map(other => other.1)
+      noun = if figures.size == 1 { "circuit" } else { "circuits" }
+      joined.push(("{kind.name.upper_ascii()} ({figures.size} {noun})", figures.sum(n => Int(n))))
+    }
+  }
+
+  used = Totals([main], circuits.map(each => each.1.map(n => Int(n))))
+  (as_one, labels) = (Totals([main], joined.map(each => each.1)), joined.map(each => each.0))
+  tally = Tally { measured: 1, missing: 0 }
+  expect energy(used, tally, names, words) == energy(as_one, tally, labels)
+  expect costs(Bill([used, used], ten, 1h), ten.rates, names, words)
+    == costs(Bill([as_one, as_one], ten, 1h), ten.rates, labels)
+}
