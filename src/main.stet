@@ -1,4 +1,4 @@
-// clampmeter HOUSE [--for TIME] [--tariff FILE [--start HH:MM]]
+// clampmeter HOUSE [--for TIME] [--tariff FILE [--start HH:MM]] [--group WORD]...
 //
 // Connects the meter to a simulated house, sets up its clamps, and prints its energy totals and
 // what they cost.
@@ -8,6 +8,7 @@ import system
 import ./bill { Bill }
 import ./chip { Chip }
 import ./driver
+import ./groups
 import ./heater { Heater }
 import ./house
 import ./ledger { Schedule }
@@ -20,14 +21,19 @@ import ./totals
 
 // Finds each current clamp's phase and direction, and then totals energy by circuit.
 data Options {
-  file: cli.File,       // the JSON file that describes the simulated house
-  length: Length = 1h,  // how much simulated time to meter, such as 90s or 24h
-  prices: cli.File?,    // the JSON file of prices, to show what each circuit costs
-  start: TimeOfDay?,    // the time of day when the totals start, which is 00:00 by default
+  file: cli.File,            // the JSON file that describes the simulated house
+  length: Length = 1h,       // how much simulated time to meter, such as 90s or 24h
+  prices: cli.File?,         // the JSON file of prices, to show what each circuit costs
+  start: TimeOfDay?,         // the time of day when the totals start, which is 00:00 by default
+  words: List<cli.AnyText>,  // show the circuits with this word in their names as one row
 } where start is none or prices is not none, "--start needs --tariff"
 
 Options is cli.Cli {
-  file as "HOUSE", length as "--for TIME", prices as "--tariff FILE", start as "--start HH:MM"
+  file as "HOUSE"
+  length as "--for TIME"
+  prices as "--tariff FILE"
+  start as "--start HH:MM"
+  words as "--group WORD"
 }
 
 type Length = Duration where it > 0s, "must be more than 0"
@@ -41,18 +47,27 @@ fn run_meter(
   length: Length,
   prices: Tariff?,
   start: TimeOfDay,
+  words: [Text],
 ) {
+  groups.check_words(words, names)
   period = driver.read_period()
   cycles = totals.cycles_in(length, period) else fail TooLong {}
 
   survey = setup.survey(names.size, rating)
+  for circuit, name in names {
+    if roles.clamp_on(survey.findings, :circuit(circuit)) is not none {
+      groups.check_unshared(words, name)
+    }
+  }
+
   io.write_stdout(report.clamps(survey.findings, names))
 
   schedule = Schedule { tariff: prices else tariff.free, start }
   metered = totals.meter(survey, names.size, cycles, period, schedule)
-  io.write_stdout("\n{report.energy(metered.whole(), metered.tally, names)}")
+  io.write_stdout("\n{report.energy(metered.whole(), metered.tally, names, words)}")
   if prices is some(given) {
-    io.write_stdout("\n{report.costs(Bill(metered.running, given, length), given.rates, names)}")
+    owed = Bill(metered.running, given, length)
+    io.write_stdout("\n{report.costs(owed, given.rates, names, words)}")
   }
 }
 
@@ -75,8 +90,9 @@ fn main() -> u8 {
   }
 
   start = options.start else tariff.midnight
+  words = options.words.map(word => word.text())
   with Chip, Heater = Simulator(home) {
-    run_meter(names, home.heater_watts, options.length, prices, start) catch failure {
+    run_meter(names, home.heater_watts, options.length, prices, start, words) catch failure {
       return match failure {
         driver.NoSupply(_) => stop(1, "the chip can't lock on to the supply")
         setup.TooLossy(e) => {
@@ -105,6 +121,9 @@ fn main() -> u8 {
           "no totals, as {chip.socket_label(e.first)} and {chip.socket_label(e.second)} "
             + "both saw the heater on {names[e.circuit]}",
         )
+        groups.NoSuchWord(e) => stop(2, "no circuit has the word \"{e.word}\" in its name")
+        groups.SharedCircuit(e) =>
+          stop(2, "the groups \"{e.first}\" and \"{e.second}\" would both add up {e.name}")
         TooLong(_) => stop(2, "--for is more cycles than the chip can count")
         io.Error(e) => stop(3, "the output is incomplete: {e}")
       }

@@ -828,3 +828,148 @@ test "rates change past midnight, and the rows' kWh add up" with scenarios {
     """
   expect_bill(source, prices, "--for 3m --start 23:59", stdout)
 }
+
+const charger = """
+  \{"heater_watts": 2000,
+   "circuits": [
+     \{"name": "Heat pump", "phase": "L2", "loads": [\{"watts": 1800}]},
+     \{"name": "Car L1", "phase": "L1", "loads": [\{"watts": 1150}]},
+     \{"name": "Car L2", "phase": "L2", "loads": [\{"watts": 1150}]},
+     \{"name": "Car L3", "phase": "L3", "loads": [\{"watts": 1150}]}],
+   "clamps": [
+     \{"socket": "M1", "on": "L1"},
+     \{"socket": "M2", "on": "L2"},
+     \{"socket": "M3", "on": "L3"},
+     \{"socket": "C1", "on": "Heat pump"},
+     \{"socket": "C2", "on": "Car L1"},
+     \{"socket": "C3", "on": "Car L2"},
+     \{"socket": "C4", "on": "Car L3"}]}
+  """
+
+test "a car charger's three circuits are one row" with scenarios {
+  stdout = """
+    Clamp  Phase  Direction  Measures
+    M1     L1     forward    (main)
+    M2     L2     forward    (main)
+    M3     L3     forward    (main)
+    C1     L2     forward    Heat pump
+    C2     L1     forward    Car L1
+    C3     L2     forward    Car L2
+    C4     L3     forward    Car L3
+    Empty or no response: C5 C6 C7 C8 C9 C10 C11 C12 C13 C14 C15 C16 C17 C18
+
+    Circuit                 kWh  Share
+    Car (3 circuits)      3.450    66%
+    Heat pump             1.800    34%
+    Unassigned remainder  0.000     0%
+    Main total            5.250   100%
+
+    Cycles: 180,000 measured, 0 missing
+
+    """
+  with_house(charger, () => {
+    expect run_command("house --group Car") == CommandResult { stdout }
+  })
+}
+
+test "a group's cost is the sum of its circuits' rounded costs" with scenarios {
+  source = """
+    \{"heater_watts": 2000,
+     "circuits": [
+       \{"name": "Heat pump", "phase": "L2", "loads": [\{"watts": 1800}]},
+       \{"name": "Car L1", "phase": "L1", "loads": [\{"watts": 1150}]},
+       \{"name": "Car L2", "phase": "L2", "loads": [\{"watts": 1150}]},
+       \{"name": "Car L3", "phase": "L3", "loads": [\{"watts": 1150}]},
+       \{"name": "Hall lights", "phase": "L1", "loads": [\{"watts": 50}]},
+       \{"name": "Porch lights", "phase": "L3", "loads": [\{"watts": 50}]}],
+     "clamps": [
+       \{"socket": "M1", "on": "L1"},
+       \{"socket": "M2", "on": "L2"},
+       \{"socket": "M3", "on": "L3"},
+       \{"socket": "C1", "on": "Heat pump"},
+       \{"socket": "C2", "on": "Car L1"},
+       \{"socket": "C3", "on": "Car L2"},
+       \{"socket": "C4", "on": "Car L3"},
+       \{"socket": "C5", "on": "Hall lights"},
+       \{"socket": "C6", "on": "Porch lights"}]}
+    """
+  stdout = """
+    Clamp  Phase  Direction  Measures
+    M1     L1     forward    (main)
+    M2     L2     forward    (main)
+    M3     L3     forward    (main)
+    C1     L2     forward    Heat pump
+    C2     L1     forward    Car L1
+    C3     L2     forward    Car L2
+    C4     L3     forward    Car L3
+    C5     L1     forward    Hall lights
+    C6     L3     forward    Porch lights
+    Empty or no response: C7 C8 C9 C10 C11 C12 C13 C14 C15 C16 C17 C18
+
+    Circuit                 kWh  Share
+    Car (3 circuits)      3.450    64%
+    Heat pump             1.800    34%
+    lights (2 circuits)   0.100     2%
+    Unassigned remainder  0.000     0%
+    Main total            5.350   100%
+
+    Cycles: 180,000 measured, 0 missing
+
+    Bill               kWh  Cost
+    From 00:00       5.350  1.60
+    Exported         0.000  0.00
+    Standing charge      -  0.05
+    Total            5.350  1.65
+
+    Circuit               Cost  Share
+    Car (3 circuits)      1.02    62%
+    Heat pump             0.54    33%
+    lights (2 circuits)   0.04     2%
+    Unassigned remainder  0.00     0%
+    Standing charge       0.05     3%
+    Total                 1.65      -
+
+    """
+  prices = `{"rates": [{"from": "00:00", "price": 0.3}], "standing_charge": 1.2}`
+  expect_bill(source, prices, "--group lights --group Car", stdout)
+}
+
+test "a word that no circuit has exits with 2 before any output" with scenarios {
+  word = each("Sauna", "Heat pump", "", "-x")
+  with_house(charger, () => {
+    expect run_command("house --group Car --group '{word}'")
+      == refusal(2, "no circuit has the word \"{word}\" in its name")
+  })
+}
+
+test "so do two groups that would add up the same circuit" with scenarios {
+  with_house(charger, () => {
+    expect run_command("house --group car --group Heat --group L2")
+      == refusal(2, `the groups "car" and "L2" would both add up Car L2`)
+  })
+}
+
+test "two groups may share a circuit that has no clamp assigned" with scenarios {
+  // C3, which is on Car L2, reads too low to be assigned.
+  with_house(charger.replace(`"C3"`, `"C3", "gain": 0.5`), () => {
+    run = run_command("house --for 72s --group Car --group L2")
+    expect run.exit_code == 0 and run.stdout.cut_text("\n\n").1 == """
+      Circuit                 kWh  Share
+      Car (2 circuits)      0.046    44%
+      Heat pump             0.036    34%
+      Car L2                    -      -  (no clamp assigned, so it's in the remainder)
+      Unassigned remainder  0.023    22%
+      Main total            0.105   100%
+
+      Cycles: 3,600 measured, 0 missing
+
+      """
+  })
+}
+
+test "a word that's given again is the same group" with scenarios {
+  with_house(charger, () => {
+    run = run_command("house --for 10s --group Car --group CAR --group Car")
+    expect run.exit_code == 0 and run == run_command("house --for 10s --group Car")
+  })
+}
