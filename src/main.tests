@@ -973,3 +973,203 @@ test "a word that's given again is the same group" with scenarios {
     expect run.exit_code == 0 and run == run_command("house --for 10s --group Car")
   })
 }
+
+test "a group has whole words in either case, and is labeled as it was typed" with scenarios {
+  source = """
+    \{"heater_watts": 2000, "supply": [\{}],
+     "circuits": [
+       \{"name": "Carport", "phase": "L1", "loads": [\{"watts": 100}]},
+       \{"name": "CAR", "phase": "L1", "loads": [\{"watts": 1400}]},
+       \{"name": "Car-wash", "phase": "L1", "loads": [\{"watts": 300}]},
+       \{"name": "Second car", "phase": "L1", "loads": [\{"watts": 700}]},
+       \{"name": "Bread oven", "phase": "L1", "loads": [\{"watts": 1500}]}],
+     "clamps": [
+       \{"socket": "M1", "on": "L1"},
+       \{"socket": "C1", "on": "Carport"},
+       \{"socket": "C2", "on": "CAR"},
+       \{"socket": "C3", "on": "Car-wash"},
+       \{"socket": "C4", "on": "Second car"},
+       \{"socket": "C5", "on": "Bread oven"}]}
+    """
+  stdout = """
+    Clamp  Phase  Direction  Measures
+    M1     L1     forward    (main)
+    C1     L1     forward    Carport
+    C2     L1     forward    CAR
+    C3     L1     forward    Car-wash
+    C4     L1     forward    Second car
+    C5     L1     forward    Bread oven
+    Empty or no response: M2 M3 C6 C7 C8 C9 C10 C11 C12 C13 C14 C15 C16 C17 C18
+
+    Circuit                 kWh  Share
+    car (2 circuits)      2.100    53%
+    Oven (1 circuit)      1.500    38%
+    Car-wash              0.300     8%
+    Carport               0.100     3%
+    Unassigned remainder  0.000     0%
+    Main total            4.000   100%
+
+    Cycles: 180,000 measured, 0 missing
+
+    """
+  with_house(source, () => {
+    expect run_command("house --group car --group Oven") == CommandResult { stdout }
+  })
+}
+
+test "a circuit with no clamp keeps its own row, and isn't counted" with scenarios {
+  source = """
+    \{"heater_watts": 2000, "supply": [\{}],
+     "circuits": [
+       \{"name": "Shed lights", "phase": "L1", "loads": [\{"watts": 100}]},
+       \{"name": "Shed saw", "phase": "L1", "loads": [\{"watts": 400}]},
+       \{"name": "Shed heater", "phase": "L1", "loads": [\{"watts": 500}]},
+       \{"name": "Office", "phase": "L1", "loads": [\{"watts": 300}]},
+       \{"name": "Oven", "phase": "L1", "loads": [\{"watts": 700}]}],
+     "clamps": [
+       \{"socket": "M1", "on": "L1"},
+       \{"socket": "C1", "on": "Shed lights"},
+       \{"socket": "C3", "on": "Shed heater"},
+       \{"socket": "C5", "on": "Oven"}]}
+    """
+  stdout = """
+    Clamp  Phase  Direction  Measures
+    M1     L1     forward    (main)
+    C1     L1     forward    Shed lights
+    C3     L1     forward    Shed heater
+    C5     L1     forward    Oven
+    Empty or no response: M2 M3 C2 C4 C6 C7 C8 C9 C10 C11 C12 C13 C14 C15 C16 C17 C18
+
+    Circuit                 kWh  Share
+    Oven                  0.700    35%
+    Shed (2 circuits)     0.600    30%
+    Shed saw                  -      -  (no clamp assigned, so it's in the remainder)
+    Office                    -      -  (no clamp assigned, so it's in the remainder)
+    Unassigned remainder  0.700    35%
+    Main total            2.000   100%
+
+    Cycles: 180,000 measured, 0 missing
+
+    Bill               kWh  Cost
+    From 00:00       2.000  0.60
+    Exported         0.000  0.00
+    Standing charge      -  0.00
+    Total            2.000  0.60
+
+    Circuit               Cost  Share
+    Oven                  0.21    35%
+    Shed (2 circuits)     0.18    30%
+    Shed saw                 -      -
+    Office                   -      -
+    Unassigned remainder  0.21    35%
+    Standing charge       0.00     0%
+    Total                 0.60      -
+
+    """
+  prices = `{"rates": [{"from": "00:00", "price": 0.3}]}`
+  expect_bill(source, prices, "--group Shed --group Office", stdout)
+}
+
+test "in a tie, a group stands where its first circuit is" with scenarios {
+  source = """
+    \{"heater_watts": 2000, "supply": [\{}],
+     "circuits": [
+       \{"name": "Den", "phase": "L1", "loads": [\{"watts": 600}]},
+       \{"name": "Loft east", "phase": "L1", "loads": [\{"watts": 200}]},
+       \{"name": "Hall", "phase": "L1", "loads": [\{"watts": 600}]},
+       \{"name": "Loft west", "phase": "L1", "loads": [\{"watts": 400}]}],
+     "clamps": [
+       \{"socket": "M1", "on": "L1"},
+       \{"socket": "C1", "on": "Den"},
+       \{"socket": "C2", "on": "Loft east"},
+       \{"socket": "C3", "on": "Hall"},
+       \{"socket": "C4", "on": "Loft west"}]}
+    """
+  stdout = """
+    Clamp  Phase  Direction  Measures
+    M1     L1     forward    (main)
+    C1     L1     forward    Den
+    C2     L1     forward    Loft east
+    C3     L1     forward    Hall
+    C4     L1     forward    Loft west
+    Empty or no response: M2 M3 C5 C6 C7 C8 C9 C10 C11 C12 C13 C14 C15 C16 C17 C18
+
+    Circuit                 kWh  Share
+    Den                   0.600    33%
+    Loft (2 circuits)     0.600    33%
+    Hall                  0.600    33%
+    Unassigned remainder  0.000     0%
+    Main total            1.800   100%
+
+    Cycles: 180,000 measured, 0 missing
+
+    Bill               kWh  Cost
+    From 00:00       1.800  0.45
+    Exported         0.000  0.00
+    Standing charge      -  0.00
+    Total            1.800  0.45
+
+    Circuit               Cost  Share
+    Den                   0.15    33%
+    Loft (2 circuits)     0.15    33%
+    Hall                  0.15    33%
+    Unassigned remainder  0.00     0%
+    Standing charge       0.00     0%
+    Total                 0.45      -
+
+    """
+  prices = `{"rates": [{"from": "00:00", "price": 0.25}]}`
+  expect_bill(source, prices, "--group Loft", stdout)
+}
+
+test "a group that generates more than it uses has no share of the costs" with scenarios {
+  source = """
+    \{"heater_watts": 2000, "supply": [\{}],
+     "circuits": [
+       \{"name": "Barn solar", "phase": "L1", "loads": [\{"watts": -1000}]},
+       \{"name": "Barn pump", "phase": "L1", "loads": [\{"watts": 600}]},
+       \{"name": "Oven", "phase": "L1", "loads": [\{"watts": 1500}]},
+       \{"name": "Lights", "phase": "L1", "loads": [\{"watts": 500}]}],
+     "clamps": [
+       \{"socket": "M1", "on": "L1"},
+       \{"socket": "C1", "on": "Barn solar"},
+       \{"socket": "C2", "on": "Barn pump"},
+       \{"socket": "C3", "on": "Oven"},
+       \{"socket": "C4", "on": "Lights"}]}
+    """
+  stdout = """
+    Clamp  Phase  Direction  Measures
+    M1     L1     forward    (main)
+    C1     L1     forward    Barn solar
+    C2     L1     forward    Barn pump
+    C3     L1     forward    Oven
+    C4     L1     forward    Lights
+    Empty or no response: M2 M3 C5 C6 C7 C8 C9 C10 C11 C12 C13 C14 C15 C16 C17 C18
+
+    Circuit                  kWh  Share
+    Oven                   1.500    94%
+    Lights                 0.500    31%
+    Barn (2 circuits)     -0.400   -25%
+    Unassigned remainder   0.000     0%
+    Main total             1.600   100%
+
+    Cycles: 180,000 measured, 0 missing
+
+    Bill               kWh  Cost
+    From 00:00       1.600  0.48
+    Exported         0.000  0.00
+    Standing charge      -  0.00
+    Total            1.600  0.48
+
+    Circuit                Cost  Share
+    Oven                   0.45    75%
+    Lights                 0.15    25%
+    Barn (2 circuits)     -0.12      -
+    Unassigned remainder   0.00     0%
+    Standing charge        0.00     0%
+    Total                  0.48      -
+
+    """
+  prices = `{"rates": [{"from": "00:00", "price": 0.3}], "export_price": 0.1}`
+  expect_bill(source, prices, "--group Barn", stdout)
+}
