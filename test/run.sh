@@ -57,3 +57,17 @@ awk -v hours="$hours" -v main="$(awk '/^Main total/ { print $3 }' out)" '
   /^Total/ { totals += sum == units(by_circuit ? $2 : $3); sum = 0 }
   END { exit !(right == 18 && totals == 2 && energy == units(main)) }
 ' bill
+
+# Once more, with all 18 as a group. In each table, its row has their sum, and no other row changes.
+"$PROGRAM" house.json --for "${hours}h" --tariff tariff.json --start 23:00 --group room > grouped
+grep '^room' grouped
+grep -v '^Room' billed | tr -s ' ' > others
+grep -v '^room' grouped | tr -s ' ' | cmp - others
+awk '
+  function units(text) { sub(/\./, "", text); return text + 0 }
+  FNR == 1 { table = 0 }
+  /^Circuit/ { table++ }
+  /^Room/ { sum[table] += units($3) }
+  /^room \(18 circuits\)/ { right += units($4) == sum[table] }
+  END { exit right != 2 }
+' billed grouped
