@@ -49,12 +49,25 @@ fn run_meter(
   start: TimeOfDay,
   words: [Text],
 ) {
+  // No table is printed in which two groups would add up the same circuit.
+  claim before groups.rows_for(figures, its_names, its_words) {
+    groups.are_apart(figures, its_names, its_words) and (its_names, its_words) == (names, words)
+  }
+
+  // A group is only ever refused before any output.
+  claim before groups.check_words(_, _) { io.write_stdout never called }
+  claim before groups.check_unshared(_, _) { io.write_stdout never called }
+
   groups.check_words(words, names)
   period = driver.read_period()
   cycles = totals.cycles_in(length, period) else fail TooLong {}
 
   survey = setup.survey(names.size, rating)
   for circuit, name in names {
+    invariant every done in 0..circuit {
+      if roles.has_clamp(survey.findings, :circuit(done)) { groups.is_unshared(names[done], words) }
+    }
+
     if roles.clamp_on(survey.findings, :circuit(circuit)) is not none {
       groups.check_unshared(words, name)
     }
@@ -64,6 +77,7 @@ fn run_meter(
 
   schedule = Schedule { tariff: prices else tariff.free, start }
   metered = totals.meter(survey, names.size, cycles, period, schedule)
+  prove groups.are_apart(metered.whole().circuits, names, words)
   io.write_stdout("\n{report.energy(metered.whole(), metered.tally, names, words)}")
   if prices is some(given) {
     owed = Bill(metered.running, given, length)
