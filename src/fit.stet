@@ -176,8 +176,8 @@ pub proof fn turning_keeps_the_verdict(
     // The typical round is turned like any other.
     prove is_negated(typical_round(trial), typical_round(turned)) by {
       turning_negates_the_median(trial, turned, :l1)
-      turning_negates_the_median(trial, turned, :l2)
-      turning_negates_the_median(trial, turned, :l3)
+      turning_negates_the_median(trial, turned, :l2)  // Each phase has its own median,
+      turning_negates_the_median(trial, turned, :l3)  // and the round is made of all three.
     }
 
     turning_keeps_a_rounds_verdict(typical_round(trial), typical_round(turned), rating)

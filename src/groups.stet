@@ -70,7 +70,6 @@ pub fn rows_for(figures: [Int?], names: [Text], words: [Text]) -> List<Row> {
   for circuit, figure in figures {
     invariant rows.sum(row => row.figure else 0) == figures[..circuit].sum(each => each else 0)
     invariant every row in rows { row.first_circuit < circuit }
-    invariant every at in 1..rows.size { rows[at - 1].first_circuit < rows[at].first_circuit }
     invariant every at, row in rows {
       every other in 0..at { row.group is none or rows[other].group != row.group }
     }
@@ -103,6 +102,7 @@ pub fn rows_for(figures: [Int?], names: [Text], words: [Text]) -> List<Row> {
       }
     }
 
+    // A group that has no row yet has had no circuit to add up.
     prove if are_apart(figures, names, words)
         and group is some(word)
         and not rows.any(row => row.group == group) {

@@ -194,6 +194,7 @@ pub simd fn cycle_sums(cycle: Cycle, pairing: Pairing) -> Powers {
   var sums = [0; channel_count]
   for scan in 0..scans_per_cycle {
     for lane in 0..channel_count {
+      // The lanes that are done have this scan, and the rest don't yet.
       invariant every l in 0..lane { sums[l] == power_before(scan + 1, cycle, pairing, l) }
       invariant every l in lane..channel_count { sums[l] == power_before(scan, cycle, pairing, l) }
 

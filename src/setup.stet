@@ -217,6 +217,7 @@ pub proof fn turning_negates_the_response(
     fit.is_negated(was, now)
   }
 
+  // Both means are negated.
   turning_negates_the_mean(round.off, turned.off, socket, kind)
   turning_negates_the_mean(round.on, turned.on, socket, kind)  // The response is on less off.
 }
