@@ -8,6 +8,19 @@ test "a word is whole, and only A to Z match in either case" {
   expect not has_word("Shed [1]", "\{1}")
 }
 
+test "a name has a word if that's in it with a space or an end on each side" {
+  var names: List<Text> = [""]
+  for at in 0..341 {
+    for letter in ["a", "A", "b", " "] { names.push(names[at] + letter) }
+  }
+
+  for name in names {
+    for word in ["a", "B", "ab", "aA"] {
+      expect has_word(name, word) == " {name} ".lower_ascii().contains(" {word} ".lower_ascii())
+    }
+  }
+}
+
 test "no name has an empty word, or one with a space in it" {
   expect not has_word(each("Heat pump", " Heat  pump "), each("", " ", "Heat pump", "Heat "))
 }
