@@ -92,6 +92,33 @@ The bill has three limits:
 - **Noise can count a balanced house as both buying and exporting,** since each cycle is judged by itself.
   The kWh cancel out, but the costs don't unless the two prices are the same.
 
+## Related circuits as one row
+    tmp/clampmeter houses/charger.json --group Car --group lights
+
+`--group WORD` adds up the circuits that have WORD as a whole word of their names, and may be given any
+number of times. Words are separated by spaces, and A to Z match in either case, so `car` has "Car L1" and
+"Second car", but not "Carport" or "Car-wash".
+
+    Circuit                 kWh  Share
+    Car (3 circuits)      3.450    64%
+    Heat pump             1.800    33%
+    lights (2 circuits)   0.100     2%
+    Shed lights               -      -  (no clamp assigned, so it's in the remainder)
+    Unassigned remainder  0.050     1%
+    Main total            5.400   100%
+
+With `--tariff`, the circuits' costs are grouped in the same way.
+
+- **A group's kWh and cost** are the sums of what its circuits show without `--group`, and aren't rounded
+  again. Order and shares go by the rows as they're printed. In a tie, a group stands where the first
+  circuit that it adds up is in the house file.
+- **A circuit with no clamp assigned** keeps its own row, and isn't counted. A group with only such circuits
+  has no row.
+- **A word that no circuit has** exits with 2 before any output. So do two groups that share a circuit with
+  a clamp assigned, since the rows would no longer add up to the total:
+
+      clampmeter: the groups "Car" and "L2" would both add up Car L2
+
 ## How it works
 - **The chip** reads 3 voltages and 21 clamps one after another, 32 times a cycle (src/chip.stet). The
   driver drops any cycle that lost a sample, and counts it as missing (src/driver.stet).
@@ -108,6 +135,7 @@ The bill has three limits:
   clamps on one wire, the one nearest to 100 is used, then the lower reading, and then the lower socket.
 - **The remainder** is what the main clamps saw and no assigned clamp did (src/totals.stet).
 - **The bill** comes from one integer for each clamp in each of its rows (src/ledger.stet, src/bill.stet).
+- **Groups** are added up last, from the figures that are ready to print (src/groups.stet).
 
 ## A badly shut clamp
 A clamp that isn't quite shut shifts the current's angle. Setup measures that from the heater's reactive
@@ -217,6 +245,18 @@ the command passes the meter's figures to the bill, and prints it, is only teste
 - A circuit with no negative energy in any row pays for its own kWh at between the lowest price and the
   highest, counting the export price, to half a cent.
 
+**Groups,** in watt-hours or cents, from the circuits' figures (src/groups.stet). Whether a name has a word is
+only tested, and so is labeling, ranking and printing the rows.
+- A group's figure is exactly the sum over the circuits that have its word and a clamp assigned, and its
+  count is how many those are. Every other circuit has its own row, with its own figure.
+- The rows add up to exactly what the circuits do, so nothing is lost or added up twice.
+- Before they're ranked, the rows are in the house file's order, with each group at the first circuit that it
+  adds up. With no groups, they're just the circuits and their figures.
+- No table is printed in which two groups would add up the same circuit.
+- The checks on groups never come after any output, and fail just for a word that no circuit has, or for a
+  circuit that two share. That the command checks every word, and lets groups share a circuit with no clamp
+  assigned, is only tested.
+
 **Turning a clamp round,** if that just negates its samples. Each stage is proved by itself, and that they
 join up is only tested.
 - A cycle's power is exactly negated, and so is a round's response, real or reactive.
@@ -257,7 +297,9 @@ These are about runs that don't panic. That the sums stay within their ranges is
 - A tariff's amounts and times are read exactly, and a bad one is refused before any output.
 - The bill's printed figures add up, its circuits are in order of cost, and its shares are right.
 - A tariff changes nothing that's printed without one.
+- A group is printed just as one circuit with its figures would be, and the rest of the output keeps its
+  figures, but for the shares of the cost.
 
-test/run.sh runs the built program with every socket in use, and then again with twelve rates.
+test/run.sh runs the built program with every socket in use, then with twelve rates, and then with a group.
 test/memory.sh checks that its peak memory is no more for six hours than for a minute, to within 512 KB,
 with and without a tariff. slow/week.sh runs both for a week.
