@@ -193,88 +193,84 @@ rest is for the simulator. Defaults are in brackets.
 | `noise_amps`, `seed` | The converter's noise [0.02], and the seed for noise and faults [0] |
 
 ## What's proved
-**Assigning clamps,** from whatever was measured in the heater's rounds (src/fit.stet, src/accuracy.stet,
-src/roles.stet). A *trial* is the rounds on one circuit. It fits clearly if its median and most of its
-rounds do.
-- A circuit's clamp is assigned only if that circuit's trial fits clearly and every other is quiet. A
-  trial is never called quiet if most of its rounds show a quarter of the heater's power, on one phase
-  and the same way round.
-- A main clamp is assigned only if most of its trials that aren't quiet fit clearly, and all the clear
-  ones agree.
-- A clamp is never assigned if most of its clear trials show it over 16.5 degrees out the same way, each in
-  most of their rounds. If they keep within that in the same sense, it's never found to shift too much.
+Each stage below is proved by itself, within these limits:
+- **Joining the stages up is only tested.** That covers reading the files and options, handing each stage the
+  right measurements and settings, such as the heater's rating and `--start`, and printing the answers.
+- **A clamp's phase and direction are the ones that fitted.** That they're the true ones is only tested, and a
+  large shift makes them wrong where the main clamps can't catch it.
+- **The run doesn't panic.** That the sums stay within their ranges is checked at run time.
+
+**Assigning clamps** (src/fit.stet, src/accuracy.stet, src/roles.stet). A *round* switches the heater on once,
+and a *trial* is what one clamp saw in the nine rounds on one circuit. A trial is *clear* if its median and most
+of its rounds fit one phase clearly, and *quiet* if the clamp didn't respond.
+- In any round, a tie between two phases is never a clear fit.
+- A trial is always clear if most rounds show 75% to 125% of the heater's power on one phase, the same way
+  round, and at most 56% on the others.
+- A trial is always quiet if most rounds show under 25% on every phase. It never is if most show 25% or more on
+  one phase, the same way round.
+- A circuit's clamp is assigned only if its trial is clear on that circuit, and quiet on every other.
+- A main clamp is assigned only if its trials are clear on most circuits where it responds, and the clear ones
+  agree.
+- A clamp is never assigned if it's typically over 16.5 degrees out in one direction. If it's typically within
+  that, it's never refused for its shift. *Typically* means in most rounds of most of its clear trials.
+- A clamp that typically shows at least some whole percent of the heater's power has a reading of at least
+  that, and likewise for at most. If its trials split evenly, its reading and shift are only tested.
 - A circuit's clamp is never assigned if just one assigned main clamp fitted that circuit, on another phase.
-- A clamp that passes all those is always assigned, unless it names another that has its wire. That one's
-  reading is nearer to 100, or as near and lower, or the same and in a lower socket. Which other reason a
-  refused clamp is given is only tested.
-- So two clamps can only change places on a wire, as they're moved or turned, if their readings are the
-  same.
-- A reading keeps to any limit, in whole percent, that most of the clear trials keep to in most of their
-  rounds. That it's midway between two middle trials is only tested, and so is that for a shift.
-- A trial always fits clearly if most of its rounds show 75% to 125% on the clamp's phase and at most 56% on
-  the others, and is always quiet if most show under 25% on every phase.
-- In any round, a tie is never a clear fit.
+- A clamp that passes those checks is always assigned, unless another has its wire, and then that one is named.
+  Any other reason that's given for refusing a clamp is only tested.
+- Of the clamps that pass on one wire, the one that reads nearest to 100 is used, then the lower reading, and
+  then the lower socket. So their directions never decide, and their sockets only do if the readings are equal.
 - No circuit or main has two clamps, and no clamp has two wires.
 
-**The totals,** in watt-hours, from the assigned clamps and the chip's samples (src/totals.stet).
-- A circuit's figure is its own clamp's sum, against that clamp's phase, turned the right way and rounded
-  to the nearest. A circuit with no clamp has none.
-- The main total adds up the main clamps' figures, made in the same way. There are totals only if every
-  phase that was found live has its main clamp, and no two assigned main clamps fitted one circuit clearly.
-  Once metering is reached, those are the only reasons to refuse them. Finding the live phases is only
-  tested, and so is which reason is given.
-- Circuit totals and the remainder add up exactly to the main total. Printing them is only tested.
-- The sums hold only cycles that have all 32 of their scans, in order, with none flagged by the chip. The
-  missing count is the cycles asked for, less those. Spotting a damaged packet is only tested.
-- A cycle adds the clamp's own current times its phase's voltage, interpolated by weights that are a
-  cubic's, to a 2,000th, for the moment when that clamp is read (src/power.stet). How close that comes to
-  the true power is only tested.
+**The totals,** in watt-hours (src/totals.stet, src/power.stet).
+- A circuit's figure is its own clamp's energy, against that clamp's phase, turned the right way and rounded to
+  the nearest. A circuit with no clamp has none.
+- The main total adds up the main clamps' figures, made in the same way.
+- Circuit totals and the remainder add up exactly to the main total.
+- After setup, totals are refused for just two reasons, and always for those: a live phase has no main clamp, or
+  two assigned main clamps fitted one circuit clearly. Finding the live phases is only tested, and so is which
+  reason is given.
+- A cycle is measured only if all 32 of its scans arrived in order, with none flagged by the chip. Every other
+  cycle is counted as missing. Spotting a damaged packet is only tested.
+- Each clamp's current is multiplied by its phase's voltage, interpolated to the moment when that clamp was
+  read. The weights are a cubic's, to one part in 2,000. How close that comes to the true power is only tested.
 
-**The bill,** in watt-hours and cents, from the tariff as it was read (src/ledger.stet, src/bill.stet). That
-the command passes the meter's figures to the bill, and prints it, is only tested.
-- Each measured cycle is added to just one row, for every clamp. That's Exported if the main clamps add up
-  to less than zero, and otherwise the rate that began most lately, going by the chip's count of cycles.
-- Whatever the tariff and the start, the rows between them hold all the measured cycles, and the totals are
-  read from that sum.
-- A row's energy is the difference between two of the main clamps' running totals, and the rows add up
-  exactly to the main total.
-- A row's cost, a circuit's cost and the standing charge are each the exact amount, rounded once to the
-  nearest cent, with a half going to the even one.
+**The bill,** in watt-hours and cents (src/ledger.stet, src/bill.stet).
+- Each measured cycle goes in just one row, the same for every clamp. That's Exported if the main clamps add up
+  to less than zero, and otherwise the rate in force when it begins, going by the chip's count of cycles.
+- The totals come from all the measured cycles, whatever the tariff and the start.
+- A row's energy is what it adds to the rounded running total, so the rows add up exactly to the main total.
+- A row's or a circuit's cost is its whole watt-hours times their prices, rounded once to the nearest cent. The
+  standing charge is rounded once too, and a half always goes to the even cent.
 - The rows and the standing charge add up exactly to the total. So do the circuits, the remainder and the
   standing charge.
-- A circuit with no negative energy in any row pays for its own kWh at between the lowest price and the
-  highest, counting the export price, to half a cent.
+- A circuit with no negative energy in any row pays between the lowest price and the highest for its kWh, to
+  half a cent. The export price counts as one of those prices.
 
-**Groups,** in watt-hours or cents, from the circuits' figures (src/groups.stet). Whether a name has a word is
-only tested, and so is labeling, ranking and printing the rows.
-- A group's figure is exactly the sum over the circuits that have its word and a clamp assigned, and its
-  count is how many those are. Every other circuit has its own row, with its own figure.
+**Groups,** in watt-hours or cents (src/groups.stet). Whether a name has a word is only tested, and so are the
+rows' labels, ranking and shares.
+- A group's figure is exactly the sum of the circuits that have its word and a clamp assigned, and its count is
+  how many those are. Every other circuit has its own row, with its own figure.
 - The rows add up to exactly what the circuits do, so nothing is lost or added up twice.
 - Before they're ranked, the rows are in the house file's order, with each group at the first circuit that it
   adds up. With no groups, they're just the circuits and their figures.
 - No table is printed in which two groups would add up the same circuit.
-- The checks on groups never come after any output, and fail just for a word that no circuit has, or for a
-  circuit that two share. That the command checks every word, and lets groups share a circuit with no clamp
-  assigned, is only tested.
+- A group is only refused before any output, and only for a word that no circuit has or a circuit that two
+  groups share. That every word is checked, and that groups may share a circuit with no clamp assigned, is
+  only tested.
 
-**Turning a clamp round,** if that just negates its samples. Each stage is proved by itself, and that they
-join up is only tested.
-- A cycle's power is exactly negated, and so is a round's response, real or reactive.
-- Every trial has the same verdict but for its direction, and the same clamps get the same wires, phases
-  and readings.
-- A cycle goes in the same row of the bill.
+**Turning a clamp round,** if that just negates its samples.
+- Its power is exactly negated, and so is its response to the heater, real or reactive.
+- The same clamps get the same wires, phases and readings. Only its direction changes.
+- Each cycle goes in the same row of the bill.
 - No total changes by a watt-hour, so rounding favors neither direction.
-- The last three also hold for clamps that are moved to other sockets of their kind, if they read the same
-  there and no two are on one wire. In a real run, the noise and the interpolation's error depend on the
-  socket, and the noise doesn't turn with the clamp, so either can tip a close call.
+
+The last three also hold for clamps that are moved to other sockets of their kind, if they read the same there
+and no two are on one wire. In a real run, the noise doesn't turn with the clamp, and both it and the
+interpolation's error depend on the socket. Either can tip a close call.
 
 **Memory.** The compiler checks that the metering loop never allocates, in the driver, the accumulators or
 the simulated chip.
-
-All of this takes a clamp's phase and direction to be the ones that fitted. That they're the true ones is
-only tested, and a large shift makes them wrong where the main clamps can't catch it.
-
-These are about runs that don't panic. That the sums stay within their ranges is checked at run time.
 
 ## What's only tested
 - Setup measures each circuit's rounds with the heater on that circuit, and finds every live phase.
@@ -285,7 +281,8 @@ These are about runs that don't panic. That the sums stay within their ranges is
 - The table of shifts above, at each whole degree from -90 to 89.
 - Real and reactive power are right to 2 W in 23 kVA, in any socket and at any power factor. So the shift
   and the reading that are measured are the clamp's true ones.
-- With sound main clamps, a circuit's clamp gets its true phase or none.
+- With sound main clamps, a circuit's clamp gets its true phase or none. That can fail in loud noise, or with
+  most cycles missing, if no main clamp then fits that circuit clearly.
 - The warnings are for just the assigned clamps that read under 95 or over 105.
 - Opposite phases are found, at any voltage and through loud noise, and the first pair is named.
 - Over a few seconds, the totals are what the loads drew, to the nearest watt-hour, whichever sockets and
