@@ -51,3 +51,52 @@ README.md, NOTES.md or a ticket allows each of these. The worst is first. Runs a
 7. **Noise prices a balanced house's circuits halfway between buying and exporting.** With 1,000 W used and
    1,000 W made for 24 hours, and an export price of 0.10, the load costs 4.77. The bill's total is right.
 8. **A split-phase house gets no totals.** It's told why.
+
+## 2027-01-08, a second review, of 4ab418b
+**No bug found.** This one looked where the first didn't, and adds six gaps for the owner to decide.
+
+### What was tried
+All of it was on the built program.
+- 94,000 setups with only sound clamps, to see whether any is wrongly refused or assigned. They had appliances
+  and generators switching every few seconds at 40 to 80 Hz, uneven voltages and angles, heaters down to 1 W,
+  and noise just under the level at which setup gives up. None panicked, and no clamp or empty socket got a
+  wrong wire, phase or direction. Gap 14 has the refusals.
+- The same load in other sockets and directions for one to three days, and a 31-day bill, which took 165 s.
+- A day of minute-by-minute loads on 18 circuits (23 s), and setting up 5,000 circuits (7 s).
+- 30 ways to write `--for`, and repeated options, of which the last counts.
+- Repeated JSON keys, huge exponents, deep nesting, a byte order mark, other encodings, and a circuit named "L1".
+- The house and tariff swapped, links, the program piped into itself, and a closed standard output.
+- README.md's three example runs, which print what it shows.
+
+### Gaps for the owner to decide
+The numbers go on from the first review's, and the worst is first. Unless it says otherwise, each has sound
+clamps, a 2,000 W heater, seed 0, a price of 0.30 and no export price. The default `noise_amps` is 0.02.
+
+9. **Noise raises the bill's total, even in a house with no generator.** On three phases, with 100 W on L1 for
+   24 hours, the bill should be 0.72. With a `noise_amps` of 2 it's 0.86, and with 5 it's 1.38, with 2.236 kWh
+   shown as exported. There's no warning, and the main total is right to 1%. The ticket asks for each cycle to
+   be judged by itself, but README.md warns only of "a balanced house". Should the bill say when the noise that
+   setup measured is near the house's power?
+10. **A clamp's direction and socket do change a long run's totals, though rule 2 in NOTES.md says that they
+    never do.** On one phase, with a `noise_amps` of 10, a steady 10 W on C1 reads 0.191 kWh forward and 0.289
+    backward in 24 hours, for a true 0.240. It doesn't average out: 72 hours give 0.584 and 0.856, for 0.720.
+    At the default noise those agree, but a day of 10 kW reads 239.994 in C1, 239.991 in C7 and 240.000 in C18.
+    README.md allows that errors add up and depend on the socket, but gives only the figure of 6 Wh. Should
+    rule 2 have that exception?
+11. **Solar panels make the energy table's shares meaningless.** With 2,000 W used and 1,990 W made for an hour,
+    the two circuits' shares are 20000% and -19900%. The cost table avoids that, by sharing out only what's
+    above zero. Should the energy table do the same?
+12. **Listing more circuits changes another circuit's kWh.** A load's `start_seconds` counts from when setup
+    begins, which README.md doesn't say, while `--start` is when it ends, about 3 s a circuit later. Take
+    3,000 W with `on_seconds` 60 and `off_seconds` 86340, which is 0.050 kWh. An hour's run shows 0.047, or
+    0.007 once 17 idle circuits are listed too. Should the loads' clock start with the totals?
+13. **A run that measured nothing still prints a bill, and exits with 0.** On one phase, start 60 kW at second 3,
+    which is beyond the meter's range. All 180,000 cycles are missing, and the bill's total is 0.00. As in gap 6,
+    only the lines under the energy table say why. Should that exit with 1?
+14. **Sound clamps are blamed for noise or for the supply.**
+    - In houses/charger.json with a `noise_amps` of 10, 747 seeds in 1,000 got a "Check" line for a clamp whose
+      true reading is 100. With a `noise_amps` of 5 and a 500 W heater, 546 got no totals and were told to check
+      a main clamp. Neither message mentions noise, though setup has measured it.
+    - A `supply` of three `{"volts": 120}` puts all three phases in step, since `lag_degrees` is then 0 for each.
+      That also ends in "Check that clamp", where opposite phases get a message of their own.
+    - With a `noise_amps` of 17, it says "A stronger heater may help", though no heater can.
