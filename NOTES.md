@@ -1,10 +1,7 @@
 # Notes
 
 ## Open questions
-- **What should happen to a circuit that's in two groups,** as "Garage lights" is with `--group garage
-  --group lights`? The ticket gives each group every circuit with its word, but adding one to both rows would
-  break rules 3, 4 and 10. For now that exits with 2, if the circuit has a clamp assigned. The other
-  way would be to give it to the first group, whose rival would then be short with nothing to show it.
+None.
 
 ## Rules that must always hold
 1. A clamp is assigned a phase only when one fits clearly better than the others.
@@ -25,6 +22,7 @@
 12. A tariff changes nothing that's printed without one.
 13. A group's kWh and cost are exactly those of the circuits that its row stands for, added together.
 14. Without `--group`, each circuit has its own row, under its own name.
+15. Two groups that share a circuit with a clamp assigned are refused.
 
 ## Other rules
 - The main clamps have their own three sockets. Their order and direction are worked out like the rest.

@@ -192,6 +192,9 @@ rest is for the simulator. Defaults are in brackets.
 | `faults` | The chance in each cycle of an `overrun`, a `flipped_bit` or a `skipped_sample` [0] |
 | `noise_amps`, `seed` | The converter's noise [0.02], and the seed for noise and faults [0] |
 
+A load's `start_seconds` counts from when setup begins. The totals and `--start` count from when it ends,
+which is about 3 seconds later for each circuit that's listed.
+
 ## What's proved
 Each stage below is proved by itself, within these limits:
 - **Joining the stages up is only tested.** That covers reading the files and options, handing each stage the
