@@ -151,6 +151,7 @@ test "a circuit's clamp may shift the current by 16 degrees, and not by 17" with
     C2     L1     backward   Oven
     C18    -      -          (unassigned: shifts the current too much)
     Empty or no response: M2 M3 C3 C4 C5 C6 C7 C8 C9 C10 C11 C12 C13 C14 C15 C16 C17
+    Check C2: it shifts the current, so it may misread a motor. See that it's fully shut.
 
     Circuit                 kWh  Share
     Oven                  0.961    44%
@@ -1172,4 +1173,66 @@ test "a group that generates more than it uses has no share of the costs" with s
     """
   prices = `{"rates": [{"from": "00:00", "price": 0.3}], "export_price": 0.1}`
   expect_bill(source, prices, "--group Barn", stdout)
+}
+
+test "a main clamp with a small shift is warned of, and not corrected" with scenarios {
+  source = """
+    \{"heater_watts": 2000, "supply": [\{}],
+     "circuits": [
+       \{"name": "Pump", "phase": "L1", "loads": [\{"watts": 1000, "lag_degrees": 45}]}],
+     "clamps": [
+       \{"socket": "M1", "on": "L1", "lag_degrees": 16},
+       \{"socket": "C1", "on": "Pump"}]}
+    """
+  stdout = """
+    Clamp  Phase  Direction  Measures
+    M1     L1     forward    (main)
+    C1     L1     forward    Pump
+    Empty or no response: M2 M3 C2 C3 C4 C5 C6 C7 C8 C9 C10 C11 C12 C13 C14 C15 C16 C17 C18
+    Check M1: it shifts the current, so it may misread a motor. See that it's fully shut.
+
+    """
+  with_tariff(source, one_rate, () => {
+    run = run_command("house --tariff tariff")
+    expect run.exit_code == 0 and run.stdout.starts_with(stdout)
+  })
+}
+
+test "the warnings go by socket, with a reading first, even if no totals follow" with scenarios {
+  source = """
+    \{"heater_watts": 2000,
+     "circuits": [
+       \{"name": "Hall", "phase": "L1", "loads": [\{"watts": 1000}]},
+       \{"name": "Shed", "phase": "L1", "loads": [\{"watts": 1000}]},
+       \{"name": "Loft", "phase": "L1", "loads": [\{"watts": 1000}]},
+       \{"name": "Barn", "phase": "L1", "loads": [\{"watts": 1000}]},
+       \{"name": "Den", "phase": "L2", "loads": [\{"watts": 1000}]}],
+     "clamps": [
+       \{"socket": "M1", "on": "L1"},
+       \{"socket": "C1", "on": "Hall", "lag_degrees": 3},
+       \{"socket": "C2", "on": "Shed", "lag_degrees": -4, "backward": true},
+       \{"socket": "C3", "on": "Loft", "lag_degrees": 10, "gain": 0.9},
+       \{"socket": "C4", "on": "Barn", "lag_degrees": 12},
+       \{"socket": "C10", "on": "Barn", "lag_degrees": 20},
+       \{"socket": "C11", "on": "Barn"},
+       \{"socket": "C18", "on": "Den", "gain": 0.92}]}
+    """
+  stdout = """
+    Clamp  Phase  Direction  Measures
+    M1     L1     forward    (main)
+    C1     L1     forward    Hall
+    C2     L1     backward   Shed
+    C3     L1     forward    Loft
+    C4     -      -          (unassigned: on the same wire as C11)
+    C10    -      -          (unassigned: L1 doesn't fit clearly better than L3)
+    C11    L1     forward    Barn
+    C18    L2     forward    Den
+    Empty or no response: M2 M3 C5 C6 C7 C8 C9 C12 C13 C14 C15 C16 C17
+    Check C2: it shifts the current, so it may misread a motor. See that it's fully shut.
+    Check C3: it saw 89% of the heater's power, so its energy may be out by as much.
+    Check C3: it shifts the current, so it may misread a motor. See that it's fully shut.
+    Check C18: it saw 92% of the heater's power, so its energy may be out by as much.
+
+    """
+  expect_run(source, CommandResult { ..no_main_clamp("L2"), stdout })
 }
