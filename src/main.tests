@@ -1236,3 +1236,31 @@ test "the warnings go by socket, with a reading first, even if no totals follow"
     """
   expect_run(source, CommandResult { ..no_main_clamp("L2"), stdout })
 }
+
+type Shift = Int where -20 <= it <= 20
+type NearGain = Int where 85 <= it <= 115
+
+// A main clamp that's refused leaves no totals, and the others' warnings are printed anyway.
+test "every clamp in use that's shifted by over 3.5 degrees is warned of, and no other" (
+  shifts: [Shift; 3],
+  gains: [NearGain; 3],
+  backward: [Bool; 3],
+) with scenarios {
+  (way, at_least) = (each(1, -1), each(0, 3, 4))
+  var clamps = List<Text>(), warned = List<Text>(), degrees = List<Int>()
+  for at, (socket, on) in [("M3", "L1"), ("C2", "Shop"), ("C10", "Hall")] {
+    degrees.push(way * if shifts[at].abs() < at_least { at_least } else { shifts[at] })
+    clamps.push("""
+      \{"socket": "{socket}", "on": "{on}", "lag_degrees": {degrees[at]},
+       "gain": {F64(gains[at]) / 100.0}, "backward": {backward[at]}}
+      """)
+    if 4 <= degrees[at].abs() <= 16 { warned.push("Check {socket}") }
+  }
+
+  with_house("{flat.cut_text(`"clamps"`).0}\"clamps\": [{clamps.join(", ")}]}", () => {
+    run = run_command("house --for 1s")
+    lines = run.stdout.lines().filter(line => line.contains("it shifts the current"))
+    expect lines.map(line => "{line.cut(':').0}") == warned
+    expect run.exit_code == if degrees[0].abs() <= 16 { 0 } else { 1 }
+  })
+}
