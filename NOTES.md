@@ -23,6 +23,7 @@ None.
 13. A group's kWh and cost are exactly those of the circuits that its row stands for, added together.
 14. Without `--group`, each circuit has its own row, under its own name.
 15. Two groups that share a circuit with a clamp assigned are refused.
+16. A clamp that setup measured as shifted by over 3.5 degrees is never used without my being told.
 
 ## Other rules
 - The main clamps have their own three sockets. Their order and direction are worked out like the rest.

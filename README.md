@@ -161,21 +161,26 @@ else checks a main clamp's own phase.
 
 ### The limits that remain
 **A smaller shift isn't corrected,** so an assigned clamp can still misread a motor. A load that lags by
-45 degrees reads as 69% of its energy through a clamp that adds 16 more, with no warning. For a circuit's
-clamp, the difference shows in the remainder. For a main clamp, the main total itself is wrong.
+45 degrees reads as 69% of its energy through a clamp that adds 16 more. For a circuit's clamp, the
+difference shows in the remainder. For a main clamp, the main total itself is wrong. So an assigned clamp
+that's over 3.5 degrees out, either way, gets a line after the clamp table:
+
+    Check M1: it shifts the current, so it may misread a motor. See that it's fully shut.
 
 **Nor is a low or high reading,** since the heater's label may be what's wrong. A clamp that reads up to a
-quarter out is assigned. If its reading is under 95 or over 105, a line after the clamp table says so,
-even if no totals follow, and the exit code doesn't change:
+quarter out is assigned. If its reading is under 95 or over 105, it gets a line too:
 
     Check M1: it saw 76% of the heater's power, so its energy may be out by as much.
+
+These lines go by socket, with a clamp's reading first. They're printed even if no totals follow, and the
+exit code doesn't change.
 
 **Two clamps with the same reading can still differ,** by a fraction of a percent or in their shifts. One
 that adds 16 degrees and one that takes off 16 both read 96, but show that motor as 69% and 124%. So if
 they're on one wire, swapping their sockets changes the figure.
 
-**Noise can tip a close call:** a shift near 16.5 degrees, a reading near the limit for a warning, or which
-of two clamps is nearer to 100.
+**Noise can tip a close call:** a shift near 3.5 or 16.5 degrees, a reading near the limit for a warning, or
+which of two clamps is nearer to 100.
 
 ## The house file
 See houses/family.json. The meter is only told the circuits' names and the heater's rating, and the
@@ -216,6 +221,9 @@ of its rounds fit one phase clearly, and *quiet* if the clamp didn't respond.
   agree.
 - A clamp is never assigned if it's typically over 16.5 degrees out in one direction. If it's typically within
   that, it's never refused for its shift. *Typically* means in most rounds of most of its clear trials.
+- An assigned clamp that's typically over 3.5 degrees out in one direction is marked as shifted, and one that's
+  typically within that isn't. No metering starts until a clamp table has been printed with a warning for each
+  clamp that's marked. The warning's wording is only tested.
 - A clamp that typically shows at least some whole percent of the heater's power has a reading of at least
   that, and likewise for at most. If its trials split evenly, its reading and shift are only tested.
 - A circuit's clamp is never assigned if just one assigned main clamp fitted that circuit, on another phase.
@@ -264,7 +272,7 @@ rows' labels, ranking and shares.
 
 **Turning a clamp round,** if that just negates its samples.
 - Its power is exactly negated, and so is its response to the heater, real or reactive.
-- The same clamps get the same wires, phases and readings. Only its direction changes.
+- The same clamps get the same wires, phases and readings, and are marked as shifted alike. Only its direction changes.
 - Each cycle goes in the same row of the bill.
 - No total changes by a watt-hour, so rounding favors neither direction.
 
@@ -286,7 +294,7 @@ the simulated chip.
   and the reading that are measured are the clamp's true ones.
 - With sound main clamps, a circuit's clamp gets its true phase or none. That can fail in loud noise, or with
   most cycles missing, if no main clamp then fits that circuit clearly.
-- The warnings are for just the assigned clamps that read under 95 or over 105.
+- The warnings are in order, and for just the assigned clamps that read under 95 or over 105, or are shifted.
 - Opposite phases are found, at any voltage and through loud noise, and the first pair is named.
 - Over a few seconds, the totals are what the loads drew, to the nearest watt-hour, whichever sockets and
   directions good clamps have. In a long run the error adds up: 240 kWh can read 6 Wh low.

@@ -16,7 +16,17 @@ pub type Reading = Int where -(1 << 40) <= it <= 1 << 40
 // A shift is kept as its tangent in millionths, which sorts as the angle does.
 type Shift = Int where -(1 << 60) <= it <= 1 << 60
 
-const max_shift = 296_213  // 16.5 degrees
+// A clamp is warned of if it's over 3.5 degrees out, and refused if it's over 16.5.
+pub table Limit | max_shift: Int {
+  warning       | 61_162
+  refusal       | 296_213
+}
+
+// What the heater showed of a clamp that's good enough to use.
+pub data Grade {
+  reading: Reading,
+  is_shifted: Bool = false,  // It's over the limit for a warning.
+}
 
 // The rounds on each circuit where the clamp fits clearly. A circuit's clamp has just one.
 pub fn clear_trials(trials: [Trial], rating: heater.Watts) -> List<Rounds> {
@@ -63,57 +73,96 @@ pub spec fn is_shown_in(trial: Trial, found: Match, rounds: [Power]) -> Bool {
   }
 }
 
-pub fn shifts_too_much(trials: [Rounds]) -> Bool {
+pub fn grade_of(trials: [Rounds], rating: heater.Watts) -> Grade {
+  require trials.size > 0
+  claim result.reading == reading_of(trials, rating)
+  claim result.is_shifted == shifts_over(trials, :warning)
+
+  Grade { reading: reading_of(trials, rating), is_shifted: shifts_over(trials, :warning) }
+}
+
+pub fn shifts_over(trials: [Rounds], limit: Limit) -> Bool {
   require trials.size > 0
 
   // A shift isn't overlooked, and nor is one made out of a few spoiled rounds.
-  claim if mostly_shifts(trials, :lag) or mostly_shifts(trials, :lead) { result }
-  claim if mostly_keeps_in_step(trials, :lag) and mostly_keeps_in_step(trials, :lead) { not result }
+  claim if mostly_shifts(trials, :lag, limit) or mostly_shifts(trials, :lead, limit) { result }
+  claim if mostly_keeps_in_step(trials, :lag, limit)
+      and mostly_keeps_in_step(trials, :lead, limit) {
+    not result
+  }
 
-  shift: Shift = median.of(trials.map(rounds => Int(typical_shift(rounds))))
-  shift.abs() > max_shift
+  shifts = trials.map(rounds => Int(typical_shift(rounds)))
+
+  // A trial's shift is on the same side of the limit as most of its rounds.
+  prove median.count_at_most(shifts, limit.max_shift)
+    >= trials.count(rounds => 2 * count_shifted(rounds, :lag, limit) < rounds.size)
+  prove median.count_at_least(shifts, -limit.max_shift)
+    >= trials.count(rounds => 2 * count_shifted(rounds, :lead, limit) < rounds.size)
+  prove median.count_at_least(shifts, limit.max_shift + 1)
+    >= trials.count(rounds => 2 * count_shifted(rounds, :lag, limit) > rounds.size)
+  prove median.count_at_most(shifts, -limit.max_shift - 1)
+    >= trials.count(rounds => 2 * count_shifted(rounds, :lead, limit) > rounds.size)
+
+  shift: Shift = median.of(shifts)
+  shift.abs() > limit.max_shift
 }
 
 fn typical_shift(rounds: Rounds) -> Shift {
-  claim if 2 * count_shifted(rounds, :lag) > rounds.size { result > max_shift }
-  claim if 2 * count_shifted(rounds, :lag) < rounds.size { result <= max_shift }
-  claim if 2 * count_shifted(rounds, :lead) > rounds.size { result < -max_shift }
-  claim if 2 * count_shifted(rounds, :lead) < rounds.size { result >= -max_shift }
+  claim every limit: Limit {
+    (lagging, leading) = (count_shifted(rounds, :lag, limit), count_shifted(rounds, :lead, limit))
+    (if 2 * lagging > rounds.size { result > limit.max_shift })
+      and (if 2 * lagging < rounds.size { result <= limit.max_shift })
+      and (if 2 * leading > rounds.size { result < -limit.max_shift })
+      and (if 2 * leading < rounds.size { result >= -limit.max_shift })
+  }
 
   shifts = rounds.map(power => Int(shift_in(power)))
-  prove median.count_at_most(shifts, max_shift) + count_shifted(rounds, :lag) == rounds.size
-  prove median.count_at_least(shifts, -max_shift) + count_shifted(rounds, :lead) == rounds.size
+  prove every limit: Limit {
+    median.count_at_most(shifts, limit.max_shift) + count_shifted(rounds, :lag, limit)
+      == rounds.size
+  }
+
+  prove every limit: Limit {
+    median.count_at_least(shifts, -limit.max_shift) + count_shifted(rounds, :lead, limit)
+      == rounds.size
+  }
+
   median.of(shifts)
 }
 
 // A spoiled round may show no real power, or less. That's a shift of 90 degrees or more, so it's
 // sorted to one end.
 fn shift_in(power: Power) -> Shift {
-  claim (result > max_shift) == is_shifted(power, :lag)
-  claim (result < -max_shift) == is_shifted(power, :lead)
+  claim every limit: Limit { (result > limit.max_shift) == is_shifted(power, :lag, limit) }
+  claim every limit: Limit {
+    (result < -limit.max_shift) == is_shifted(power, :lead, limit)
+  }
 
   1_000_000 * power.reactive / max(power.real, 1)
 }
 
 pub type Way = lag | lead
 
-// The tangent of 16.5 degrees is 0.2962135.
-pub spec fn is_shifted(power: Power, way: Way) -> Bool {
+// The tangent of 3.5 degrees is 0.0611626, and that of 16.5 is 0.2962135.
+pub spec fn is_shifted(power: Power, way: Way, limit: Limit) -> Bool {
   reactive = if way is :lag { power.reactive } else { -power.reactive }
-  reactive > 0 and 1_000_000 * reactive >= 296_214 * power.real
+  reactive > 0 and match limit {
+    :warning => 1_000_000 * reactive >= 61_163 * power.real
+    :refusal => 1_000_000 * reactive >= 296_214 * power.real
+  }
 }
 
-pub spec fn count_shifted(rounds: [Power], way: Way) -> Int {
-  rounds.count(power => is_shifted(power, way))
+pub spec fn count_shifted(rounds: [Power], way: Way, limit: Limit) -> Int {
+  rounds.count(power => is_shifted(power, way, limit))
 }
 
-// Most of the trials show too much of a shift this way, each in most of its rounds.
-pub spec fn mostly_shifts(trials: [Rounds], way: Way) -> Bool {
-  2 * trials.count(rounds => 2 * count_shifted(rounds, way) > rounds.size) > trials.size
+// Most of the trials show a shift over the limit this way, each in most of its rounds.
+pub spec fn mostly_shifts(trials: [Rounds], way: Way, limit: Limit) -> Bool {
+  2 * trials.count(rounds => 2 * count_shifted(rounds, way, limit) > rounds.size) > trials.size
 }
 
-pub spec fn mostly_keeps_in_step(trials: [Rounds], way: Way) -> Bool {
-  2 * trials.count(rounds => 2 * count_shifted(rounds, way) < rounds.size) > trials.size
+pub spec fn mostly_keeps_in_step(trials: [Rounds], way: Way, limit: Limit) -> Bool {
+  2 * trials.count(rounds => 2 * count_shifted(rounds, way, limit) < rounds.size) > trials.size
 }
 
 pub fn reading_of(trials: [Rounds], rating: heater.Watts) -> Reading {

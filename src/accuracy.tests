@@ -12,21 +12,27 @@ fn rounds_at(degrees: [F64]) -> Rounds { degrees.map(each => lagging(each)) }
 
 test "the limit is 16.5 degrees, either way" {
   way = each(1.0, -1.0)
-  expect not shifts_too_much([rounds_at([way * 16.499])])
-  expect shifts_too_much([rounds_at([way * each(16.501, 90.0, 170.0)])])
+  expect not shifts_over([rounds_at([way * 16.499])], :refusal)
+  expect shifts_over([rounds_at([way * each(16.501, 90.0, 170.0)])], :refusal)
+}
+
+test "the limit for a warning is 3.5 degrees, either way" {
+  way = each(1.0, -1.0)
+  expect not grade_of([rounds_at([way * each(0.0, 3.499)])], 1000).is_shifted
+  expect grade_of([rounds_at([way * each(3.501, 16.499)])], 1000).is_shifted
 }
 
 test "a few spoiled rounds neither make a shift nor hide one" {
-  expect not shifts_too_much([rounds_at([60.0, 2.0, 135.0, 1.0, 3.0])])
-  expect shifts_too_much([rounds_at([20.0, -60.0, 21.0, -135.0, 22.0])])
+  expect not shifts_over([rounds_at([60.0, 2.0, 135.0, 1.0, 3.0])], :refusal)
+  expect shifts_over([rounds_at([20.0, -60.0, 21.0, -135.0, 22.0])], :refusal)
 }
 
 test "a main clamp's shift is the median over its circuits" {
   (straight, shifted) = (rounds_at([0.0]), rounds_at([30.0]))
-  expect not shifts_too_much([shifted, straight, straight])
-  expect shifts_too_much([straight, shifted, shifted])
-  expect not shifts_too_much([straight, shifted])
-  expect shifts_too_much([rounds_at([5.0]), shifted])
+  expect not shifts_over([shifted, straight, straight], :refusal)
+  expect shifts_over([straight, shifted, shifted], :refusal)
+  expect not shifts_over([straight, shifted], :refusal)
+  expect shifts_over([rounds_at([5.0]), shifted], :refusal)
 }
 
 test "only the trials that fit clearly count, each on its phase and turned the right way" {

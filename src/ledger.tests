@@ -1,3 +1,4 @@
+import ./accuracy { Grade }
 import ./fit { Match }
 
 fn schedule_from(start: Str) -> Schedule {
@@ -38,12 +39,20 @@ test "a cycle is exported if the main clamps add up to less than zero, whichever
   var findings: List<Finding> = [
     Finding {
       socket: 6,
-      role: :assigned(:circuit(0), Match { phase: :l1, is_backward: false }, 100),
+      role: :assigned(
+        :circuit(0),
+        Match { phase: :l1, is_backward: false },
+        Grade { reading: 100 },
+      ),
     },
   ]
   for at, phase in chip.Phase.all {
     found = Match { phase, is_backward: turned[at] }
-    findings.push(Finding { socket: 3 + at, role: :assigned(:main(phase), found, 100) })
+    findings.push(Finding {
+      socket: 3 + at,
+      role: :assigned(:main(phase), found, Grade { reading: 100 }),
+    })
+
     powers[3 + at] = if turned[at] { -inward[at] } else { inward[at] }
   }
 

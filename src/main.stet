@@ -58,6 +58,13 @@ fn run_meter(
   claim before groups.check_words(_, _) { io.write_stdout never called }
   claim before groups.check_unshared(_, _) { io.write_stdout never called }
 
+  // No clamp is used until the table that has its warnings has been printed.
+  claim before totals.meter(survey, _, _, _, _) {
+    any report.clamps(findings, _) returned text {
+      findings == survey.findings and io.write_stdout(text.bytes) returned _
+    }
+  }
+
   groups.check_words(words, names)
   period = driver.read_period()
   cycles = totals.cycles_in(length, period) else fail TooLong {}

@@ -2,9 +2,9 @@
 must only panic explicitly
 
 import unicode
-import ./accuracy
+import ./accuracy { Reading }
 import ./bill { Bill }
-import ./chip
+import ./chip { Socket }
 import ./driver { Tally }
 import ./groups
 import ./roles { Finding, Reason }
@@ -12,6 +12,8 @@ import ./tariff { Rate }
 import ./totals { Totals }
 
 pub fn clamps(findings: [Finding], names: [Text]) -> Text {
+  claim warns_of_every_shift(result, findings)
+
   var rows: List<List<Text>> = [["Clamp", "Phase", "Direction", "Measures"]]
   var silent = List<Text>()
   for finding in findings {
@@ -37,17 +39,39 @@ pub fn clamps(findings: [Finding], names: [Text]) -> Text {
 }
 
 fn warnings(findings: [Finding]) -> Text {
+  claim warns_of_every_shift(result, findings)
+
   var text = ""
-  for finding in findings {
-    if finding.role is :assigned(_, _, reading) and accuracy.needs_checking(reading) {
-      text.add(
-        "Check {chip.socket_label(finding.socket)}: it saw {reading}% of the heater's power, "
-      )
-      text.add("so its energy may be out by as much.\n")
+  for at, finding in findings {
+    invariant warns_of_every_shift(text, findings[..at])
+
+    :assigned(_, _, grade) = finding.role else continue
+    if accuracy.needs_checking(grade.reading) {
+      text.add(reading_warning(finding.socket, grade.reading))
     }
+
+    if grade.is_shifted { text.add(shift_warning(finding.socket)) }
   }
 
   text
+}
+
+fn reading_warning(socket: Socket, reading: Reading) -> Text {
+  "Check {chip.socket_label(socket)}: it saw {reading}% of the heater's power, "
+    + "so its energy may be out by as much.\n"
+}
+
+fn shift_warning(socket: Socket) -> Text {
+  "Check {chip.socket_label(socket)}: it shifts the current, so it may misread a motor. "
+    + "See that it's fully shut.\n"
+}
+
+spec fn warns_of_every_shift(text: Str, findings: [Finding]) -> Bool {
+  every finding in findings {
+    if finding.role is :assigned(_, _, grade) and grade.is_shifted {
+      text.contains(shift_warning(finding.socket))
+    }
+  }
 }
 
 fn name_of(circuit: Size, names: [Text]) -> Text {

@@ -1,12 +1,13 @@
+import ./accuracy { Grade }
 import ./fit { Match }
 import ./roles { Role }
 
 test "every role that a socket can have" {
   all_roles: List<Role> = [
-    :assigned(:main(:l2), Match { phase: :l2, is_backward: true }, 100),
+    :assigned(:main(:l2), Match { phase: :l2, is_backward: true }, Grade { reading: 100 }),
     :unassigned(:inconsistent),
     :unassigned(:no_response),
-    :assigned(:circuit(1), Match { phase: :l3, is_backward: false }, 100),
+    :assigned(:circuit(1), Match { phase: :l3, is_backward: false }, Grade { reading: 100 }),
     :unassigned(:same_wire_as(6)),
     :unassigned(:unclear(:l1, :l3)),
     :unassigned(:wrong_size(60)),
@@ -36,7 +37,7 @@ test "every role that a socket can have" {
 }
 
 test "with no socket empty, a warning comes straight after the table" {
-  role = Role.assigned(:main(:l1), Match { phase: :l1, is_backward: false }, 76)
+  role = Role.assigned(:main(:l1), Match { phase: :l1, is_backward: false }, Grade { reading: 76 })
   expect clamps([Finding { socket: 3, role }], []) == """
     Clamp  Phase  Direction  Measures
     M1     L1     forward    (main)

@@ -3,7 +3,7 @@ must only panic explicitly
 
 part proofs/roles
 
-import ./accuracy { Reading }
+import ./accuracy { Grade, Reading }
 import ./chip { Phase, Socket }
 import ./fit { Fit, Match, Trial }
 import ./heater
@@ -12,7 +12,7 @@ import ./heater
 pub data Evidence { socket: Socket, trials: List<Trial> }
 
 pub type Wire = main(Phase) | circuit(Size)
-pub type Role = assigned(Wire, Match, Reading) | unassigned(Reason)
+pub type Role = assigned(Wire, Match, Grade) | unassigned(Reason)
 pub data Finding { socket: Socket, role: Role }
 
 pub type Reason =
@@ -61,8 +61,8 @@ spec fn gives_only_what_is_due(
   rating: heater.Watts,
 ) -> Bool {
   findings.size == evidence.size and every i, finding in findings {
-    if finding.role is :assigned(wire, found, reading) {
-      earns(evidence[i], rating, wire, found, reading)
+    if finding.role is :assigned(wire, found, grade) {
+      earns(evidence[i], rating, wire, found, grade)
         and not is_overruled(findings, evidence, rating, wire, found.phase)
     }
   }
@@ -77,10 +77,10 @@ spec fn gives_all_that_is_due(
   findings.size == evidence.size and every i, finding in findings {
     every wire: Wire {
       every found: Match {
-        every reading: Reading {
-          if earns(evidence[i], rating, wire, found, reading)
+        every grade: Grade {
+          if earns(evidence[i], rating, wire, found, grade)
               and not is_overruled(findings, evidence, rating, wire, found.phase) {
-            finding.role == :assigned(wire, found, reading) or gives_way(findings, i, wire, reading)
+            finding.role == :assigned(wire, found, grade) or gives_way(findings, i, wire, grade)
           }
         }
       }
@@ -92,10 +92,10 @@ fn one_per_wire(findings: [Finding]) -> List<Finding> {
   claim result.size == findings.size and has_no_wire_twice(result)
   claim every at, finding in findings {
     result[at].socket == finding.socket and match finding.role {
-      :assigned(wire, _, reading) => if is_truest(findings, at, wire) {
+      :assigned(wire, _, grade) => if is_truest(findings, at, wire) {
         result[at] == finding
       } else {
-        gives_way(result, at, wire, reading)
+        gives_way(result, at, wire, grade)
       }
       :unassigned(_) => result[at] == finding
     }
@@ -121,20 +121,20 @@ fn truest_on(findings: [Finding], wire: Wire) -> Size? {
   for at, finding in findings {
     invariant match best {
       some(i) => i < at
-        and findings[i].role is :assigned(own, _, reading)
+        and findings[i].role is :assigned(own, _, grade)
         and own == wire
-        and reading == best_reading
+        and grade.reading == best_reading
         and every j in 0..at {
-          if j != i and findings[j].role is :assigned(other, _, its_reading) and other == wire {
-            is_preferred(reading, i, its_reading, j)
+          if j != i and findings[j].role is :assigned(other, _, its_grade) and other == wire {
+            is_preferred(grade, i, its_grade, j)
           }
         }
       none => every j in 0..at { not is_on(findings[j], wire) }
     }
 
-    :assigned(own, _, reading) = finding.role else continue
-    if own == wire and (best is none or accuracy.is_truer(reading, best_reading)) {
-      (best, best_reading) = (at, reading)
+    :assigned(own, _, grade) = finding.role else continue
+    if own == wire and (best is none or accuracy.is_truer(grade.reading, best_reading)) {
+      (best, best_reading) = (at, grade.reading)
     }
   }
 
@@ -144,29 +144,30 @@ fn truest_on(findings: [Finding], wire: Wire) -> Size? {
 // The clamp at this position is on the wire, and is to be preferred to every other that is.
 spec fn is_truest(findings: [Finding], at: Int, wire: Wire) -> Bool {
   0 <= at < findings.size
-    and findings[at].role is :assigned(own, _, reading)
+    and findings[at].role is :assigned(own, _, grade)
     and own == wire
     and every j, other in findings {
-      if j != at and other.role is :assigned(its_wire, _, its_reading) and its_wire == wire {
-        is_preferred(reading, at, its_reading, j)
+      if j != at and other.role is :assigned(its_wire, _, its_grade) and its_wire == wire {
+        is_preferred(grade, at, its_grade, j)
       }
     }
 }
 
 // The clamp at this position is refused in favor of the one that has the wire.
-spec fn gives_way(findings: [Finding], at: Int, wire: Wire, reading: Reading) -> Bool {
+spec fn gives_way(findings: [Finding], at: Int, wire: Wire, grade: Grade) -> Bool {
   require 0 <= at < findings.size
 
   any j, used in findings {
-    used.role is :assigned(own, _, its_reading)
+    used.role is :assigned(own, _, its_grade)
       and own == wire
-      and is_preferred(its_reading, j, reading, at)
+      and is_preferred(its_grade, j, grade, at)
       and findings[at].role == :unassigned(:same_wire_as(used.socket))
   }
 }
 
 // The reading that's nearest to 100 is preferred, then the lower one, and then the earlier clamp.
-spec fn is_preferred(reading: Int, at: Int, other: Int, other_at: Int) -> Bool {
+spec fn is_preferred(grade: Grade, at: Int, other_grade: Grade, other_at: Int) -> Bool {
+  (reading, other) = (grade.reading, other_grade.reading)
   if reading == other { return at < other_at }
   if reading + other == 200 { return reading < other }
   (reading - 100).abs() < (other - 100).abs()
@@ -351,20 +352,20 @@ spec fn is_supported(finding: Finding, seen: Evidence, rating: Int) -> Bool {
   }
 }
 
-// Whether the clamp is on this wire, with this phase, direction and reading, going by its own
+// Whether the clamp is on this wire, with this phase, direction and grade, going by its own
 // trials.
 spec fn earns(
   seen: Evidence,
   rating: heater.Watts,
   wire: Wire,
   found: Match,
-  reading: Reading,
+  grade: Grade,
 ) -> Bool {
   clear = accuracy.clear_trials(seen.trials, rating)
   fits_wire(seen, rating, wire, found)
     and clear.size > 0
-    and not accuracy.shifts_too_much(clear)
-    and reading == accuracy.reading_of(clear, rating)
+    and not accuracy.shifts_over(clear, :refusal)
+    and grade == accuracy.grade_of(clear, rating)
 }
 
 spec fn fits_wire(seen: Evidence, rating: heater.Watts, wire: Wire, found: Match) -> Bool {
@@ -431,8 +432,8 @@ fn role_of(seen: Evidence, rating: heater.Watts) -> Role {
   claim is_supported(Finding { socket: seen.socket, role: result }, seen, rating)
   claim every wire: Wire {
     every found: Match {
-      every reading: Reading {
-        (result == :assigned(wire, found, reading)) == earns(seen, rating, wire, found, reading)
+      every grade: Grade {
+        (result == :assigned(wire, found, grade)) == earns(seen, rating, wire, found, grade)
       }
     }
   }
@@ -447,8 +448,8 @@ fn role_of(seen: Evidence, rating: heater.Watts) -> Role {
   }
 
   clear = accuracy.clear_trials(seen.trials, rating)
-  if accuracy.shifts_too_much(clear) { return :unassigned(:shifted) }
-  :assigned(wire, found, accuracy.reading_of(clear, rating))
+  if accuracy.shifts_over(clear, :refusal) { return :unassigned(:shifted) }
+  :assigned(wire, found, accuracy.grade_of(clear, rating))
 }
 
 fn verdicts(trials: [Trial], rating: heater.Watts) -> List<Fit> {

@@ -22,7 +22,8 @@ fn main_clamp(responses: [Response]) -> Role { role_of(steady(5, responses), 1) 
 fn circuit_clamp(responses: [Response]) -> Role { role_of(steady(6, responses), 1) }
 
 test "a circuit's clamp has to fit clearly on that circuit, and be quiet on the others" {
-  expect circuit_clamp([nothing, on_l1, nothing]) == :assigned(:circuit(1), l1, 100)
+  expect circuit_clamp([nothing, on_l1, nothing])
+    == :assigned(:circuit(1), l1, Grade { reading: 100 })
   expect circuit_clamp([nothing, between]) == :unassigned(:unclear(:l1, :l2))
   expect circuit_clamp([weak, nothing]) == :unassigned(:wrong_size(50))
   expect circuit_clamp([on_l1, nothing, each(on_l1, weak)]) == :unassigned(:several_circuits)
@@ -31,8 +32,8 @@ test "a circuit's clamp has to fit clearly on that circuit, and be quiet on the 
 }
 
 test "a main clamp needs most of its responses to be clear, and those to agree" {
-  expect main_clamp([on_l1, nothing, nothing]) == :assigned(:main(:l1), l1, 100)
-  expect main_clamp([between, on_l1, on_l1]) == :assigned(:main(:l1), l1, 100)
+  expect main_clamp([on_l1, nothing, nothing]) == :assigned(:main(:l1), l1, Grade { reading: 100 })
+  expect main_clamp([between, on_l1, on_l1]) == :assigned(:main(:l1), l1, Grade { reading: 100 })
   expect main_clamp([on_l1, weak]) == :unassigned(:wrong_size(50))
   expect main_clamp([on_l1, on_l1, each(on_l2, backward_on_l1)]) == :unassigned(:inconsistent)
   expect main_clamp([nothing]) == :unassigned(:no_response)
@@ -41,9 +42,9 @@ test "a main clamp needs most of its responses to be clear, and those to agree" 
 test "of two clamps on one wire that read the same, the first is used" {
   findings = assign([3, 4, 6, 9].map(socket => steady(socket, [on_l1])), 1)
   expect findings.map(finding => finding.role) == [
-    :assigned(:main(:l1), l1, 100),
+    :assigned(:main(:l1), l1, Grade { reading: 100 }),
     :unassigned(:same_wire_as(3)),
-    :assigned(:circuit(0), l1, 100),
+    :assigned(:circuit(0), l1, Grade { reading: 100 }),
     :unassigned(:same_wire_as(6)),
   ]
 }
@@ -107,7 +108,7 @@ test "the shift comes before the main clamps' phase, and that before the same wi
   expect role_beside([l1_main], reactive: [0, 300, 0]) == :unassigned(:shifted)
   findings = assign([l1_main, steady(6, [on_l2]), steady(7, [on_l1]), steady(8, [on_l2])], 1)
   expect findings[1..].map(finding => finding.role)
-    == [overruled, :assigned(:circuit(0), l1, 100), overruled]
+    == [overruled, :assigned(:circuit(0), l1, Grade { reading: 100 }), overruled]
 }
 
 const on_l3: Response = [-500, -500, 1000]

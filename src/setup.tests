@@ -1,3 +1,4 @@
+import ./accuracy { Grade }
 import ./chip { Chip }
 import ./fit { Match }
 import ./house { Circuit, Clamp, Faults, House, Line, Load }
@@ -29,7 +30,7 @@ fn only_role(home: House) -> Role {
 }
 
 const l1 = Match { phase: :l1, is_backward: false }
-const on_shop = Role.assigned(:circuit(1), l1, 100)
+const on_shop = Role.assigned(:circuit(1), l1, Grade { reading: 100 })
 
 test "a clamp is found in any socket, on any phase and either way round" {
   (phase, is_backward) = (each(Phase.all), each(false, true))
@@ -45,7 +46,7 @@ test "a clamp is found in any socket, on any phase and either way round" {
       == :assigned(
         if is_main { :main(phase) } else { :circuit(1) },
         Match { phase, is_backward },
-        100,
+        Grade { reading: 100 },
       )
   }
 }
@@ -63,7 +64,7 @@ test "an appliance that keeps starting and stopping doesn't mislead it" {
 
 test "a clamp that isn't quite shut is left unassigned" {
   expect only_role(workshop(Clamp { ..shop_clamp, lag_degrees: each(-15.0, 15.0) }))
-    == :assigned(:circuit(1), l1, 97)
+    == :assigned(:circuit(1), l1, Grade { reading: 97, is_shifted: true })
   expect only_role(workshop(Clamp { ..shop_clamp, lag_degrees: 18.0 }))
     == :unassigned(:unclear(:l1, :l3))
   expect only_role(workshop(Clamp { ..shop_clamp, lag_degrees: -42.0 }))
@@ -127,7 +128,19 @@ test "an appliance that keeps starting and stopping neither makes a shift nor hi
   lag_degrees = each(-17.0, -16.0, 16.0, 17.0)
   home = workshop(Clamp { ..shop_clamp, lag_degrees }, loads: [load])
   expect only_role(House { ..home, supply: one_phase, hertz: each(40.0, 50.0) })
-    == if lag_degrees.abs() > 16.5 { :unassigned(:shifted) } else { :assigned(:circuit(1), l1, 96) }
+    == if lag_degrees.abs() > 16.5 {
+      :unassigned(:shifted)
+    } else {
+      :assigned(:circuit(1), l1, Grade { reading: 96, is_shifted: true })
+    }
+}
+
+test "nor does it make or hide a shift that's warned of" {
+  load = Load { watts: each(2000.0, -4000.0), lag_degrees: each(-60.0, 80.0), off_seconds: 1 }
+  lag_degrees = each(-3.6, -3.4, 3.4, 3.6)
+  home = workshop(Clamp { ..shop_clamp, lag_degrees }, loads: [load])
+  expect only_role(House { ..home, hertz: each(40.0, 50.0) })
+    == :assigned(:circuit(1), l1, Grade { reading: 100, is_shifted: lag_degrees.abs() > 3.5 })
 }
 
 test "no shift is allowed on a split phase" { expect assigned_shifts(split_phase).is_empty() }
@@ -194,7 +207,7 @@ test "it gives up where the noise passes a third of the heater's power, and not 
 test "a strong heater is found through loud noise, with most cycles missing" {
   faults = Faults { flipped_bit: 0.7 }
   role = only_role(House { ..workshop(), noise_amps: 2.0, faults, seed: each(0..10) })
-  expect role is :assigned(:circuit(1), found, reading) and found == l1 and 95 <= reading <= 105
+  expect role is :assigned(:circuit(1), found, grade) and found == l1 and 95 <= grade.reading <= 105
 }
 
 test "on one phase, noise doesn't give a wire to an empty socket" {

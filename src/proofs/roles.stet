@@ -17,8 +17,8 @@ pub proof fn a_good_circuit_clamp_earns_its_wire(
   }
 
   require keeps_in_step(seen, rating)
-  claim reading_in(seen, rating) is some(reading)
-    and earns(seen, rating, :circuit(circuit), found, reading)
+  claim grade_in(seen, rating) is some(grade)
+    and earns(seen, rating, :circuit(circuit), found, grade)
 }
 
 pub proof fn a_good_main_clamp_earns_its_wire(seen: Evidence, rating: heater.Watts, found: Match) {
@@ -29,13 +29,14 @@ pub proof fn a_good_main_clamp_earns_its_wire(seen: Evidence, rating: heater.Wat
   }
 
   require keeps_in_step(seen, rating)
-  claim reading_in(seen, rating) is some(reading)
-    and earns(seen, rating, :main(found.phase), found, reading)
+  claim grade_in(seen, rating) is some(grade)
+    and earns(seen, rating, :main(found.phase), found, grade)
 }
 
 spec fn keeps_in_step(seen: Evidence, rating: heater.Watts) -> Bool {
   clear = accuracy.clear_trials(seen.trials, rating)
-  accuracy.mostly_keeps_in_step(clear, :lag) and accuracy.mostly_keeps_in_step(clear, :lead)
+  accuracy.mostly_keeps_in_step(clear, :lag, :refusal)
+    and accuracy.mostly_keeps_in_step(clear, :lead, :refusal)
 }
 
 // Whatever else is so, a clamp that the heater showed to be shifted has no wire.
@@ -46,8 +47,30 @@ pub proof fn a_shifted_clamp_is_never_assigned(
   way: accuracy.Way,
 ) {
   require at < evidence.size
-  claim if accuracy.mostly_shifts(accuracy.clear_trials(evidence[at].trials, rating), way) {
+  claim if accuracy.mostly_shifts(
+    accuracy.clear_trials(evidence[at].trials, rating),
+    way,
+    :refusal,
+  ) {
     assign(evidence, rating)[at].role is :unassigned(_)
+  }
+}
+
+// And one that's shifted enough to misread a motor is never used without being marked.
+pub proof fn a_small_shift_is_never_overlooked(
+  evidence: List<Evidence>,
+  rating: heater.Watts,
+  at: Size,
+  way: accuracy.Way,
+) {
+  require at < evidence.size
+  claim if assign(evidence, rating)[at].role is :assigned(_, _, grade)
+      and accuracy.mostly_shifts(
+        accuracy.clear_trials(evidence[at].trials, rating),
+        way,
+        :warning,
+      ) {
+    grade.is_shifted
   }
 }
 
@@ -70,19 +93,15 @@ pub proof fn only_a_tie_depends_on_the_fitting(
     second.from,
     wire,
   ) and is_used_instead(assign(refitted, rating), refitted, rating, second.to, first.to, wire) {
-    reading_in(evidence[first.from], rating) == reading_in(evidence[second.from], rating)
+    grade_in(evidence[first.from], rating)?.reading
+      == grade_in(evidence[second.from], rating)?.reading
   } by {
     truer_is_used(assign(evidence, rating), evidence, rating, first.from, second.from, wire)
     truer_is_used(assign(refitted, rating), refitted, rating, second.to, first.to, wire)
 
     // Neither reading changed, so each is at least as true as the other.
-    refitting_keeps_the_reading(evidence[first.from], refitted[first.to], first.was_turned, rating)
-    refitting_keeps_the_reading(
-      evidence[second.from],
-      refitted[second.to],
-      second.was_turned,
-      rating,
-    )
+    refitting_keeps_the_grade(evidence[first.from], refitted[first.to], first.was_turned, rating)
+    refitting_keeps_the_grade(evidence[second.from], refitted[second.to], second.was_turned, rating)
   }
 }
 
@@ -98,28 +117,28 @@ proof fn truer_is_used(
   require gives_all_that_is_due(findings, evidence, rating)
   require used < findings.size, unused < findings.size
   require is_used_instead(findings, evidence, rating, used, unused, wire)
-  claim reading_in(evidence[used], rating) is some(reading)
-    and reading_in(evidence[unused], rating) is some(other)
-    and (used == unused or is_preferred(reading, used, other, unused))
+  claim grade_in(evidence[used], rating) is some(grade)
+    and grade_in(evidence[unused], rating) is some(other)
+    and (used == unused or is_preferred(grade, used, other, unused))
 }
 
-proof fn refitting_keeps_the_reading(
+proof fn refitting_keeps_the_grade(
   seen: Evidence,
   refitted: Evidence,
   was_turned: Bool,
   rating: heater.Watts,
 ) {
   require is_refitted(seen, refitted, was_turned)
-  claim reading_in(refitted, rating) == reading_in(seen, rating)
+  claim grade_in(refitted, rating) == grade_in(seen, rating)
 
   if was_turned {
     accuracy.turning_keeps_the_rounds(seen.trials, refitted.trials, rating)
   }
 }
 
-spec fn reading_in(seen: Evidence, rating: heater.Watts) -> Reading? {
+spec fn grade_in(seen: Evidence, rating: heater.Watts) -> Grade? {
   clear = accuracy.clear_trials(seen.trials, rating)
-  if clear.size > 0 { accuracy.reading_of(clear, rating) } else { none }
+  if clear.size > 0 { accuracy.grade_of(clear, rating) } else { none }
 }
 
 // A clamp's position in the evidence before and after it was refitted.
@@ -143,8 +162,8 @@ spec fn is_used_instead(
   require findings.size == evidence.size, used < findings.size, unused < findings.size
 
   is_on(findings[used], wire) and any found: Match {
-    any reading: Reading {
-      earns(evidence[unused], rating, wire, found, reading)
+    any grade: Grade {
+      earns(evidence[unused], rating, wire, found, grade)
         and not is_overruled(findings, evidence, rating, wire, found.phase)
     }
   }
@@ -159,11 +178,11 @@ pub proof fn refitting_keeps_the_wire(
   rating: heater.Watts,
   wire: Wire,
   found: Match,
-  reading: Reading,
+  grade: Grade,
 ) {
   require is_refitted(seen, refitted, was_turned)
-  claim earns(refitted, rating, wire, turned_if(was_turned, found), reading)
-    == earns(seen, rating, wire, found, reading)
+  claim earns(refitted, rating, wire, turned_if(was_turned, found), grade)
+    == earns(seen, rating, wire, found, grade)
 
   if was_turned {
     fits = verdicts(seen.trials, rating)
@@ -241,22 +260,14 @@ proof fn keeps_its_wire(
 
   claim is_same_role(was[at].role, now[at].role, was_turned[at])
 
-  if was[at].role is :assigned(wire, found, reading) {
-    refitting_keeps_the_wire(
-      evidence[at],
-      refitted[at],
-      was_turned[at],
-      rating,
-      wire,
-      found,
-      reading,
-    )
+  if was[at].role is :assigned(wire, found, grade) {
+    refitting_keeps_the_wire(evidence[at], refitted[at], was_turned[at], rating, wire, found, grade)
     prove every j, used in now {
-      if j != at and used.role is :assigned(own, _, its_reading) and own == wire {
-        is_preferred(reading, at, its_reading, j)
+      if j != at and used.role is :assigned(own, _, its_grade) and own == wire {
+        is_preferred(grade, at, its_grade, j)
       }
     } by {
-      if used.role is :assigned(_, its_match, its_reading) {
+      if used.role is :assigned(_, its_match, its_grade) {
         former = turned_if(was_turned[j], its_match)
         refitting_keeps_the_wire(
           evidence[j],
@@ -265,9 +276,9 @@ proof fn keeps_its_wire(
           rating,
           wire,
           former,
-          its_reading,
+          its_grade,
         )
-        prove gives_way(was, j, wire, its_reading)
+        prove gives_way(was, j, wire, its_grade)
       }
     }
   }
@@ -333,7 +344,7 @@ proof fn same_mains_overrule_alike(
 
 pub spec fn is_same_role(was: Role, now: Role, was_turned: Bool) -> Bool {
   match was {
-    :assigned(wire, found, reading) => now == :assigned(wire, turned_if(was_turned, found), reading)
+    :assigned(wire, found, grade) => now == :assigned(wire, turned_if(was_turned, found), grade)
     :unassigned(_) => now is :unassigned(_)
   }
 }
