@@ -257,9 +257,9 @@ test "a main clamp that reads low is warned of, and not corrected" with scenario
     Check M1: it saw 76% of the heater's power, so its energy may be out by as much.
 
     Circuit                  kWh  Share
-    Shop                   1.000   132%
-    Unassigned remainder  -0.240   -32%
-    Main total             0.760   100%
+    Shop                   1.000   100%
+    Unassigned remainder  -0.240      -
+    Main total             0.760    76%
 
     Cycles: 180,000 measured, 0 missing
 
@@ -650,10 +650,10 @@ test "a circuit that runs on spare sunshine costs the export price" with scenari
     Empty or no response: C2 C3 C4 C5 C6 C8 C9 C10 C11 C12 C13 C14 C15 C16 C17
 
     Circuit                  kWh  Share
-    Pool                   1.000      -
-    Lights                 0.200      -
+    Pool                   1.000    83%
+    Lights                 0.200    17%
     Solar                 -1.500      -
-    Unassigned remainder   0.000      -
+    Unassigned remainder   0.000     0%
     Main total            -0.300      -
 
     Cycles: 180,000 measured, 0 missing
@@ -705,11 +705,11 @@ test "a house that only exports is paid, and its half cents go to the even one" 
     Empty or no response: M2 M3 C5 C6 C7 C8 C9 C10 C11 C12 C13 C14 C15 C16 C17 C18
 
     Circuit                  kWh  Share
-    Den                    0.600      -
-    Shed                   0.200      -
-    Hall                   0.200      -
+    Den                    0.600    60%
+    Shed                   0.200    20%
+    Hall                   0.200    20%
     Solar                 -2.000      -
-    Unassigned remainder   0.000      -
+    Unassigned remainder   0.000     0%
     Main total            -1.000      -
 
     Cycles: 180,000 measured, 0 missing
@@ -1148,11 +1148,11 @@ test "a group that generates more than it uses has no share of the costs" with s
     Empty or no response: M2 M3 C5 C6 C7 C8 C9 C10 C11 C12 C13 C14 C15 C16 C17 C18
 
     Circuit                  kWh  Share
-    Oven                   1.500    94%
-    Lights                 0.500    31%
-    Barn (2 circuits)     -0.400   -25%
+    Oven                   1.500    75%
+    Lights                 0.500    25%
+    Barn (2 circuits)     -0.400      -
     Unassigned remainder   0.000     0%
-    Main total             1.600   100%
+    Main total             1.600    80%
 
     Cycles: 180,000 measured, 0 missing
 
@@ -1191,11 +1191,27 @@ test "a main clamp with a small shift is warned of, and not corrected" with scen
     Empty or no response: M2 M3 C2 C3 C4 C5 C6 C7 C8 C9 C10 C11 C12 C13 C14 C15 C16 C17 C18
     Check M1: it shifts the current, so it may misread a motor. See that it's fully shut.
 
+    Circuit                  kWh  Share
+    Pump                   1.000   100%
+    Unassigned remainder  -0.314      -
+    Main total             0.686    69%
+
+    Cycles: 180,000 measured, 0 missing
+
+    Bill               kWh  Cost
+    From 00:00       0.686  0.21
+    Exported         0.000  0.00
+    Standing charge      -  0.00
+    Total            0.686  0.21
+
+    Circuit                Cost  Share
+    Pump                   0.30   100%
+    Unassigned remainder  -0.09      -
+    Standing charge        0.00     0%
+    Total                  0.21      -
+
     """
-  with_tariff(source, one_rate, () => {
-    run = run_command("house --tariff tariff")
-    expect run.exit_code == 0 and run.stdout.starts_with(stdout)
-  })
+  expect_bill(source, one_rate, "", stdout)
 }
 
 test "the warnings go by socket, with a reading first, even if no totals follow" with scenarios {
@@ -1262,5 +1278,80 @@ test "every clamp in use that's shifted by over 3.5 degrees is warned of, and no
     lines = run.stdout.lines().filter(line => line.contains("it shifts the current"))
     expect lines.map(line => "{line.cut(':').0}") == warned
     expect run.exit_code == if degrees[0].abs() <= 16 { 0 } else { 1 }
+  })
+}
+
+test "with solar panels, the shares are of the energy that was used" with scenarios {
+  source = """
+    \{"heater_watts": 2000, "supply": [\{}],
+     "circuits": [
+       \{"name": "Pump", "phase": "L1", "loads": [\{"watts": 2000}]},
+       \{"name": "Solar", "phase": "L1", "loads": [\{"watts": -1990}]}],
+     "clamps": [
+       \{"socket": "M1", "on": "L1"},
+       \{"socket": "C1", "on": "Pump"},
+       \{"socket": "C2", "on": "Solar"}]}
+    """
+  stdout = """
+    Clamp  Phase  Direction  Measures
+    M1     L1     forward    (main)
+    C1     L1     forward    Pump
+    C2     L1     forward    Solar
+    Empty or no response: M2 M3 C3 C4 C5 C6 C7 C8 C9 C10 C11 C12 C13 C14 C15 C16 C17 C18
+
+    Circuit                  kWh  Share
+    Pump                   2.000   100%
+    Solar                 -1.990      -
+    Unassigned remainder   0.000     0%
+    Main total             0.010     1%
+
+    Cycles: 180,000 measured, 0 missing
+
+    """
+  expect_run(source, CommandResult { stdout })
+}
+
+test "a group and the remainder are shared out as they're printed" with scenarios {
+  source = """
+    \{"heater_watts": 2000, "supply": [\{}],
+     "circuits": [
+       \{"name": "Barn solar", "phase": "L1", "loads": [\{"watts": -3000}]},
+       \{"name": "Barn pump", "phase": "L1", "loads": [\{"watts": 600}]},
+       \{"name": "Oven", "phase": "L1", "loads": [\{"watts": 1500}]},
+       \{"name": "Lights", "phase": "L1", "loads": [\{"watts": 100}]},
+       \{"name": "Office", "phase": "L1", "loads": [\{"watts": 400}]},
+       \{"name": "Spare", "phase": "L1", "loads": [\{"watts": 0}]}],
+     "clamps": [
+       \{"socket": "M1", "on": "L1"},
+       \{"socket": "C1", "on": "Barn solar"},
+       \{"socket": "C2", "on": "Barn pump"},
+       \{"socket": "C3", "on": "Oven"},
+       \{"socket": "C4", "on": "Lights"},
+       \{"socket": "C6", "on": "Spare"}]}
+    """
+  stdout = """
+    Clamp  Phase  Direction  Measures
+    M1     L1     forward    (main)
+    C1     L1     forward    Barn solar
+    C2     L1     forward    Barn pump
+    C3     L1     forward    Oven
+    C4     L1     forward    Lights
+    C6     L1     forward    Spare
+    Empty or no response: M2 M3 C5 C7 C8 C9 C10 C11 C12 C13 C14 C15 C16 C17 C18
+
+    Circuit                  kWh  Share
+    Oven                   1.500    75%
+    Lights                 0.100     5%
+    Spare                  0.000     0%
+    Barn (2 circuits)     -2.400      -
+    Office                     -      -  (no clamp assigned, so it's in the remainder)
+    Unassigned remainder   0.400    20%
+    Main total            -0.400      -
+
+    Cycles: 180,000 measured, 0 missing
+
+    """
+  with_house(source, () => {
+    expect run_command("house --group Barn") == CommandResult { stdout }
   })
 }

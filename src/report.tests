@@ -50,11 +50,11 @@ test "the largest circuit comes first, and one that generates is negative" {
   tally = Tally { measured: 1500, missing: 2, has_clipped: true }
   expect energy(Totals([2000], [-40, none, 1500]), tally, ["Solar", "Den", "Shop"]) == """
     Circuit                  kWh  Share
-    Shop                   1.500    75%
-    Solar                 -0.040    -2%
+    Shop                   1.500    74%
+    Solar                 -0.040      -
     Den                        -      -  (no clamp assigned, so it's in the remainder)
-    Unassigned remainder   0.540    27%
-    Main total             2.000   100%
+    Unassigned remainder   0.540    26%
+    Main total             2.000    98%
 
     Cycles: 1,500 measured, 2 missing
     The energy used in missing cycles is in none of the totals.
