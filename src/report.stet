@@ -122,10 +122,12 @@ fn kilowatt_hours(watt_hours: i128) -> Text {
   "{sign}{(watt_hours / 1000).abs()}.{Int(watt_hours % 1000).abs().zero_pad(3)}"
 }
 
+type Percent = i128 where 0 <= it <= 100
+
 // A house that exported as much as it used has no bill to share out.
 fn share(part: i128, main: i128) -> Text {
   if main <= 0 { return "-" }
-  percent = part.mul_div(100, main, :half_up) else panic("totals are far below 2^120")
+  percent: Percent = part.mul_div(100, main, :half_up) else panic("totals are far below 2^120")
   "{percent}%"
 }
 

@@ -227,3 +227,34 @@ test "a group's row is that of one circuit with the sum of its circuits' figures
   expect costs(Bill([used, used], ten, 1h), ten.rates, names, words)
     == costs(Bill([as_one, as_one], ten, 1h), ten.rates, labels)
 }
+
+// Checks the shares of a table whose last row is its total, against the figures as they're printed.
+fn expect_fair_shares(table: Str, total_has_one: Bool) {
+  rows = table.lines()[1..].map(line => {
+    words = line.cut_text("  (no clamp").0.words().list().reversed()
+    (words[1].replace(".", "").to_int(), "{words[0]}")
+  })
+
+  whole = rows[..rows.size - 1].sum(((figure, _)) => max(figure else 0, 0))
+  for at, (figure, shown) in rows {
+    if figure is some(part) and part >= 0 and whole > 0 and (total_has_one or at + 1 < rows.size) {
+      percent = (200 * part + whole) / (2 * whole)
+      expect shown == "{percent}%" and 0 <= percent <= 100
+    } else {
+      expect shown == "-"
+    }
+  }
+}
+
+test "in both tables, a share is of the rows above zero, and from 0% to 100%" (
+  main: i16,
+  circuits: List<(Kind, i16?)>,
+  grouped: List<Kind>,
+) {
+  names: List<Text> = List.filled_by(circuits.size, at => "{circuits[at].0.name} {at}")
+  words: List<Text> = grouped.map(kind => "{kind.name}")
+  used = Totals([main], circuits.map(each => each.1.map(n => Int(n))))
+  text = energy(used, Tally { measured: 1, missing: 0 }, names, words)
+  expect_fair_shares(text.cut_text("\n\n").0, true)
+  expect_fair_shares(costs_by_circuit(Bill([used, used], ten, 1h), names, words), false)
+}
