@@ -24,6 +24,7 @@ None.
 14. Without `--group`, each circuit has its own row, under its own name.
 15. Two groups that share a circuit with a clamp assigned are refused.
 16. A clamp that setup measured as shifted by over 3.5 degrees is never used without my being told.
+17. No share is below 0% or above 100%.
 
 ## Other rules
 - The main clamps have their own three sockets. Their order and direction are worked out like the rest.
@@ -48,8 +49,7 @@ None.
 - Each clamp's energy is rounded to a watt-hour before any sums, and a half goes to the even one.
   Rounding, a clamp's error or an unmetered generator can make the remainder negative, and it's
   printed that way.
-- Each share is rounded by itself, so the shares needn't add up to 100%. There are none unless the
-  main total is above zero.
+- Each share is rounded by itself, so the shares needn't add up to 100%.
 - A missing main clamp or a split phase is reported ahead of two main clamps that saw one heater.
 - An amount in a tariff goes by its value, so `1e-5` and `0.300000` have at most five decimals.
 - A cycle in which the main clamps add up to exactly zero isn't exported.

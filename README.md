@@ -35,6 +35,10 @@ That meters a simulated day, which takes about ten seconds. The default is an ho
     Cycles: 4,316,919 measured, 3,081 missing
     The energy used in missing cycles is in none of the totals.
 
+A share is of the sum of the rows above zero, as they're printed, counting groups and the remainder. So is the
+main total's, which is under 100% if solar panels made some of the energy. A negative figure has no share,
+and nothing has one if that sum is zero.
+
 It exits with 1 if the meter couldn't be set up, 2 for a bad command line or file, and 3 if output was
 lost.
 
@@ -270,6 +274,9 @@ rows' labels, ranking and shares.
   groups share. That every word is checked, and that groups may share a circuit with no clamp assigned, is
   only tested.
 
+**Shares** (src/report.stet). In both tables, no share is below 0% or above 100%. That each is the right one is
+only tested.
+
 **Turning a clamp round,** if that just negates its samples.
 - Its power is exactly negated, and so is its response to the heater, real or reactive.
 - The same clamps get the same wires, phases and readings, and are marked as shifted alike. Only its direction changes.
@@ -303,10 +310,10 @@ the simulated chip.
 - Each clamp is printed with the phase and direction that were found. Each figure is printed beside its
   own circuit's name, and the printed figures add up.
 - A tariff's amounts and times are read exactly, and a bad one is refused before any output.
-- The bill's printed figures add up, its circuits are in order of cost, and its shares are right.
+- The bill's printed figures add up, and its circuits are in order of cost. Both tables' shares are right.
 - A tariff changes nothing that's printed without one.
 - A group is printed just as one circuit with its figures would be, and the rest of the output keeps its
-  figures, but for the shares of the cost.
+  figures, but for the shares.
 
 test/run.sh runs the built program with every socket in use, then with twelve rates, and then with a group.
 test/memory.sh checks that its peak memory is no more for six hours than for a minute, to within 512 KB,

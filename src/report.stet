@@ -93,42 +93,66 @@ fn explain(reason: Reason, names: [Text]) -> Text {
   }
 }
 
-// The circuits that used most come first. Each of `words` names a group, which has one row.
+// Each of `words` names a group, which has one row.
 pub fn energy(used: Totals, tally: Tally, names: [Text], words: [Text] = []) -> Text {
-  var metered = List<(Text, i128)>(), unmetered = List<List<Text>>()
-  for row in groups.rows_for(used.circuits, names, words) {
-    name = row.label(names)
-    match row.figure {
-      some(watt_hours) => metered.push((name, watt_hours))
-      none => unmetered.push([name, "-", "-", "(no clamp assigned, so it's in the remainder)"])
-    }
+  var parts = ranked(used.circuits, names, words)
+  parts.push(Part { name: "Unassigned remainder", figure: used.remainder })
+  whole = sum_above_zero(parts)
+
+  var rows: List<List<Text>> = [["Circuit", "kWh", "Share"]]
+  for part in parts {
+    rows.push(match part.figure {
+      some(watt_hours) => [part.name, kilowatt_hours(watt_hours), share(watt_hours, whole)]
+      none => [part.name, "-", "-", "(no clamp assigned, so it's in the remainder)"]
+    })
   }
 
-  metered.sort_with((a, b) => a.1 > b.1)
-  var rows: List<List<Text>> = [["Circuit", "kWh", "Share"]]
-  for (name, watt_hours) in metered { rows.push(energy_row(name, watt_hours, used.main)) }
-  rows.append(unmetered)
-  rows.push(energy_row("Unassigned remainder", used.remainder, used.main))
-  rows.push(energy_row("Main total", used.main, used.main))
+  rows.push(["Main total", kilowatt_hours(used.main), share(used.main, whole)])
   "{unicode.format_table(rows, [:left, :right, :right])}\n{coverage(tally)}"
 }
 
-fn energy_row(name: Str, watt_hours: i128, main: i128) -> List<Text> {
-  [name, kilowatt_hours(watt_hours), share(watt_hours, main)]
+// A row above a table's total, in watt-hours or cents. A circuit with no clamp has no figure.
+data Part { name: Text, figure: i128? }
+
+// The largest come first, and those with no clamp last.
+fn ranked(circuits: [Int?], names: [Text], words: [Text]) -> List<Part> {
+  claim result.sum(part => part.figure else 0) == circuits.sum(figure => figure else 0)
+
+  rows = groups.rows_for(circuits, names, words)
+  var parts = rows.map(row => Part { name: row.label(names), figure: row.figure })
+  parts.sort_with(
+    (a, b) => (a.figure is not none, a.figure else 0) > (b.figure is not none, b.figure else 0)
+  )
+  parts
+}
+
+// What a table shares out. Neither a part nor the parts' total is more than this.
+fn sum_above_zero(parts: [Part]) -> i128 {
+  claim result == parts.sum(part => max(part.figure else 0, 0))
+  claim every part in parts { (part.figure else 0) <= result }
+  claim parts.sum(part => part.figure else 0) <= result
+
+  var sum = i128(0)
+  for part in parts {
+    sum = sum.checked_add(max(part.figure else 0, 0)) else panic("figures are far below 2^120")
+  }
+
+  sum
+}
+
+type Percent = i128 where 0 <= it <= 100
+
+fn share(part: i128, whole: i128) -> Text {
+  proved require part <= whole
+
+  if part < 0 or whole <= 0 { return "-" }
+  percent: Percent = part.mul_div(100, whole, :half_up) else panic("figures are far below 2^120")
+  "{percent}%"
 }
 
 fn kilowatt_hours(watt_hours: i128) -> Text {
   sign = if watt_hours < 0 { "-" } else { "" }
   "{sign}{(watt_hours / 1000).abs()}.{Int(watt_hours % 1000).abs().zero_pad(3)}"
-}
-
-type Percent = i128 where 0 <= it <= 100
-
-// A house that exported as much as it used has no bill to share out.
-fn share(part: i128, main: i128) -> Text {
-  if main <= 0 { return "-" }
-  percent: Percent = part.mul_div(100, main, :half_up) else panic("totals are far below 2^120")
-  "{percent}%"
 }
 
 fn coverage(tally: Tally) -> Text {
@@ -161,24 +185,17 @@ fn costs_by_rate(owed: Bill, rates: [Rate]) -> Text {
   unicode.format_table(rows, [:left, :right, :right])
 }
 
-// The dearest circuits come first, and those with no clamp last.
 fn costs_by_circuit(owed: Bill, names: [Text], words: [Text]) -> Text {
-  var parts =
-    groups.rows_for(owed.circuits, names, words).map(row => (row.label(names), row.figure))
-  parts.sort_with((a, b) => (a.1 is not none, a.1 else 0) > (b.1 is not none, b.1 else 0))
-  parts.push(("Unassigned remainder", owed.remainder))
-  parts.push(("Standing charge", owed.standing_charge))
-
-  var spent = i128(0)
-  for (_, cost) in parts {
-    spent = spent.checked_add(max(cost else 0, 0)) else panic("costs are far below 2^120")
-  }
+  var parts = ranked(owed.circuits, names, words)
+  parts.push(Part { name: "Unassigned remainder", figure: owed.remainder })
+  parts.push(Part { name: "Standing charge", figure: owed.standing_charge })
+  whole = sum_above_zero(parts)
 
   var rows: List<List<Text>> = [["Circuit", "Cost", "Share"]]
-  for (name, cost) in parts {
-    rows.push(match cost {
-      some(cents) => [name, money(cents), if cents < 0 { "-" } else { share(cents, spent) }]
-      none => [name, "-", "-"]
+  for part in parts {
+    rows.push(match part.figure {
+      some(cents) => [part.name, money(cents), share(cents, whole)]
+      none => [part.name, "-", "-"]
     })
   }
 

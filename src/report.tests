@@ -91,8 +91,9 @@ test "each figure is printed once, beside its own circuit's name" (circuits: Lis
   }
 }
 
-test "there are no shares of a total that's zero or negative" {
-  expect share(5, each(0, -5)) == "-"
+test "there are no shares unless some row's energy is above zero" {
+  used = each(Totals([0], [0]), Totals([-5], [0]), Totals([-5], [-5]))
+  expect not energy(used, Tally { measured: 1, missing: 0 }, ["Den"]).has('%')
 }
 
 // A watt-hour costs a cent, bought or sold.
