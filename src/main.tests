@@ -778,6 +778,8 @@ test "the clock runs through missing cycles" with scenarios {
     Standing charge       0.10    28%
     Total                 0.36      -
 
+    These costs leave out the missing cycles: 30,000 of 180,000.
+
     """
   expect_bill(source, prices, "", stdout)
 }
@@ -1353,5 +1355,40 @@ test "a group and the remainder are shared out as they're printed" with scenario
     """
   with_house(source, () => {
     expect run_command("house --group Barn") == CommandResult { stdout }
+  })
+}
+
+test "a run that measured nothing has no totals, with or without a tariff" with scenarios {
+  source = """
+    \{"heater_watts": 2000, "supply": [\{}],
+     "circuits": [
+       \{"name": "Welder", "phase": "L1", "loads": [
+         \{"watts": 60000, "start_seconds": 3, "on_seconds": 1, "off_seconds": 0}]}],
+     "clamps": [
+       \{"socket": "M1", "on": "L1"},
+       \{"socket": "C1", "on": "Welder"}]}
+    """
+  stdout = """
+    Clamp  Phase  Direction  Measures
+    M1     L1     forward    (main)
+    C1     L1     forward    Welder
+    Empty or no response: M2 M3 C2 C3 C4 C5 C6 C7 C8 C9 C10 C11 C12 C13 C14 C15 C16 C17 C18
+
+    """
+  expected = refusal(
+    1,
+    "no totals, as no cycle of 180,000 was measured: a signal was beyond the meter's range",
+  )
+  with_tariff(source, one_rate, () => {
+    expect run_command(each("house", "house --tariff tariff"))
+      == CommandResult { ..expected, stdout }
+  })
+}
+
+test "a run that's too short to have a cycle has totals of zero" with scenarios {
+  with_tariff(flat, one_rate, () => {
+    run = run_command("house --tariff tariff --for 8ms")
+    expect run.exit_code == 0 and run.stdout.contains("Cycles: 0 measured, 0 missing\n\nBill")
+    expect run.stdout.ends_with("Total                 0.00      -\n")
   })
 }
