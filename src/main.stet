@@ -65,6 +65,9 @@ fn run_meter(
     }
   }
 
+  // No totals are shown if every cycle was missing.
+  claim before report.energy(_, tally, _, _) { tally.measured > 0 or tally.missing == 0 }
+
   groups.check_words(words, names)
   period = driver.read_period()
   cycles = totals.cycles_in(length, period) else fail TooLong {}

@@ -1392,3 +1392,32 @@ test "a run that's too short to have a cycle has totals of zero" with scenarios 
     expect run.stdout.ends_with("Total                 0.00      -\n")
   })
 }
+
+// Most cycles are lost, so these short runs lose all of theirs, some or none.
+test "whatever is missing, there are either no totals or costs that say so" with scenarios {
+  var outcomes = Set<Text>()
+  for seed in 0..12 {
+    source = flat.replace(`"hertz": 60`, "\"seed\": {seed}, \"faults\": \{\"flipped_bit\": 0.6}")
+    with_tariff(source, one_rate, () => {
+      for count in 1..=3 {
+        run = run_command("house --tariff tariff --for {20 * count}ms")
+        if run.stdout.contains(" measured, 0 missing\n") {
+          outcomes.add("none")
+          expect run.exit_code == 0 and run.stdout.ends_with(" -\n")
+        } else if run.stdout.cut_text("Cycles: ").1 is some(rest) {
+          outcomes.add("some")
+          missing = count - (rest[..1].to_int() else panic("it's a digit"))
+          note = "These costs leave out the missing cycles: {missing} of {count}."
+          expect missing < count and run.exit_code == 0 and run.stdout.ends_with(" -\n\n{note}\n")
+        } else {
+          outcomes.add("all")
+          expect run.stdout.ends_with("C17\n")
+            and CommandResult { ..run, stdout: "" }
+              == refusal(1, "no totals, as no cycle of {count} was measured")
+        }
+      }
+    })
+  }
+
+  expect outcomes.size == 3
+}
