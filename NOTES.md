@@ -25,6 +25,7 @@ None.
 15. Two groups that share a circuit with a clamp assigned are refused.
 16. A clamp that setup measured as shifted by over 3.5 degrees is never used without my being told.
 17. No share is below 0% or above 100%.
+18. I'm never shown totals when every cycle was missing.
 
 ## Other rules
 - The main clamps have their own three sockets. Their order and direction are worked out like the rest.

@@ -39,8 +39,13 @@ A share is of the sum of the rows above zero, as they're printed, counting group
 main total's, which is under 100% if solar panels made some of the energy. A negative figure has no share,
 and nothing has one if that sum is zero.
 
-It exits with 1 if the meter couldn't be set up, 2 for a bad command line or file, and 3 if output was
-lost.
+It exits with 1 if the meter couldn't be set up or there are no totals, 2 for a bad command line or file, and
+3 if output was lost.
+
+If every cycle is missing, it prints the clamp table and no totals, and says so if a signal was out of range.
+A run that's too short to have a cycle has totals of zero.
+
+    clampmeter: no totals, as no cycle of 180,000 was measured: a signal was beyond the meter's range
 
 A split-phase supply isn't supported, as a forward clamp on one leg reads like a backward one on the
 other. It gets its clamp table, no totals and exit code 1. If two live phases are within 5 degrees of
@@ -71,6 +76,8 @@ is 00:00 by default. It needs `--tariff`.
     Standing charge       0.60     7%
     Total                 8.49      -
 
+    These costs leave out the missing cycles: 3,081 of 4,320,000.
+
 | Field | Meaning |
 |-|-|
 | `rates` | 1 to 12, in any order. Each has a `price` for a kWh, and lasts `from` its time until the next rate's by the clock |
@@ -92,7 +99,7 @@ four digits, and no two rates may have the same one.
 The bill has three limits:
 - **Every day has the same rates,** so there are no weekend prices, seasons or clock changes.
 - **Missing cycles make the bill short.** The clock and the standing charge run through them, but their
-  energy is neither bought nor sold.
+  energy is neither bought nor sold. If there are any, a line after the costs says how many.
 - **Noise can count a balanced house as both buying and exporting,** since each cycle is judged by itself.
   The kWh cancel out, but the costs don't unless the two prices are the same.
 
@@ -242,9 +249,9 @@ of its rounds fit one phase clearly, and *quiet* if the clamp didn't respond.
   the nearest. A circuit with no clamp has none.
 - The main total adds up the main clamps' figures, made in the same way.
 - Circuit totals and the remainder add up exactly to the main total.
-- After setup, totals are refused for just two reasons, and always for those: a live phase has no main clamp, or
-  two assigned main clamps fitted one circuit clearly. Finding the live phases is only tested, and so is which
-  reason is given.
+- After setup, totals are refused for just three reasons, and always for those: a live phase has no main clamp,
+  two assigned main clamps fitted one circuit clearly, or there were cycles and every one was missing. Finding
+  the live phases is only tested, and so is which reason is given.
 - A cycle is measured only if all 32 of its scans arrived in order, with none flagged by the chip. Every other
   cycle is counted as missing. Spotting a damaged packet is only tested.
 - Each clamp's current is multiplied by its phase's voltage, interpolated to the moment when that clamp was
@@ -309,6 +316,7 @@ the simulated chip.
 - No cycle that arrived whole is counted as missing, and none is counted twice.
 - Each clamp is printed with the phase and direction that were found. Each figure is printed beside its
   own circuit's name, and the printed figures add up.
+- The costs say how many cycles they leave out, if any.
 - A tariff's amounts and times are read exactly, and a bad one is refused before any output.
 - The bill's printed figures add up, and its circuits are in order of cost. Both tables' shares are right.
 - A tariff changes nothing that's printed without one.

@@ -91,7 +91,7 @@ fn run_meter(
   io.write_stdout("\n{report.energy(metered.whole(), metered.tally, names, words)}")
   if prices is some(given) {
     owed = Bill(metered.running, given, length)
-    io.write_stdout("\n{report.costs(owed, given.rates, names, words)}")
+    io.write_stdout("\n{report.costs(owed, metered.tally, given.rates, names, words)}")
   }
 }
 
@@ -145,6 +145,10 @@ fn main() -> u8 {
           "no totals, as {chip.socket_label(e.first)} and {chip.socket_label(e.second)} "
             + "both saw the heater on {names[e.circuit]}",
         )
+        totals.NothingMeasured(e) => {
+          cause = if e.tally.has_clipped { ": a signal was beyond the meter's range" } else { "" }
+          stop(1, "no totals, as no cycle of {e.tally.missing.with_commas()} was measured{cause}")
+        }
         groups.NoSuchWord(e) => stop(2, "no circuit has the word \"{e.word}\" in its name")
         groups.SharedCircuit(e) =>
           stop(2, "the groups \"{e.first}\" and \"{e.second}\" would both add up {e.name}")

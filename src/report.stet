@@ -169,8 +169,15 @@ fn coverage(tally: Tally) -> Text {
   text
 }
 
-pub fn costs(owed: Bill, rates: [Rate], names: [Text], words: [Text] = []) -> Text {
-  "{costs_by_rate(owed, rates)}\n{costs_by_circuit(owed, names, words)}"
+pub fn costs(owed: Bill, tally: Tally, rates: [Rate], names: [Text], words: [Text] = []) -> Text {
+  var text = "{costs_by_rate(owed, rates)}\n{costs_by_circuit(owed, names, words)}"
+  if tally.missing > 0 {
+    cycles = tally.measured.checked_add(tally.missing) else panic("a capture has under 2^32 cycles")
+    text.add("\nThese costs leave out the missing cycles: ")
+    text.add("{tally.missing.with_commas()} of {cycles.with_commas()}.\n")
+  }
+
+  text
 }
 
 fn costs_by_rate(owed: Bill, rates: [Rate]) -> Text {

@@ -2,6 +2,8 @@ import ./accuracy { Grade }
 import ./fit { Match }
 import ./roles { Role }
 
+const none_missing = Tally { measured: 1, missing: 0 }
+
 test "every role that a socket can have" {
   all_roles: List<Role> = [
     :assigned(:main(:l2), Match { phase: :l2, is_backward: true }, Grade { reading: 100 }),
@@ -68,7 +70,7 @@ test "the printed figures add up to the printed main total" (
   circuits: List<i32?>,
 ) {
   used = Totals(mains.map(each => Int(each)), circuits.map(each => each.map(n => Int(n))))
-  text = energy(used, Tally { measured: 1, missing: 0 }, circuits.map(_ => "Room"))
+  text = energy(used, none_missing, circuits.map(_ => "Room"))
   figures =
     text.words().filter(word => word.has('.')).filter_map(word => word.replace(".", "").to_int())
   expect figures.size == circuits.count(each => each is not none) + 2
@@ -79,7 +81,7 @@ test "the printed figures add up to the printed main total" (
 test "each figure is printed once, beside its own circuit's name" (circuits: List<i32?>) {
   names: List<Text> = List.filled_by(circuits.size, index => "Room{index}")
   used = Totals([0], circuits.map(each => each.map(n => Int(n))))
-  text = energy(used, Tally { measured: 1, missing: 0 }, names)
+  text = energy(used, none_missing, names)
   for index, circuit in circuits {
     rows = text.lines().filter(line => line.starts_with("{names[index]} "))
     expect rows.size == 1
@@ -93,7 +95,7 @@ test "each figure is printed once, beside its own circuit's name" (circuits: Lis
 
 test "there are no shares unless some row's energy is above zero" {
   used = each(Totals([0], [0]), Totals([-5], [0]), Totals([-5], [-5]))
-  expect not energy(used, Tally { measured: 1, missing: 0 }, ["Den"]).has('%')
+  expect not energy(used, none_missing, ["Den"]).has('%')
 }
 
 // A watt-hour costs a cent, bought or sold.
@@ -102,7 +104,7 @@ const ten = tariff.parse(`{"rates": [{"from": "07:00", "price": 10}], "export_pr
 fn costs_of(main: Int, circuits: [Int?]) -> Text {
   names: List<Text> = List.filled_by(circuits.size, index => "Room{index}")
   used = Totals([main], circuits)
-  costs(Bill([used, used], ten, 1h), ten.rates, names)
+  costs(Bill([used, used], ten, 1h), none_missing, ten.rates, names)
 }
 
 test "the dearest circuit comes first, ties keep their order, and half a percent goes up" {
@@ -160,7 +162,12 @@ test "the printed costs add up to the total in both tables, and the kWh to the m
     """)
   running =
     List.filled_by(3, row => Totals([mains[row]], circuits.map(each => each.map(n => Int(n[row])))))
-  text = costs(Bill(running, prices, 1s * Int(seconds)), prices.rates, circuits.map(_ => "Room"))
+  text = costs(
+    Bill(running, prices, 1s * Int(seconds)),
+    none_missing,
+    prices.rates,
+    circuits.map(_ => "Room"),
+  )
   (by_rate, some(by_circuit)) = text.cut_text("\n\n") else panic("there are two tables")
   (energies, by_row, by_name) =
     (figures_in(by_rate, 1), figures_in(by_rate, 0), figures_in(by_circuit, 1))
@@ -174,7 +181,7 @@ test "a group is ranked and shared out as one row, and its column grows to fit" 
   names: List<Text> = ["Outbuilding saw", "Den", "Outbuilding solar", "Hall", "Outbuilding pump"]
   used = Totals([200], [none, 50, -100, 50, 150])
   words: List<Text> = ["outbuilding"]
-  expect energy(used, Tally { measured: 1, missing: 0 }, names, words) == """
+  expect energy(used, none_missing, names, words) == """
     Circuit                     kWh  Share
     Den                       0.050    25%
     outbuilding (2 circuits)  0.050    25%
@@ -223,10 +230,9 @@ test "a group's row is that of one circuit with the sum of its circuits' figures
 
   used = Totals([main], circuits.map(each => each.1.map(n => Int(n))))
   (as_one, labels) = (Totals([main], joined.map(each => each.1)), joined.map(each => each.0))
-  tally = Tally { measured: 1, missing: 0 }
-  expect energy(used, tally, names, words) == energy(as_one, tally, labels)
-  expect costs(Bill([used, used], ten, 1h), ten.rates, names, words)
-    == costs(Bill([as_one, as_one], ten, 1h), ten.rates, labels)
+  expect energy(used, none_missing, names, words) == energy(as_one, none_missing, labels)
+  expect costs(Bill([used, used], ten, 1h), none_missing, ten.rates, names, words)
+    == costs(Bill([as_one, as_one], ten, 1h), none_missing, ten.rates, labels)
 }
 
 // Checks the shares of a table whose last row is its total, against the figures as they're printed.
@@ -255,7 +261,7 @@ test "in both tables, a share is of the rows above zero, and from 0% to 100%" (
   names: List<Text> = List.filled_by(circuits.size, at => "{circuits[at].0.name} {at}")
   words: List<Text> = grouped.map(kind => "{kind.name}")
   used = Totals([main], circuits.map(each => each.1.map(n => Int(n))))
-  text = energy(used, Tally { measured: 1, missing: 0 }, names, words)
+  text = energy(used, none_missing, names, words)
   expect_fair_shares(text.cut_text("\n\n").0, true)
   expect_fair_shares(costs_by_circuit(Bill([used, used], ten, 1h), names, words), false)
 }

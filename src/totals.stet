@@ -32,6 +32,9 @@ pub data NoMainClamp { phase: Phase }
 // No clamp can tell these two phases apart, so a main clamp that wasn't matched isn't to blame.
 pub data SplitPhase { first: Phase, second: Phase }
 
+// Every cycle was missing, so totals of zero would say nothing of what the house used.
+pub data NothingMeasured { tally: Tally }
+
 // The totals from the bill's first row down to each of its rows.
 pub data Metered { running: List<Totals>, tally: Tally } where running.size > 0
 
@@ -44,11 +47,13 @@ pub fn meter(
   period: Period,
   schedule: Schedule,
 ) -> Metered {
-  // There are totals if every live phase has its main clamp and no two of those saw one heater, and
-  // only then.
+  // There are totals if every live phase has its main clamp, no two of those saw one heater and the
+  // cycles weren't all missing, and only then.
   claim succeeds
     == (survey.overlap is none
-      and every phase in survey.live_phases { roles.has_clamp(survey.findings, :main(phase)) })
+      and (every phase in survey.live_phases { roles.has_clamp(survey.findings, :main(phase)) })
+      and any accumulate(_, _, _, _, _) returned (_, tally) { cycles == 0 or tally.measured > 0 })
+  claim if succeeds { result.tally.measured > 0 or result.tally.missing == 0 }
 
   // Each clamp is measured against its own phase.
   claim before accumulate(pairing, _, _, _, _) { pairs_as_found(pairing, survey.findings) }
@@ -81,6 +86,8 @@ pub fn meter(
   if survey.overlap is some(overlap) { fail overlap }
 
   (kept, tally) = accumulate(pairing_for(survey), cycles, schedule, survey.findings, period)
+  if tally.measured == 0 and tally.missing > 0 { fail NothingMeasured { tally } }
+
   running = List.filled_by(
     schedule.tariff.rates.size + 1,
     row => total_up(survey.findings, circuit_count, kept.down_to(row), period),
