@@ -1421,3 +1421,101 @@ test "whatever is missing, there are either no totals or costs that say so" with
 
   expect outcomes.size == 3
 }
+
+test "noise doesn't make a house with no generator export" with scenarios {
+  source = """
+    \{"heater_watts": 2000, "noise_amps": 1,
+     "circuits": [
+       \{"name": "Fridge", "phase": "L1", "loads": [\{"watts": 60}]},
+       \{"name": "Shed", "phase": "L2", "loads": [\{"watts": 0}]},
+       \{"name": "Loft", "phase": "L3", "loads": [\{"watts": 0}]}],
+     "clamps": [
+       \{"socket": "M1", "on": "L1"},
+       \{"socket": "M2", "on": "L2"},
+       \{"socket": "M3", "on": "L3"},
+       \{"socket": "C1", "on": "Fridge"}]}
+    """
+  stdout = """
+    Clamp  Phase  Direction  Measures
+    M1     L1     forward    (main)
+    M2     L2     forward    (main)
+    M3     L3     forward    (main)
+    C1     L1     forward    Fridge
+    Empty or no response: C2 C3 C4 C5 C6 C7 C8 C9 C10 C11 C12 C13 C14 C15 C16 C17 C18
+
+    Circuit                 kWh  Share
+    Fridge                0.060   100%
+    Shed                      -      -  (no clamp assigned, so it's in the remainder)
+    Loft                      -      -  (no clamp assigned, so it's in the remainder)
+    Unassigned remainder  0.000     0%
+    Main total            0.060   100%
+
+    Cycles: 180,000 measured, 0 missing
+
+    Bill               kWh  Cost
+    From 00:00       0.060  0.60
+    Exported         0.000  0.00
+    Standing charge      -  0.00
+    Total            0.060  0.60
+
+    Circuit               Cost  Share
+    Fridge                0.60   100%
+    Shed                     -      -
+    Loft                     -      -
+    Unassigned remainder  0.00     0%
+    Standing charge       0.00     0%
+    Total                 0.60      -
+
+    """
+  expect_bill(source, `{"rates": [{"from": "00:00", "price": 10}]}`, "", stdout)
+}
+
+test "exports go by the meter's seconds, and a last part of one counts" with scenarios {
+  source = """
+    \{"heater_watts": 2000, "supply": [\{}],
+     "circuits": [
+       \{"name": "Press", "phase": "L1", "loads": [
+         \{"watts": 18000, "start_seconds": 20, "on_seconds": 1, "off_seconds": 1}]},
+       \{"name": "Solar", "phase": "L1", "loads": [\{"watts": -7200}]},
+       \{"name": "Lights", "phase": "L1", "loads": [\{"watts": 1800}]}],
+     "clamps": [
+       \{"socket": "M1", "on": "L1"},
+       \{"socket": "C1", "on": "Press"},
+       \{"socket": "C2", "on": "Solar"},
+       \{"socket": "C3", "on": "Lights"}]}
+    """
+  stdout = """
+    Clamp  Phase  Direction  Measures
+    M1     L1     forward    (main)
+    C1     L1     forward    Press
+    C2     L1     forward    Solar
+    C3     L1     forward    Lights
+    Empty or no response: M2 M3 C4 C5 C6 C7 C8 C9 C10 C11 C12 C13 C14 C15 C16 C17 C18
+
+    Circuit                  kWh  Share
+    Press                  0.230    82%
+    Lights                 0.051    18%
+    Solar                 -0.205      -
+    Unassigned remainder   0.000     0%
+    Main total             0.076    27%
+
+    Cycles: 5,130 measured, 0 missing
+
+    Bill                kWh   Cost
+    From 00:00        0.115   1.15
+    Exported         -0.039  -0.04
+    Standing charge       -   0.00
+    Total             0.076   1.11
+
+    Circuit                Cost  Share
+    Press                  1.90    88%
+    Lights                 0.26    12%
+    Solar                 -1.04      -
+    Unassigned remainder  -0.01      -
+    Standing charge        0.00     0%
+    Total                  1.11      -
+
+    """
+  prices = `{"rates": [{"from": "00:00", "price": 10}], "export_price": 1}`
+  expect_bill(source, prices, "--for 102.6s", stdout)
+}
