@@ -1,5 +1,7 @@
 import random
-import ./chip { Chip }
+import ./accuracy { Grade }
+import ./chip { Chip, Scan, packet_size }
+import ./fit { Match }
 import ./heater { Heater }
 import ./house { Circuit, Clamp, Faults, House, Line, Load }
 import ./simulator { Simulator }
@@ -230,4 +232,66 @@ test "a tariff changes no total, even if noise decides which cycles are exported
 
   // The house is balanced, and yet it both buys and exports.
   expect 0 < metered.running[2].main and metered.running[2].main > metered.whole().main
+}
+
+// One cycle that arrives whole. L1 holds still at one count, and so do the clamps in M1, M2 and C1.
+data Steady { number: u32, counts: [i8; 3] }
+
+const steady_sockets = [3, 4, 6]
+
+type SteadyChip { cycles: Deque<Steady> }
+
+SteadyChip is Chip {
+  fn read_register(self, _address: u8) -> u32 { panic("the period is passed in") }
+  fn write_register(self, _address: u8, _value: u32) {}
+
+  fn read_queue(edit self, edit buffer: [u8]) -> Size {
+    next = @cycles.pop_front() else return 0
+    var scan = Scan { cycle: next.number }
+    scan.samples[0] = 1
+    for at, socket in steady_sockets { scan.samples[socket] = next.counts[at] }
+    for index in 0..chip.scans_per_cycle {
+      scan.index = u16(index)
+      chip.encode(scan, edit buffer[index * packet_size..(index + 1) * packet_size])
+    }
+
+    chip.scans_per_cycle * packet_size
+  }
+}
+
+type Gap = Int where 0 <= it <= 90
+
+// The cycles start a little before a rate does, and each follows a gap of missing ones.
+test "a second's measured cycles all go in one row, by what the main clamps add up to over them" (
+  arrivals: List<(Gap, [i8; 3])>,
+  backward: [Bool; 3],
+  any_period: Period,
+) {
+  period: Period = each(any_period, 16_666_667, 20_000_000)
+  var cycles = List<Steady>(), queue = Deque<Steady>(), count = 58_000_000_000 / period
+  for (gap, counts) in arrivals {
+    cycles.push(Steady { number: u32(count + gap), counts })
+    count += gap + 1
+  }
+
+  var expected = [Sums {}; ledger.max_rows]
+  for second, members in cycles.group_by(cycle => cycle.number * period / 1_000_000_000) {
+    shown = [0, 1, 2].map(at => members.sum(cycle => 32 * Int(cycle.counts[at])))
+    inward = [0, 1].sum(at => if backward[at] { -shown[at] } else { shown[at] })
+    row = if inward < 0 { 3 } else if second < 60 { 2 } else if second < 120 { 0 } else { 1 }
+    for at, socket in steady_sockets { expected[row].by_channel[socket] += shown[at] }
+  }
+
+  var pairing = Pairing(), findings = List<Finding>()
+  for at, wire in [Wire.main(:l1), :main(:l2), :circuit(0)] {
+    pairing.pair(steady_sockets[at], :l1)
+    found = Match { phase: :l1, is_backward: backward[at] }
+    role = roles.Role.assigned(wire, found, Grade { reading: 100 })
+    findings.push(Finding { socket: steady_sockets[at], role })
+  }
+
+  for cycle in cycles { queue.push_back(cycle) }
+  with Chip = SteadyChip { cycles: queue } {
+    expect accumulate(pairing, u32(count), over_midnight(), findings, period).0.rows == expected
+  }
 }
