@@ -53,7 +53,7 @@ None.
 - Each share is rounded by itself, so the shares needn't add up to 100%.
 - A missing main clamp or a split phase is reported ahead of two main clamps that saw one heater.
 - An amount in a tariff goes by its value, so `1e-5` and `0.300000` have at most five decimals.
-- A cycle in which the main clamps add up to exactly zero isn't exported.
+- A second in which the main clamps add up to exactly zero isn't exported.
 - The meter's clock counts cycles, each as long as the chip says, to the nanosecond. It reads `--start`
   when setup ends. The standing charge goes by `--for` itself, before that's rounded to whole cycles.
 - Circuits and groups are ranked, and their shares are taken, by their costs as printed. So two that

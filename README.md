@@ -87,9 +87,10 @@ is 00:00 by default. It needs `--tariff`.
 Amounts are numbers from 0 to 1000, with at most five decimals. Times run from 00:00 to 23:59, always with
 four digits, and no two rates may have the same one.
 
-- **A cycle is exported** if the main clamps together show power leaving the house. Otherwise it belongs to
-  the rate in force when it begins. Every clamp's energy in it takes that price, so a dishwasher that's run
-  on spare sunshine costs only the export price.
+- **A second is exported** if the main clamps add up to less than zero over the measured cycles that begin in
+  it, by the meter's clock. Otherwise it belongs to the rate in force. A last part of a second counts as one.
+  Every clamp's energy in it takes that price, so a dishwasher that's run on spare sunshine costs only the
+  export price.
 - **Energy** is rounded to a watt-hour in each clamp's running total down the rows, so the rows add up to
   the main total.
 - **Costs** are rounded once for each row and for each circuit, and half a cent goes to the even one. The
@@ -100,8 +101,9 @@ The bill has three limits:
 - **Every day has the same rates,** so there are no weekend prices, seasons or clock changes.
 - **Missing cycles make the bill short.** The clock and the standing charge run through them, but their
   energy is neither bought nor sold. If there are any, a line after the costs says how many.
-- **Noise can count a balanced house as both buying and exporting,** since each cycle is judged by itself.
-  The kWh cancel out, but the costs don't unless the two prices are the same.
+- **Noise can count a nearly balanced house as both buying and exporting,** since each second is judged by
+  itself. The kWh cancel out, but the costs don't unless the two prices are the same. On three phases, the
+  noise in a second is about 10 W for each amp of `noise_amps`.
 
 ## Related circuits as one row
     tmp/clampmeter houses/charger.json --group Car --group lights
@@ -145,7 +147,8 @@ With `--tariff`, the circuits' costs are grouped in the same way.
   For a main clamp, it's the median over the circuits where it fits clearly, and so is its shift. Of the
   clamps on one wire, the one nearest to 100 is used, then the lower reading, and then the lower socket.
 - **The remainder** is what the main clamps saw and no assigned clamp did (src/totals.stet).
-- **The bill** comes from one integer for each clamp in each of its rows (src/ledger.stet, src/bill.stet).
+- **The bill** comes from one integer for each clamp in each of its rows, and one more for the second that's
+  under way (src/ledger.stet, src/bill.stet).
 - **Groups** are added up last, from the figures that are ready to print (src/groups.stet).
 
 ## A badly shut clamp
@@ -258,8 +261,9 @@ of its rounds fit one phase clearly, and *quiet* if the clamp didn't respond.
   read. The weights are a cubic's, to one part in 2,000. How close that comes to the true power is only tested.
 
 **The bill,** in watt-hours and cents (src/ledger.stet, src/bill.stet).
-- Each measured cycle goes in just one row, the same for every clamp. That's Exported if the main clamps add up
-  to less than zero, and otherwise the rate in force when it begins, going by the chip's count of cycles.
+- Each measured cycle goes in just one row, the same for every clamp and for every cycle that begins in that
+  second, going by the chip's count of cycles. That's Exported if the main clamps add up to less than zero over
+  those cycles, and otherwise the rate in force. That the seconds come in order is checked on every cycle.
 - The totals come from all the measured cycles, whatever the tariff and the start.
 - A row's energy is what it adds to the rounded running total, so the rows add up exactly to the main total.
 - A row's or a circuit's cost is its whole watt-hours times their prices, rounded once to the nearest cent. The
@@ -287,7 +291,7 @@ only tested.
 **Turning a clamp round,** if that just negates its samples.
 - Its power is exactly negated, and so is its response to the heater, real or reactive.
 - The same clamps get the same wires, phases and readings, and are marked as shifted alike. Only its direction changes.
-- Each cycle goes in the same row of the bill.
+- Each second goes in the same row of the bill.
 - No total changes by a watt-hour, so rounding favors neither direction.
 
 The last three also hold for clamps that are moved to other sockets of their kind, if they read the same there
@@ -326,3 +330,4 @@ the simulated chip.
 test/run.sh runs the built program with every socket in use, then with twelve rates, and then with a group.
 test/memory.sh checks that its peak memory is no more for six hours than for a minute, to within 512 KB,
 with and without a tariff. slow/week.sh runs both for a week.
+test/noise.sh checks a day's bill in loud noise.

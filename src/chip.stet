@@ -59,6 +59,8 @@ pub table Phase | label: Str {
   l3            | "L3"
 }
 
+pub type Channel = Int where 0 <= it < channel_count
+
 // The channel of a socket that a clamp plugs into.
 pub type Socket = Int where first_socket <= it < channel_count
 

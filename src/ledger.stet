@@ -1,51 +1,46 @@
-// Adds each cycle to one row of the bill. There's a row for each rate, and then one for exports.
+// Adds each second to one row of the bill. There's a row for each rate, and then one for exports.
+//
+// A second's cycles are judged together, since the noise in just one can outweigh a small load.
 must only panic explicitly
 
-import ./chip { Period, channel_count }
+import ./chip { Channel, Period, channel_count }
 import ./power { Powers, Sums }
 import ./roles { Finding }
 import ./tariff { Tariff, TimeOfDay }
 
 pub const max_rows = tariff.max_rates + 1
-const nanoseconds_per_minute = 60_000_000_000
+const nanoseconds_per_second = 1_000_000_000
 
 pub type Row = Int where 0 <= it < max_rows
 
 // The tariff, and the time of day at which the totals start.
 pub data Schedule { tariff: Tariff, start: TimeOfDay }
 
-// A cycle's number counts the missing ones before it too, so the clock runs through them.
-pub fn Schedule.row_for(
-  self,
-  number: u32,
-  powers: Powers,
-  findings: [Finding],
-  period: Period,
-) -> Row {
-  // Every cycle belongs in just one row, which is one of the bill's.
-  claim every row: Int {
-    @belongs_in(row, number, powers, findings, period) == (row == result)
-  }
+// A second of the meter's clock, and the sum of the measured cycles that began in it.
+pub data Second { number: u32, powers: Powers = [0; channel_count] }
 
+// A cycle's number counts the missing ones before it too, so the clock runs through them.
+pub fn second_of(cycle: u32, period: Period) -> u32 {
+  claim result * 1_000_000_000 <= cycle * period < (result + 1) * 1_000_000_000
+
+  u32(Int(cycle) * period / nanoseconds_per_second)
+}
+
+pub fn Schedule.row_for(self, second: Second, findings: [Finding]) -> Row {
+  // Every second belongs in just one row, which is one of the bill's.
+  claim every row: Int { @belongs_in(row, second, findings) == (row == result) }
   claim result <= @tariff.rates.size
 
-  if is_exported(powers, findings) { return @tariff.rates.size }
-  minutes = @start.minute + Int(number) * period / nanoseconds_per_minute
+  if is_exported(second.powers, findings) { return @tariff.rates.size }
+  minutes = @start.minute + Int(second.number) / 60
   @tariff.rate_at(TimeOfDay { minute: minutes % tariff.minutes_per_day })
 }
 
-// A cycle is exported, or else it belongs to the rate that's in force when it begins.
-pub spec fn Schedule.belongs_in(
-  self,
-  row: Int,
-  number: Int,
-  powers: Powers,
-  findings: [Finding],
-  period: Int,
-) -> Bool {
-  if inward_power(powers, findings) < 0 { return row == @tariff.rates.size }
-  begins = @start.minute * 60 * 1_000_000_000 + number * period
-  @tariff.is_in_force(row, begins / (60 * 1_000_000_000) % (24 * 60))
+// A second is exported, or else it belongs to the rate that's in force.
+pub spec fn Schedule.belongs_in(self, row: Int, second: Second, findings: [Finding]) -> Bool {
+  if inward_power(second.powers, findings) < 0 { return row == @tariff.rates.size }
+  begins = @start.minute * 60 + second.number
+  @tariff.is_in_force(row, begins / 60 % (24 * 60))
 }
 
 spec fn inward_power(powers: Powers, findings: [Finding]) -> Int {
@@ -73,33 +68,118 @@ fn is_exported(powers: Powers, findings: [Finding]) -> Bool {
   inward < 0
 }
 
-pub type Ledger { pub readonly rows: [Sums; max_rows] }
+// A second that's over, and the row that it went in.
+pub data Closed { second: Second, row: Row }
 
-pub fn Ledger.new() -> Ledger {
+pub type Ledger {
+  pub readonly rows: [Sums; max_rows],
+  current: Second,
+  closed: ProofOnly<List<Closed>>,
+}
+  // No second is closed twice, so its cycles are never split between rows.
+  claim every i, later in @closed {
+    later.second.number < @current.number
+      and every j in 0..i { @closed[j].second.number < later.second.number }
+  }
+
+  // Each row holds just the seconds that went in it.
   claim every row in 0..max_rows {
     every channel in 0..channel_count {
-      result.rows[row].by_channel[channel] == 0 and result.sum_to(row, channel) == 0
+      @rows[row].by_channel[channel]
+        == @closed.sum(each => if each.row == row { each.second.powers[channel] } else { 0 })
     }
   }
 
-  Ledger { rows: [Sums {}; max_rows] }
+pub fn Ledger.new() -> Ledger {
+  claim every schedule: Schedule {
+    every findings: List<Finding> { result.follows(schedule, findings) }
+  }
+
+  claim every channel in 0..channel_count {
+    (every last in 0..max_rows { result.held_to(last, channel) == 0 })
+      and every number: u32 { result.held_in(number, channel) == 0 }
+  }
+
+  Ledger { rows: [Sums {}; max_rows], current: Second { number: 0 }, closed: proof_only([]) }
 }
 
-pub fn Ledger.add(edit self, row: Row, powers: Powers) {
-  claim every other in 0..max_rows {
+// Adds a cycle that began in this second.
+pub fn Ledger.add(edit self, number: u32, powers: Powers, schedule: Schedule, findings: [Finding]) {
+  claim if (old self).follows(schedule, findings) { @follows(schedule, findings) }
+  claim every channel in 0..channel_count {
+    @held_to(schedule.tariff.rates.size, channel)
+      == (old self).held_to(schedule.tariff.rates.size, channel) + powers[channel]
+  }
+
+  claim every other: u32 {
     every channel in 0..channel_count {
-      @rows[other].by_channel[channel]
-        == (old @rows)[other].by_channel[channel] + if other == row { powers[channel] } else { 0 }
+      @held_in(other, channel)
+        == (old self).held_in(other, channel) + if other == number { powers[channel] } else { 0 }
     }
   }
 
-  claim every last in row..max_rows {
+  if number < @current.number { panic("the driver passes cycles on in order") }
+  if number > @current.number {
+    @close_second(schedule, findings)
+    @current.number = number
+  }
+
+  @current.add(powers)
+}
+
+fn Second.add(edit self, powers: Powers) {
+  claim @number == old @number
+  claim every channel in 0..channel_count {
+    @powers[channel] == (old @powers)[channel] + powers[channel]
+  }
+
+  for channel, power in powers {
+    @powers[channel] = @powers[channel].checked_add(power)
+      else panic("a second has at most 80 cycles of 16-bit samples")
+  }
+}
+
+// Puts the second that's under way in its row.
+pub fn Ledger.close_second(edit self, schedule: Schedule, findings: [Finding]) {
+  claim @is_settled() and @current.number == old @current.number + 1
+  claim if (old self).follows(schedule, findings) { @follows(schedule, findings) }
+  claim every channel in 0..channel_count {
+    @held_to(schedule.tariff.rates.size, channel)
+      == (old self).held_to(schedule.tariff.rates.size, channel)
+  }
+
+  claim every number: u32 {
     every channel in 0..channel_count {
-      @sum_to(last, channel) == (old self).sum_to(last, channel) + powers[channel]
+      @held_in(number, channel) == (old self).held_in(number, channel)
     }
   }
 
-  @rows[row].add_powers(powers)
+  row = schedule.row_for(@current, findings)
+  @rows[row].add_powers(@current.powers)
+  @closed = proof_only(@closed + [Closed { second: @current, row }])
+  next = @current.number.checked_add(1) else panic("a capture has far fewer than 2^32 seconds")
+  @current = Second { number: next }
+}
+
+// Each second went in the row that it belongs in.
+pub spec fn Ledger.follows(self, schedule: Schedule, findings: [Finding]) -> Bool {
+  every each in @closed { schedule.belongs_in(each.row, each.second, findings) }
+}
+
+// Nothing is waiting to go in a row.
+pub spec fn Ledger.is_settled(self) -> Bool {
+  every channel in 0..channel_count { @current.powers[channel] == 0 }
+}
+
+// What it has for one second, whether or not that's over.
+pub spec fn Ledger.held_in(self, number: Int, channel: Channel) -> Int {
+  @closed.sum(each => if each.second.number == number { each.second.powers[channel] } else { 0 })
+    + if @current.number == number { @current.powers[channel] } else { 0 }
+}
+
+// What it has in the rows down to this one, and in the second that's under way.
+pub spec fn Ledger.held_to(self, last: Row, channel: Channel) -> Int {
+  @sum_to(last, channel) + @current.powers[channel]
 }
 
 // The running total of each channel, from the first row down to this one.
@@ -123,11 +203,10 @@ pub spec fn Ledger.sum_to(self, last: Row, channel: Int) -> Int {
   @rows[..last + 1].sum(row => row.by_channel[channel])
 }
 
-// Whichever clamps are turned round or moved to other sockets, a cycle belongs in the same row.
+// Whichever clamps are turned round or moved to other sockets, a second belongs in the same row.
 pub proof fn refitting_keeps_the_row(
   schedule: Schedule,
   number: u32,
-  period: Period,
   findings: List<Finding>,
   powers: Powers,
   refitted: List<Finding>,
@@ -141,8 +220,8 @@ pub proof fn refitting_keeps_the_row(
       and refitted_powers[refitted[i].socket] == if was_turned[i] { -shown } else { shown }
   }
 
-  claim schedule.row_for(number, refitted_powers, refitted, period)
-    == schedule.row_for(number, powers, findings, period)
+  claim schedule.row_for(Second { number, powers: refitted_powers }, refitted)
+    == schedule.row_for(Second { number, powers }, findings)
 
   prove inward_power(refitted_powers, refitted) == inward_power(powers, findings)
 }

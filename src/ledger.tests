@@ -27,10 +27,11 @@ test "a cycle belongs to the rate that's in force when it begins" {
     ("23:59", 0xffff_ffff, 25_000_000, day),  // It's 18:08, over three years later.
   )
 
-  expect schedule_from(start).row_for(u32(number), [0; channel_count], [], period) == row
+  second = Second { number: second_of(u32(number), period) }
+  expect schedule_from(start).row_for(second, []) == row
 }
 
-test "a cycle is exported if the main clamps add up to less than zero, whichever way round they are" {
+test "a second is exported if the main clamps add up to less than zero, whichever way round they are" {
   (inward, row) = each(([5, -3, -1], day), ([5, -3, -2], day), ([5, -3, -3], exported))
   turned = [each(false, true), each(false, true), each(false, true)]
 
@@ -56,5 +57,5 @@ test "a cycle is exported if the main clamps add up to less than zero, whichever
     powers[3 + at] = if turned[at] { -inward[at] } else { inward[at] }
   }
 
-  expect schedule_from("12:00").row_for(0, powers, findings, 20_000_000) == row
+  expect schedule_from("12:00").row_for(Second { number: 0, powers }, findings) == row
 }

@@ -1,7 +1,7 @@
 // Takes the heater round the circuits, and measures how every clamp responds.
 must only panic explicitly
 
-import ./chip { Phase, Socket, channel_count, phase_count }
+import ./chip { Channel, Phase, Socket, channel_count, phase_count }
 import ./driver
 import ./fit { Milliwatts, Response, Trial }
 import ./heater { Heater }
@@ -133,7 +133,6 @@ fn Round.response(self, socket: Socket, kind: PowerKind) -> Response {
   response
 }
 
-type Channel = Int where 0 <= it < channel_count
 type PowerKind = real | reactive
 
 // Every clamp's sums of each kind against each phase, over the cycles that arrived whole, and the

@@ -128,8 +128,9 @@ fn accumulate(
   claim result.1.measured + result.1.missing == cycles
 
   // Between them, the rows hold those cycles and nothing else.
+  claim result.0.is_settled()
   claim every channel in 0..chip.channel_count {
-    result.0.sum_to(schedule.tariff.rates.size, channel)
+    result.0.held_to(schedule.tariff.rates.size, channel)
       == power.cycle_sums.calls.sum(call => if call.result is some(added) {
         added[channel]
       } else {
@@ -137,19 +138,20 @@ fn accumulate(
       })
   }
 
-  // Each of them is entered once, and each row holds just its own entries.
+  // Each of them is entered once, under the second in which it begins.
   claim result.1.measured == entry_for.calls.size
-  claim every entry_for(cycle, _, _, _, _) returned entry {
-    schedule.belongs_in(entry.row, cycle[0].cycle, entry.powers, findings, period)
+  claim every entry_for(cycle, _, _) returned entry {
+    entry.second == ledger.second_of(cycle[0].cycle, period)
       and every channel in 0..chip.channel_count {
         entry.powers[channel] == power.power_in(cycle, pairing, channel)
       }
   }
 
-  claim every row in 0..ledger.max_rows {
+  // Each second holds just its own entries, and is in the row that it belongs in.
+  claim every second: u32 {
     every channel in 0..chip.channel_count {
-      result.0.rows[row].by_channel[channel]
-        == entry_for.calls.sum(call => if call.result is some(entry) and entry.row == row {
+      result.0.held_in(second, channel)
+        == entry_for.calls.sum(call => if call.result is some(entry) and entry.second == second {
           entry.powers[channel]
         } else {
           0
@@ -157,29 +159,26 @@ fn accumulate(
     }
   }
 
+  claim result.0.follows(schedule, findings)
+
   // However long it runs, it takes no more memory.
   claim never allocates
 
   var kept = Ledger()
   tally = driver.capture(cycles, cycle => {
-    entry = entry_for(cycle, pairing, schedule, findings, period)
-    kept.add(entry.row, entry.powers)
+    entry = entry_for(cycle, pairing, period)
+    kept.add(entry.second, entry.powers, schedule, findings)
   })
 
+  kept.close_second(schedule, findings)  // A last part of a second counts as one.
   (kept, tally)
 }
 
-data Entry { row: ledger.Row, powers: power.Powers }
+data Entry { second: u32, powers: power.Powers }
 
-fn entry_for(
-  cycle: driver.Cycle,
-  pairing: Pairing,
-  schedule: Schedule,
-  findings: [Finding],
-  period: Period,
-) -> Entry {
+fn entry_for(cycle: driver.Cycle, pairing: Pairing, period: Period) -> Entry {
   powers = power.cycle_sums(cycle, pairing)
-  Entry { row: schedule.row_for(cycle[0].cycle, powers, findings, period), powers }
+  Entry { second: ledger.second_of(cycle[0].cycle, period), powers }
 }
 
 fn total_up(findings: [Finding], circuit_count: Size, sums: Sums, period: Period) -> Totals {

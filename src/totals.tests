@@ -222,13 +222,13 @@ test "it's each clamp's running total that's rounded, and not its rows" {
   expect running.map(totals => totals.main) == [3, 9, 12, 12]
 }
 
-test "a tariff changes no total, even if noise decides which cycles are exported" {
+test "a tariff changes no total, even if noise decides which seconds are exported" {
   var home = wire_up(one_on_each_phase, each(0..4))
   home.circuits[1].loads = [Load { watts: -8000.0 }]
   home.heater_watts = 8000
   (home.noise_amps, home.faults) = (10.0, Faults { overrun: 0.1, flipped_bit: 0.1 })
-  metered = run_on(over_midnight(), home, 130s)
-  expect (metered.whole(), metered.tally) == run(home, 130s)
+  metered = run_on(over_midnight(), home, 15m)
+  expect (metered.whole(), metered.tally) == run(home, 15m)
 
   // The house is balanced, and yet it both buys and exports.
   expect 0 < metered.running[2].main and metered.running[2].main > metered.whole().main
