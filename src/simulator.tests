@@ -1,5 +1,5 @@
 import ./driver { Tally }
-import ./house { Circuit, Clamp, Faults }
+import ./house { Circuit, Clamp, Faults, Line }
 import ./power { Pairing, Sums }
 
 fn workshop(load: Load) -> House {
@@ -102,4 +102,24 @@ test "noise dithers a standby load that's under half a count" {
   }
 
   expect 400 < 1000 * sums.by_channel[3] / (2000 * power.units_per_watt_cycle) < 600
+}
+
+// Loud noise and a low voltage show up a steady error soonest. The noise is 5,000 counts and a
+// voltage with its noise is 6,400, so by chance a sum of n products strays by that times root n.
+test "noise averages out, in every socket and against every phase" (seed: Int) {
+  supply: List<Line> = [0.0, 120.0, 240.0].map(lag_degrees => Line { volts: 50.0, lag_degrees })
+  home = House { heater_watts: 2000, circuits: [], clamps: [], supply, noise_amps: 50.0, seed }
+  pairings = chip.Phase.all.map(phase => Pairing.all_with(phase))
+  var sums = [Sums {}; chip.phase_count]
+  with Chip = Simulator(home) {
+    measured = driver.capture(5000, cycle => {
+      for at, pairing in pairings { sums[at].add(cycle, pairing) }
+    }).measured
+
+    by_chance = 5000 * 6400 * (measured * scans_per_cycle).isqrt()
+    expect measured > 4900
+    for against in sums {
+      for sum in against.by_channel[chip.first_socket..] { expect sum.abs() < 6 * by_chance }
+    }
+  }
 }
