@@ -5,7 +5,8 @@ None.
 
 ## Rules that must always hold
 1. A clamp is assigned a phase only when one fits clearly better than the others.
-2. It makes no difference to my totals which way round a clamp went on, or into which socket. The one
+2. It makes no difference to my totals which way round a clamp went on, or into which socket, but for noise,
+   which averages out as a run gets longer, and the small error by socket that README.md gives. The one other
    exception is two clamps on a wire with the same reading: which is used depends on their sockets, but
    never on their directions.
 3. Circuit totals and the unassigned remainder add up exactly to the main total, as printed.

@@ -23,16 +23,16 @@ That meters a simulated day, which takes about ten seconds. The default is an ho
 
     Circuit                  kWh  Share
     Heat pump             21.585    60%
-    Water heater           5.996    17%
+    Water heater           5.995    17%
     Lights                 2.038     6%
     Kitchen                1.839     5%
-    Laundry                0.675     2%
+    Laundry                0.674     2%
     Garage                     -      -  (no clamp assigned, so it's in the remainder)
     Office                     -      -  (no clamp assigned, so it's in the remainder)
-    Unassigned remainder   4.076    11%
+    Unassigned remainder   4.078    11%
     Main total            36.209   100%
 
-    Cycles: 4,316,919 measured, 3,081 missing
+    Cycles: 4,316,942 measured, 3,058 missing
     The energy used in missing cycles is in none of the totals.
 
 A share is of the sum of the rows above zero, as they're printed, counting groups and the remainder. So is the
@@ -58,8 +58,8 @@ That prints the same, and then the bill. `--start HH:MM` is the time of day when
 is 00:00 by default. It needs `--tariff`.
 
     Bill                kWh  Cost
-    From 07:00       23.251  6.98
-    From 23:30       12.958  0.91
+    From 07:00       23.250  6.98
+    From 23:30       12.959  0.91
     Exported          0.000  0.00
     Standing charge       -  0.60
     Total            36.209  8.49
@@ -76,7 +76,7 @@ is 00:00 by default. It needs `--tariff`.
     Standing charge       0.60     7%
     Total                 8.49      -
 
-    These costs leave out the missing cycles: 3,081 of 4,320,000.
+    These costs leave out the missing cycles: 3,058 of 4,320,000.
 
 | Field | Meaning |
 |-|-|
@@ -315,7 +315,10 @@ the simulated chip.
 - The warnings are in order, and for just the assigned clamps that read under 95 or over 105, or are shifted.
 - Opposite phases are found, at any voltage and through loud noise, and the first pair is named.
 - Over a few seconds, the totals are what the loads drew, to the nearest watt-hour, whichever sockets and
-  directions good clamps have. In a long run the error adds up: 240 kWh can read 6 Wh low.
+  directions good clamps have. In a long run a small error adds up, which depends on the socket: 240 kWh can
+  read up to 9 Wh low.
+- Noise averages out, in every socket and either way round. With a `noise_amps` of 10, a clamp's figure
+  typically strays by 5 Wh in a day, and by twice that in four.
 - The time after `--for` is turned into the right number of cycles.
 - No cycle that arrived whole is counted as missing, and none is counted twice.
 - Each clamp is printed with the phase and direction that were found. Each figure is printed beside its
@@ -330,4 +333,4 @@ the simulated chip.
 test/run.sh runs the built program with every socket in use, then with twelve rates, and then with a group.
 test/memory.sh checks that its peak memory is no more for six hours than for a minute, to within 512 KB,
 with and without a tariff. slow/week.sh runs both for a week.
-test/noise.sh checks a day's bill in loud noise.
+test/noise.sh checks a day in loud noise: the bill, and a clamp's total either way round.

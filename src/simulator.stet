@@ -9,7 +9,9 @@ import ./house { House, Load }
 const samples_per_cycle = scans_per_cycle * channel_count
 
 // Fresh noise for every sample would take most of a run's time. So this many samples of it are made
-// once, and each cycle starts at a random place in them.
+// once, and each cycle starts at a random place in them. Samples that are a few apart happen to be
+// a little alike, which between a voltage and a clamp would read as a steady power. So in each
+// cycle, each channel's noise is also turned upside down, or not, at random.
 const noise_size = 4096
 
 // An overrun can take a whole cycle and parts of those around it.
@@ -143,7 +145,8 @@ fn Simulator.run_cycle(edit self) {
   second = (F64(@elapsed_cycles) / @hertz).to_int() else panic("parse checks the frequency")
   if @signal_second != second { @update_signal(second) }
 
-  var scans = convert(@signal, @noise[@rng.below(noise_size)..], @capture.done)
+  noise_start = @rng.below(noise_size)
+  var scans = convert(@signal, @noise[noise_start..], u32.wrap(@rng.next()), @capture.done)
   if @rng.chance(@faults.skipped_sample) {
     edit scan = scans[@rng.below(scans_per_cycle)]
     scan.status |= chip.skipped_flag
@@ -196,19 +199,27 @@ fn Simulator.update_signal(edit self, second: Int) {
   @signal_second = second
 }
 
-// The converter, which clips a level that's out of its range.
+type Sign = i32 where -1 <= it <= 1
+
+// The converter, which clips a level that's out of its range. `flips` has a bit for each channel,
+// which turns its noise upside down.
 simd fn convert(
   signal: [Level; samples_per_cycle],
   noise: [Level],
+  flips: u32,
   cycle: u32,
 ) -> [Scan; scans_per_cycle] {
   require noise.size >= samples_per_cycle
+
+  var signs: [Sign; channel_count] = [1; channel_count]
+  for channel in 0..channel_count { signs[channel] = 1 - 2 * i32((flips >> channel) & 1) }
 
   var scans = [Scan { cycle }; scans_per_cycle]
   for index in 0..scans_per_cycle {
     var clipped_bits = i32(0)
     for channel in 0..channel_count {
-      level = signal[index * channel_count + channel] + noise[index * channel_count + channel]
+      at = index * channel_count + channel
+      level = signal[at] + signs[channel] * noise[at]
       counts = (level + (1 << (fraction_bits - 1))) >> fraction_bits
       sample = counts.clamp(-32768, 32767)
       clipped_bits |= counts ^ sample
