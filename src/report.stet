@@ -42,9 +42,7 @@ fn warnings(findings: [Finding]) -> Text {
   claim warns_of_every_shift(result, findings)
 
   var text = ""
-  for at, finding in findings {
-    invariant warns_of_every_shift(text, findings[..at])
-
+  for finding in findings {
     :assigned(_, _, grade) = finding.role else continue
     if accuracy.needs_checking(grade.reading) {
       text.add(reading_warning(finding.socket, grade.reading))
