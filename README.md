@@ -194,7 +194,9 @@ that adds 16 degrees and one that takes off 16 both read 96, but show that motor
 they're on one wire, swapping their sockets changes the figure.
 
 **Noise can tip a close call:** a shift near 3.5 or 16.5 degrees, a reading near the limit for a warning, or
-which of two clamps is nearer to 100.
+which of two clamps is nearer to 100. Loud noise can also get a sound clamp warned of or refused, and the
+message doesn't mention noise. With a 2,000 W heater, about one sound clamp in 100 is said to shift the current
+at a `noise_amps` of 5, and one in seven at 10.
 
 ## The house file
 See houses/family.json. The meter is only told the circuits' names and the heater's rating, and the
