@@ -4,29 +4,28 @@
 None.
 
 ## Rules that must always hold
-1. A clamp is assigned a phase only when one fits clearly better than the others.
-2. It makes no difference to my totals which way round a clamp went on, or into which socket, but for noise,
+1. A clamp is assigned a phase only when one fits clearly better than the others, and never if the main
+   clamps put its circuit on another phase.
+2. A clamp is never assigned if the heater showed it to shift the current too much. One that setup measured
+   as over 3.5 degrees out is never used without my being told.
+3. It makes no difference to my totals which way round a clamp went on, or into which socket, but for noise,
    which averages out as a run gets longer, and the small error by socket that README.md gives. The one other
    exception is two clamps on a wire with the same reading: which is used depends on their sockets, but
    never on their directions.
-3. Circuit totals and the unassigned remainder add up exactly to the main total, as printed.
-4. No clamp's energy is charged to two circuits, or to a circuit whose heater it didn't see.
-5. A cycle with a lost sample is counted as missing, and adds nothing to any total.
-6. A clamp isn't misread because the chip gets to it later than to the voltage.
-7. Only integer accumulators are kept between cycles, so a long run takes no more memory.
-8. A clamp is never assigned if the heater showed it to shift the current too much, or if the main clamps
-   put its circuit on another phase.
-9. There are no totals if two assigned main clamps fitted one circuit's heater clearly.
-10. As printed, the circuits' costs, the remainder and the standing charge add up exactly to the bill's
-    total, and the bill's kWh add up exactly to the main total.
-11. Every measured cycle is priced exactly once, whichever way round the clamps went on.
-12. A tariff changes nothing that's printed without one.
-13. A group's kWh and cost are exactly those of the circuits that its row stands for, added together.
-14. Without `--group`, each circuit has its own row, under its own name.
-15. Two groups that share a circuit with a clamp assigned are refused.
-16. A clamp that setup measured as shifted by over 3.5 degrees is never used without my being told.
-17. No share is below 0% or above 100%.
-18. I'm never shown totals when every cycle was missing.
+4. A clamp isn't misread because the chip gets to it later than to the voltage.
+5. No clamp's energy is charged to two circuits, or to a circuit whose heater it didn't see.
+6. A cycle with a lost sample is counted as missing, and adds nothing to any total. Every measured cycle is
+   priced exactly once, whichever way round the clamps went on.
+7. The figures add up exactly, as they're printed:
+   - The circuits' kWh and the unassigned remainder add up to the main total, and so do the bill's kWh.
+   - The circuits' costs, the remainder and the standing charge add up to the bill's total.
+   - A group's kWh and cost are those of the circuits that its row stands for, added together. So two groups
+     that share a circuit with a clamp assigned are refused.
+8. No share is below 0% or above 100%.
+9. I'm never shown totals if two assigned main clamps fitted one circuit's heater clearly, or if every cycle
+   was missing.
+10. A tariff changes nothing that's printed without one.
+11. Only integer accumulators are kept between cycles, so a long run takes no more memory.
 
 ## Other rules
 - The main clamps have their own three sockets. Their order and direction are worked out like the rest.
