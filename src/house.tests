@@ -38,3 +38,39 @@ test "a load follows its schedule" {
   expect List.filled_by(12, second => second).filter(second => load.is_on(second)) == [3, 4, 9, 10]
   expect Load { watts: 1.0 }.is_on(each(0..3))
 }
+
+// The tests in end_to_end/ write their files from a House, so they'd follow a field that was
+// renamed.
+test "every field is read under its own name" {
+  file = `{"heater_watts": 900, "hertz": 60, "noise_amps": 2, "seed": 7,`
+    + `"supply": [{"volts": 110, "lag_degrees": 5}],`
+    + `"circuits": [{"name": "Den", "phase": "L1", "loads": [{"name": "fan", "watts": -40,`
+    + `"lag_degrees": 30, "start_seconds": 3, "on_seconds": 4, "off_seconds": 6}]}],`
+    + `"clamps": [{"socket": "C2", "on": "Den", "backward": true, "gain": 0.9, "lag_degrees": 8}],`
+    + `"faults": {"overrun": 0.1, "flipped_bit": 0.2, "skipped_sample": 0.3}}`
+  fan = Load {
+    name: "fan",
+    watts: -40.0,
+    lag_degrees: 30.0,
+    start_seconds: 3,
+    on_seconds: 4,
+    off_seconds: 6,
+  }
+
+  expect parse(file) == House {
+    heater_watts: 900,
+    hertz: 60.0,
+    noise_amps: 2.0,
+    seed: 7,
+    supply: [Line { volts: 110.0, lag_degrees: 5.0 }],
+    circuits: [Circuit { name: "Den", phase: "L1", loads: [fan] }],
+    clamps: [Clamp { socket: "C2", on: "Den", backward: true, gain: 0.9, lag_degrees: 8.0 }],
+    faults: Faults { overrun: 0.1, flipped_bit: 0.2, skipped_sample: 0.3 },
+  }
+}
+
+test "a file with no supply has three phases of 230 V, 120 degrees apart" {
+  supply = parse(`{"heater_watts": 2000, "circuits": [], "clamps": []}`).supply
+  expect supply.map(line => (line.volts, line.lag_degrees))
+    == [(230.0, 0.0), (230.0, 120.0), (230.0, 240.0)]
+}

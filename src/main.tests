@@ -112,134 +112,6 @@ test "a damaged file is refused, or else can be simulated" (position: u16, byte:
   }
 }
 
-test "a main clamp that shifts the current leaves no totals" with scenarios {
-  source = """
-    \{"heater_watts": 2000, "supply": [\{}],
-     "circuits": [
-       \{"name": "Pump", "phase": "L1", "loads": [\{"watts": 1000, "lag_degrees": 45}]}],
-     "clamps": [
-       \{"socket": "M1", "on": "L1", "lag_degrees": 40},
-       \{"socket": "C1", "on": "Pump"}]}
-    """
-  stdout = """
-    Clamp  Phase  Direction  Measures
-    M1     -      -          (unassigned: shifts the current too much)
-    C1     L1     forward    Pump
-    Empty or no response: M2 M3 C2 C3 C4 C5 C6 C7 C8 C9 C10 C11 C12 C13 C14 C15 C16 C17 C18
-
-    """
-  expect_run(source, CommandResult { ..no_main_clamp("L1"), stdout })
-}
-
-test "a circuit's clamp may shift the current by 16 degrees, and not by 17" with scenarios {
-  source = """
-    \{"heater_watts": 2000, "supply": [\{}],
-     "circuits": [
-       \{"name": "Pump", "phase": "L1", "loads": [\{"watts": 1000, "lag_degrees": 45}]},
-       \{"name": "Oven", "phase": "L1", "loads": [\{"watts": 1000}]},
-       \{"name": "Lights", "phase": "L1", "loads": [\{"watts": 200}]}],
-     "clamps": [
-       \{"socket": "M1", "on": "L1"},
-       \{"socket": "C1", "on": "Pump", "lag_degrees": 40},
-       \{"socket": "C2", "on": "Oven", "lag_degrees": 16, "backward": true},
-       \{"socket": "C18", "on": "Lights", "lag_degrees": -17}]}
-    """
-  stdout = """
-    Clamp  Phase  Direction  Measures
-    M1     L1     forward    (main)
-    C1     -      -          (unassigned: shifts the current too much)
-    C2     L1     backward   Oven
-    C18    -      -          (unassigned: shifts the current too much)
-    Empty or no response: M2 M3 C3 C4 C5 C6 C7 C8 C9 C10 C11 C12 C13 C14 C15 C16 C17
-    Check C2: it shifts the current, so it may misread a motor. See that it's fully shut.
-
-    Circuit                 kWh  Share
-    Oven                  0.961    44%
-    Pump                      -      -  (no clamp assigned, so it's in the remainder)
-    Lights                    -      -  (no clamp assigned, so it's in the remainder)
-    Unassigned remainder  1.239    56%
-    Main total            2.200   100%
-
-    Cycles: 180,000 measured, 0 missing
-
-    """
-  expect_run(source, CommandResult { stdout })
-}
-
-test "a circuit's clamp can't have another phase than the main clamps saw" with scenarios {
-  source = """
-    \{"heater_watts": 2000,
-     "circuits": [
-       \{"name": "Pump", "phase": "L1", "loads": [\{"watts": 1000, "lag_degrees": 45}]},
-       \{"name": "Oven", "phase": "L2", "loads": [\{"watts": 2000}]},
-       \{"name": "Lights", "phase": "L3", "loads": [\{"watts": 200}]}],
-     "clamps": [
-       \{"socket": "M1", "on": "L1"},
-       \{"socket": "M2", "on": "L2"},
-       \{"socket": "M3", "on": "L3"},
-       \{"socket": "C1", "on": "Pump", "lag_degrees": 45},
-       \{"socket": "C2", "on": "Oven", "lag_degrees": -60, "backward": true},
-       \{"socket": "C3", "on": "Lights"}]}
-    """
-  stdout = """
-    Clamp  Phase  Direction  Measures
-    M1     L1     forward    (main)
-    M2     L2     forward    (main)
-    M3     L3     forward    (main)
-    C1     -      -          (unassigned: fits L3, but the main clamps put Pump on L1)
-    C2     -      -          (unassigned: fits L3, but the main clamps put Oven on L2)
-    C3     L3     forward    Lights
-    Empty or no response: C4 C5 C6 C7 C8 C9 C10 C11 C12 C13 C14 C15 C16 C17 C18
-
-    Circuit                 kWh  Share
-    Lights                0.200     6%
-    Pump                      -      -  (no clamp assigned, so it's in the remainder)
-    Oven                      -      -  (no clamp assigned, so it's in the remainder)
-    Unassigned remainder  3.000    94%
-    Main total            3.200   100%
-
-    Cycles: 180,000 measured, 0 missing
-
-    """
-  expect_run(source, CommandResult { stdout })
-}
-
-test "of two clamps on one wire, the truer one is used" with scenarios {
-  source = """
-    \{"heater_watts": 2000, "supply": [\{}],
-     "circuits": [
-       \{"name": "Shop", "phase": "L1", "loads": [\{"watts": 1000}]},
-       \{"name": "Oven", "phase": "L1", "loads": [\{"watts": 2000}]}],
-     "clamps": [
-       \{"socket": "M1", "on": "L1", "gain": 1.1},
-       \{"socket": "M3", "on": "L1", "backward": true},
-       \{"socket": "C1", "on": "Shop", "gain": 0.8},
-       \{"socket": "C2", "on": "Shop"},
-       \{"socket": "C3", "on": "Oven", "gain": 1.15, "lag_degrees": 30},
-       \{"socket": "C4", "on": "Oven", "gain": 0.97}]}
-    """
-  stdout = """
-    Clamp  Phase  Direction  Measures
-    M1     -      -          (unassigned: on the same wire as M3)
-    M3     L1     backward   (main)
-    C1     -      -          (unassigned: on the same wire as C2)
-    C2     L1     forward    Shop
-    C3     -      -          (unassigned: shifts the current too much)
-    C4     L1     forward    Oven
-    Empty or no response: M2 C5 C6 C7 C8 C9 C10 C11 C12 C13 C14 C15 C16 C17 C18
-
-    Circuit                 kWh  Share
-    Oven                  1.940    65%
-    Shop                  1.000    33%
-    Unassigned remainder  0.060     2%
-    Main total            3.000   100%
-
-    Cycles: 180,000 measured, 0 missing
-
-    """
-  expect_run(source, CommandResult { stdout })
-}
-
 test "a main clamp that reads low is warned of, and not corrected" with scenarios {
   source = """
     \{"heater_watts": 2000, "supply": [\{}],
@@ -300,42 +172,6 @@ test "readings from 95% to 105% get no warning" with scenarios {
     Hall                  0.940    24%
     Unassigned remainder  0.000     0%
     Main total            4.000   100%
-
-    Cycles: 180,000 measured, 0 missing
-
-    """
-  expect_run(source, CommandResult { stdout })
-}
-
-test "of two clamps that are as far out, the lower is used, and only it is warned of"
-    with scenarios {
-  source = """
-    \{"heater_watts": 2000, "supply": [\{}],
-     "circuits": [
-       \{"name": "Shop", "phase": "L1", "loads": [\{"watts": 1000}]},
-       \{"name": "Oven", "phase": "L1", "loads": [\{"watts": 2000}]}],
-     "clamps": [
-       \{"socket": "M1", "on": "L1"},
-       \{"socket": "C1", "on": "Shop", "gain": 1.1},
-       \{"socket": "C2", "on": "Shop", "gain": 0.9},
-       \{"socket": "C3", "on": "Oven", "backward": true},
-       \{"socket": "C4", "on": "Oven"}]}
-    """
-  stdout = """
-    Clamp  Phase  Direction  Measures
-    M1     L1     forward    (main)
-    C1     -      -          (unassigned: on the same wire as C2)
-    C2     L1     forward    Shop
-    C3     L1     backward   Oven
-    C4     -      -          (unassigned: on the same wire as C3)
-    Empty or no response: M2 M3 C5 C6 C7 C8 C9 C10 C11 C12 C13 C14 C15 C16 C17 C18
-    Check C2: it saw 90% of the heater's power, so its energy may be out by as much.
-
-    Circuit                 kWh  Share
-    Oven                  2.000    67%
-    Shop                  0.900    30%
-    Unassigned remainder  0.100     3%
-    Main total            3.000   100%
 
     Cycles: 180,000 measured, 0 missing
 

@@ -1,0 +1,40 @@
+// Houses and tariffs for the tests that run the real main. A test gives only what's special about
+// its own.
+import ../house { Circuit, Clamp, House, Line, Load }
+
+// A house with a 2,000 W heater. Each phase and circuit has a sound clamp in the socket with its
+// own number, such as M1 for L1 and C2 for the second circuit, unless `clamps` has any for it or
+// it's named in `unclamped`.
+pub fn on_supply(
+  supply: [Line],
+  circuits: [Circuit],
+  clamps: [Clamp] = [],
+  unclamped: [Str] = [],
+) -> House {
+  usual = List.filled_by(supply.size, at => Clamp { socket: "M{at + 1}", on: "L{at + 1}" })
+    + List.filled_by(circuits.size, at => Clamp { socket: "C{at + 1}", on: circuits[at].name })
+  sound =
+    usual.filter(clamp => not unclamped.has(clamp.on) and clamps.all(odd => odd.on != clamp.on))
+  House { heater_watts: 2000, supply, circuits, clamps: sound + clamps }
+}
+
+pub fn one_phase(circuits: [Circuit], clamps: [Clamp] = [], unclamped: [Str] = []) -> House {
+  on_supply([Line {}], circuits, clamps, unclamped)
+}
+
+pub fn three_phases(circuits: [Circuit], clamps: [Clamp] = [], unclamped: [Str] = []) -> House {
+  supply = [Line {}, Line { lag_degrees: 120.0 }, Line { lag_degrees: 240.0 }]
+  on_supply(supply, circuits, clamps, unclamped)
+}
+
+// A circuit whose load is always on.
+pub fn steady(name: Str, watts: Int, phase: Str = "L1") -> Circuit {
+  Circuit { name, phase, loads: [Load { watts: F64(watts) }] }
+}
+
+// Its load lags, so a clamp that shifts the current misreads it.
+pub const pump_motor = Circuit {
+  name: "Pump",
+  phase: "L1",
+  loads: [Load { watts: 1000.0, lag_degrees: 45.0 }],
+}
