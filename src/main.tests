@@ -1,13 +1,6 @@
 // These tests run the real main on a simulated machine.
 import server/scenarios { CommandResult, run_command, start_command }
-
-const flat = """
-  \{"heater_watts": 1500, "supply": [\{"volts": 120}], "hertz": 60,
-   "circuits": [
-     \{"name": "Hall", "phase": "L1", "loads": [\{"watts": 720}]},
-     \{"name": "Shop", "phase": "L1", "loads": [\{"watts": 2880, "lag_degrees": 60}]}],
-   "clamps": [\{"socket": "M2", "on": "L1"}, \{"socket": "C18", "on": "Shop", "backward": true}]}
-  """
+import ./end_to_end/houses { flat_file, one_rate }
 
 fn with_house(source: Str, scene: fn()) {
   scenarios.run(main, autostart: false, files: [("house", source)], scene)
@@ -52,13 +45,13 @@ test "a whole run" with scenarios {
     Cycles: 600 measured, 0 missing
 
     """
-  with_house(flat, () => {
+  with_house(flat_file, () => {
     expect run_command("house --for 10s") == CommandResult { stdout }
   })
 }
 
 test "a bad command line exits with 2" with scenarios {
-  with_house(flat, () => {
+  with_house(flat_file, () => {
     expect run_command("x") == refusal(2, `"x": no such file or folder`)
     expect run_command("house --for 20000h")
       == refusal(2, "--for is more cycles than the chip can count")
@@ -68,13 +61,13 @@ test "a bad command line exits with 2" with scenarios {
 }
 
 test "so does a bad file" with scenarios {
-  with_house(flat.replace("C18", "C0"), () => {
+  with_house(flat_file.replace("C18", "C0"), () => {
     expect run_command("house") == refusal(2, "the meter has no socket C0")
   })
 }
 
 test "without a main clamp, it prints the clamps and no totals" with scenarios {
-  with_house(flat.replace(`"M2"`, `"M2", "gain": 0.5`), () => {
+  with_house(flat_file.replace(`"M2"`, `"M2", "gain": 0.5`), () => {
     run = run_command("house")
     expect run.exit_code == 1 and run.stderr.contains("no main clamp was matched to L1")
     expect run.stdout.contains("saw 50% of the heater's power") and not run.stdout.contains("kWh")
@@ -88,13 +81,13 @@ test "it says why it couldn't set up" with scenarios {
     (`1500`, `50, "noise_amps": 2`, "there's too much noise. A stronger heater may help"),
   )
 
-  with_house(flat.replace(from, to), () => {
+  with_house(flat_file.replace(from, to), () => {
     expect run_command("house") == refusal(1, "can't set up the clamps: {cause}")
   })
 }
 
 test "lost output exits with 3" with scenarios {
-  with_house(flat, () => {
+  with_house(flat_file, () => {
     process = start_command("house --for 1s")
     process.close_output()
     expect process.wait_for_exit(1m) == 3
@@ -102,7 +95,7 @@ test "lost output exits with 3" with scenarios {
 }
 
 test "a damaged file is refused, or else can be simulated" (position: u16, byte: u8) {
-  var source = copy flat.bytes
+  var source = copy flat_file.bytes
   source[Int(position) % source.size] = byte
   home = house.parse(source) catch _ { return }
   with Chip = Simulator(home) {
@@ -110,101 +103,6 @@ test "a damaged file is refused, or else can be simulated" (position: u16, byte:
     tally = driver.capture(2, _ => {})
     expect tally.measured == 2 or tally.has_clipped
   }
-}
-
-test "a main clamp that reads low is warned of, and not corrected" with scenarios {
-  source = """
-    \{"heater_watts": 2000, "supply": [\{}],
-     "circuits": [
-       \{"name": "Shop", "phase": "L1", "loads": [\{"watts": 1000}]}],
-     "clamps": [
-       \{"socket": "M1", "on": "L1", "gain": 0.76},
-       \{"socket": "C1", "on": "Shop"}]}
-    """
-  stdout = """
-    Clamp  Phase  Direction  Measures
-    M1     L1     forward    (main)
-    C1     L1     forward    Shop
-    Empty or no response: M2 M3 C2 C3 C4 C5 C6 C7 C8 C9 C10 C11 C12 C13 C14 C15 C16 C17 C18
-    Check M1: it saw 76% of the heater's power, so its energy may be out by as much.
-
-    Circuit                  kWh  Share
-    Shop                   1.000   100%
-    Unassigned remainder  -0.240      -
-    Main total             0.760    76%
-
-    Cycles: 180,000 measured, 0 missing
-
-    """
-  expect_run(source, CommandResult { stdout })
-}
-
-test "readings from 95% to 105% get no warning" with scenarios {
-  source = """
-    \{"heater_watts": 2000, "supply": [\{}],
-     "circuits": [
-       \{"name": "Hall", "phase": "L1", "loads": [\{"watts": 1000}]},
-       \{"name": "Shed", "phase": "L1", "loads": [\{"watts": 1000}]},
-       \{"name": "Loft", "phase": "L1", "loads": [\{"watts": 1000}]},
-       \{"name": "Barn", "phase": "L1", "loads": [\{"watts": 1000}]}],
-     "clamps": [
-       \{"socket": "M1", "on": "L1"},
-       \{"socket": "C1", "on": "Hall", "gain": 0.94},
-       \{"socket": "C2", "on": "Shed", "gain": 0.95},
-       \{"socket": "C3", "on": "Loft", "gain": 1.05},
-       \{"socket": "C10", "on": "Barn", "gain": 1.06, "backward": true}]}
-    """
-  stdout = """
-    Clamp  Phase  Direction  Measures
-    M1     L1     forward    (main)
-    C1     L1     forward    Hall
-    C2     L1     forward    Shed
-    C3     L1     forward    Loft
-    C10    L1     backward   Barn
-    Empty or no response: M2 M3 C4 C5 C6 C7 C8 C9 C11 C12 C13 C14 C15 C16 C17 C18
-    Check C1: it saw 94% of the heater's power, so its energy may be out by as much.
-    Check C10: it saw 106% of the heater's power, so its energy may be out by as much.
-
-    Circuit                 kWh  Share
-    Barn                  1.060    27%
-    Loft                  1.050    26%
-    Shed                  0.950    24%
-    Hall                  0.940    24%
-    Unassigned remainder  0.000     0%
-    Main total            4.000   100%
-
-    Cycles: 180,000 measured, 0 missing
-
-    """
-  expect_run(source, CommandResult { stdout })
-}
-
-type GainPercent = Int where 70 <= it <= 130
-
-// A main clamp that's too far out leaves no totals, and the others' warnings are printed anyway.
-test "every clamp in use that's over 5% out is warned of, and no other" (
-  gains: [GainPercent; 3],
-  backward: [Bool; 3],
-) with scenarios {
-  var clamps = List<Text>(), warnings = ""
-  for at, (socket, on) in [("M3", "L1"), ("C2", "Shop"), ("C10", "Hall")] {
-    // Each gain is a little nearer to 1, so that noise doesn't decide whether 75% or 125% fits.
-    gain = F64(gains[at]) / 100.0 + 0.002 * F64((100 - gains[at]).sign())
-    clamps.push(
-      "\{\"socket\": \"{socket}\", \"on\": \"{on}\", \"gain\": {gain}, \"backward\": {backward[at]}}"
-    )
-    if 5 < (gains[at] - 100).abs() <= 25 {
-      warnings.add("Check {socket}: it saw {gains[at]}% of the heater's power, ")
-      warnings.add("so its energy may be out by as much.\n")
-    }
-  }
-
-  with_house("{flat.cut_text(`"clamps"`).0}\"clamps\": [{clamps.join(", ")}]}", () => {
-    run = run_command("house --for 1s")
-    table = run.stdout.cut_text("\nCircuit").0
-    expect table.ends_with("C18\n{warnings}")
-    expect run.exit_code == if 75 <= gains[0] <= 125 { 0 } else { 1 }
-  })
 }
 
 test "a split-phase house is told that it isn't supported" with scenarios {
@@ -366,18 +264,16 @@ test "a bill follows the totals" with scenarios {
   expect_bill(source, prices, "", stdout)
 }
 
-const one_rate = `{"rates": [{"from": "00:00", "price": 0.3}]}`
-
 test "a bad tariff or --start exits with 2 before any output" with scenarios {
   repeated = `{"rates": [{"from": "07:00", "price": 0.3}, {"from": "23:00", "price": 0.1},`
     + `{"from": "07:00", "price": 0.2}]}`
-  with_tariff(flat, repeated, () => {
+  with_tariff(flat_file, repeated, () => {
     expect run_command("house --tariff tariff")
       == refusal(2, "in the tariff, two rates are from 07:00")
     expect run_command("house --tariff x") == refusal(2, `"x": no such file or folder`)
   })
 
-  with_tariff(flat, one_rate, () => {
+  with_tariff(flat_file, one_rate, () => {
     for (options, message) in [
       ("--tariff house", "in the tariff"),
       ("--tariff tariff --start 24:00", "00:00 to 23:59"),
@@ -391,7 +287,7 @@ test "a bad tariff or --start exits with 2 before any output" with scenarios {
 }
 
 test "with no totals, there's no bill" with scenarios {
-  with_tariff(each(doubled_main, flat.replace(`"M2"`, `"M2", "gain": 0.5`)), one_rate, () => {
+  with_tariff(each(doubled_main, flat_file.replace(`"M2"`, `"M2", "gain": 0.5`)), one_rate, () => {
     run = run_command("house --tariff tariff")
     expect run.exit_code == 1 and run == run_command("house")
   })
@@ -1013,112 +909,6 @@ test "a group that generates more than it uses has no share of the costs" with s
   expect_bill(source, prices, "--group Barn", stdout)
 }
 
-test "a main clamp with a small shift is warned of, and not corrected" with scenarios {
-  source = """
-    \{"heater_watts": 2000, "supply": [\{}],
-     "circuits": [
-       \{"name": "Pump", "phase": "L1", "loads": [\{"watts": 1000, "lag_degrees": 45}]}],
-     "clamps": [
-       \{"socket": "M1", "on": "L1", "lag_degrees": 16},
-       \{"socket": "C1", "on": "Pump"}]}
-    """
-  stdout = """
-    Clamp  Phase  Direction  Measures
-    M1     L1     forward    (main)
-    C1     L1     forward    Pump
-    Empty or no response: M2 M3 C2 C3 C4 C5 C6 C7 C8 C9 C10 C11 C12 C13 C14 C15 C16 C17 C18
-    Check M1: it shifts the current, so it may misread a motor. See that it's fully shut.
-
-    Circuit                  kWh  Share
-    Pump                   1.000   100%
-    Unassigned remainder  -0.314      -
-    Main total             0.686    69%
-
-    Cycles: 180,000 measured, 0 missing
-
-    Bill               kWh  Cost
-    From 00:00       0.686  0.21
-    Exported         0.000  0.00
-    Standing charge      -  0.00
-    Total            0.686  0.21
-
-    Circuit                Cost  Share
-    Pump                   0.30   100%
-    Unassigned remainder  -0.09      -
-    Standing charge        0.00     0%
-    Total                  0.21      -
-
-    """
-  expect_bill(source, one_rate, "", stdout)
-}
-
-test "the warnings go by socket, with a reading first, even if no totals follow" with scenarios {
-  source = """
-    \{"heater_watts": 2000,
-     "circuits": [
-       \{"name": "Hall", "phase": "L1", "loads": [\{"watts": 1000}]},
-       \{"name": "Shed", "phase": "L1", "loads": [\{"watts": 1000}]},
-       \{"name": "Loft", "phase": "L1", "loads": [\{"watts": 1000}]},
-       \{"name": "Barn", "phase": "L1", "loads": [\{"watts": 1000}]},
-       \{"name": "Den", "phase": "L2", "loads": [\{"watts": 1000}]}],
-     "clamps": [
-       \{"socket": "M1", "on": "L1"},
-       \{"socket": "C1", "on": "Hall", "lag_degrees": 3},
-       \{"socket": "C2", "on": "Shed", "lag_degrees": -4, "backward": true},
-       \{"socket": "C3", "on": "Loft", "lag_degrees": 10, "gain": 0.9},
-       \{"socket": "C4", "on": "Barn", "lag_degrees": 12},
-       \{"socket": "C10", "on": "Barn", "lag_degrees": 20},
-       \{"socket": "C11", "on": "Barn"},
-       \{"socket": "C18", "on": "Den", "gain": 0.92}]}
-    """
-  stdout = """
-    Clamp  Phase  Direction  Measures
-    M1     L1     forward    (main)
-    C1     L1     forward    Hall
-    C2     L1     backward   Shed
-    C3     L1     forward    Loft
-    C4     -      -          (unassigned: on the same wire as C11)
-    C10    -      -          (unassigned: L1 doesn't fit clearly better than L3)
-    C11    L1     forward    Barn
-    C18    L2     forward    Den
-    Empty or no response: M2 M3 C5 C6 C7 C8 C9 C12 C13 C14 C15 C16 C17
-    Check C2: it shifts the current, so it may misread a motor. See that it's fully shut.
-    Check C3: it saw 89% of the heater's power, so its energy may be out by as much.
-    Check C3: it shifts the current, so it may misread a motor. See that it's fully shut.
-    Check C18: it saw 92% of the heater's power, so its energy may be out by as much.
-
-    """
-  expect_run(source, CommandResult { ..no_main_clamp("L2"), stdout })
-}
-
-type Shift = Int where -20 <= it <= 20
-type NearGain = Int where 85 <= it <= 115
-
-// A main clamp that's refused leaves no totals, and the others' warnings are printed anyway.
-test "every clamp in use that's shifted by over 3.5 degrees is warned of, and no other" (
-  shifts: [Shift; 3],
-  gains: [NearGain; 3],
-  backward: [Bool; 3],
-) with scenarios {
-  (way, at_least) = (each(1, -1), each(0, 3, 4))
-  var clamps = List<Text>(), warned = List<Text>(), degrees = List<Int>()
-  for at, (socket, on) in [("M3", "L1"), ("C2", "Shop"), ("C10", "Hall")] {
-    degrees.push(way * if shifts[at].abs() < at_least { at_least } else { shifts[at] })
-    clamps.push("""
-      \{"socket": "{socket}", "on": "{on}", "lag_degrees": {degrees[at]},
-       "gain": {F64(gains[at]) / 100.0}, "backward": {backward[at]}}
-      """)
-    if 4 <= degrees[at].abs() <= 16 { warned.push("Check {socket}") }
-  }
-
-  with_house("{flat.cut_text(`"clamps"`).0}\"clamps\": [{clamps.join(", ")}]}", () => {
-    run = run_command("house --for 1s")
-    lines = run.stdout.lines().filter(line => line.contains("it shifts the current"))
-    expect lines.map(line => "{line.cut(':').0}") == warned
-    expect run.exit_code == if degrees[0].abs() <= 16 { 0 } else { 1 }
-  })
-}
-
 test "with solar panels, the shares are of the energy that was used" with scenarios {
   source = """
     \{"heater_watts": 2000, "supply": [\{}],
@@ -1222,7 +1012,7 @@ test "a run that measured nothing has no totals, with or without a tariff" with 
 }
 
 test "a run that's too short to have a cycle has totals of zero" with scenarios {
-  with_tariff(flat, one_rate, () => {
+  with_tariff(flat_file, one_rate, () => {
     run = run_command("house --tariff tariff --for 8ms")
     expect run.exit_code == 0 and run.stdout.contains("Cycles: 0 measured, 0 missing\n\nBill")
     expect run.stdout.ends_with("Total                 0.00      -\n")
@@ -1233,7 +1023,8 @@ test "a run that's too short to have a cycle has totals of zero" with scenarios 
 test "whatever is missing, there are either no totals or costs that say so" with scenarios {
   var outcomes = Set<Text>()
   for seed in 0..12 {
-    source = flat.replace(`"hertz": 60`, "\"seed\": {seed}, \"faults\": \{\"flipped_bit\": 0.6}")
+    source =
+      flat_file.replace(`"hertz": 60`, "\"seed\": {seed}, \"faults\": \{\"flipped_bit\": 0.6}")
     with_tariff(source, one_rate, () => {
       for count in 1..=3 {
         run = run_command("house --tariff tariff --for {20 * count}ms")

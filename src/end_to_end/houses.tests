@@ -38,3 +38,16 @@ pub const pump_motor = Circuit {
   phase: "L1",
   loads: [Load { watts: 1000.0, lag_degrees: 45.0 }],
 }
+
+// A small house, as someone would type it.
+pub const flat_file = """
+  \{"heater_watts": 1500, "supply": [\{"volts": 120}], "hertz": 60,
+   "circuits": [
+     \{"name": "Hall", "phase": "L1", "loads": [\{"watts": 720}]},
+     \{"name": "Shop", "phase": "L1", "loads": [\{"watts": 2880, "lag_degrees": 60}]}],
+   "clamps": [\{"socket": "M2", "on": "L1"}, \{"socket": "C18", "on": "Shop", "backward": true}]}
+  """
+
+pub const flat = house.parse(flat_file)
+
+pub const one_rate = `{"rates": [{"from": "00:00", "price": 0.3}]}`
