@@ -14,21 +14,6 @@ fn expect_run(source: Str, expected: CommandResult) {
   with_house(source, () => { expect run_command("house") == expected })
 }
 
-fn no_main_clamp(phase: Str) -> CommandResult {
-  refusal(
-    1,
-    "no totals, as no main clamp was matched to {phase}. "
-      + "Check that clamp, and that a circuit on that phase is listed",
-  )
-}
-
-fn split_phase(first: Str, second: Str) -> CommandResult {
-  refusal(
-    1,
-    "no totals, as {first} and {second} are opposites, and a split-phase supply isn't supported",
-  )
-}
-
 test "a whole run" with scenarios {
   stdout = """
     Clamp  Phase  Direction  Measures
@@ -66,14 +51,6 @@ test "so does a bad file" with scenarios {
   })
 }
 
-test "without a main clamp, it prints the clamps and no totals" with scenarios {
-  with_house(flat_file.replace(`"M2"`, `"M2", "gain": 0.5`), () => {
-    run = run_command("house")
-    expect run.exit_code == 1 and run.stderr.contains("no main clamp was matched to L1")
-    expect run.stdout.contains("saw 50% of the heater's power") and not run.stdout.contains("kWh")
-  })
-}
-
 test "it says why it couldn't set up" with scenarios {
   (from, to, cause) = each(
     ("120", "400", "a signal is beyond the meter's range"),
@@ -103,106 +80,6 @@ test "a damaged file is refused, or else can be simulated" (position: u16, byte:
     tally = driver.capture(2, _ => {})
     expect tally.measured == 2 or tally.has_clipped
   }
-}
-
-test "a split-phase house is told that it isn't supported" with scenarios {
-  source = """
-    \{"heater_watts": 2000, "hertz": 60, "supply": [\{"volts": 120}, \{"volts": 120, "lag_degrees": 177}],
-     "circuits": [
-       \{"name": "Den", "phase": "L1", "loads": [\{"watts": 1000}]},
-       \{"name": "Porch", "phase": "L2", "loads": [\{"watts": 1000}]}],
-     "clamps": [
-       \{"socket": "M1", "on": "L1"},
-       \{"socket": "M2", "on": "L2"}]}
-    """
-  stdout = """
-    Clamp  Phase  Direction  Measures
-    M1     -      -          (unassigned: L1 doesn't fit clearly better than L2)
-    M2     -      -          (unassigned: L2 doesn't fit clearly better than L1)
-    Empty or no response: M3 C1 C2 C3 C4 C5 C6 C7 C8 C9 C10 C11 C12 C13 C14 C15 C16 C17 C18
-
-    """
-  expect_run(source, CommandResult { ..split_phase("L1", "L2"), stdout })
-}
-
-// Meters a house with a sound main clamp and a circuit on each of these phases.
-fn run_on_supply(lines: [(Int, F64)], check: fn(CommandResult)) {
-  supply = lines.map(((volts, lag)) => "\{\"volts\": {volts}, \"lag_degrees\": {lag}}")
-  numbers = List.filled_by(lines.size, at => at + 1)
-  circuits = numbers.map(n => "\{\"name\": \"Room {n}\", \"phase\": \"L{n}\"}")
-  clamps = numbers.map(n => "\{\"socket\": \"M{n}\", \"on\": \"L{n}\"}")
-  source = """
-    \{"heater_watts": 2000, "supply": [{supply.join(", ")}],
-     "circuits": [{circuits.join(", ")}], "clamps": [{clamps.join(", ")}]}
-    """
-  with_house(source, () => check(run_command("house --for 1s")))
-}
-
-type Volts = Int where 50 <= it <= 280
-type FewDegrees = Int where -6 <= it <= 6
-
-// A scenario test is given few inputs, so each one is tried with every arrangement of the phases.
-test "on any supply, the first pair of opposites is named, and no other pair ever is" (
-  phases: [(Volts, FewDegrees); 3],
-) with scenarios {
-  angles: List<Int> = each(
-    [0, 180],
-    [-90, 90],
-    [0, 120],
-    [0, 0],
-    [0, 180, 180],
-    [0, 0, 180],
-    [0, 90, -180],
-    [0, 90, 270],
-    [0, 120, 240],
-  )
-  lines = List.filled_by(angles.size, at => (Int(phases[at].0), F64(angles[at] + phases[at].1)))
-  pairs: List<(Int, Int)> = [(0, 1), (0, 2), (1, 2)]
-  opposites = pairs.first_where(
-    ((a, b)) => b < lines.size and ((lines[a].1 - lines[b].1).abs() - 180.0).abs() <= 5.0
-  )
-
-  run_on_supply(lines, run => {
-    match opposites {
-      some((a, b)) =>
-        expect CommandResult { ..run, stdout: "" } == split_phase("L{a + 1}", "L{b + 1}")
-      none => expect not run.stderr.contains("opposites")
-    }
-  })
-}
-
-// M3 is on L1 with M1, and shifts the current so far that it passes for L3's.
-const doubled_main = """
-  \{"heater_watts": 2000,
-   "circuits": [
-     \{"name": "Oven", "phase": "L2", "loads": [\{"watts": 200}]},
-     \{"name": "Pump", "phase": "L1", "loads": [\{"watts": 1000}]},
-     \{"name": "Lights", "phase": "L3", "loads": [\{"watts": 100}]}],
-   "clamps": [
-     \{"socket": "M1", "on": "L1"},
-     \{"socket": "M2", "on": "L2"},
-     \{"socket": "M3", "on": "L1", "lag_degrees": 60},
-     \{"socket": "C1", "on": "Pump"}]}
-  """
-
-test "two main clamps that saw one heater leave no totals" with scenarios {
-  stdout = """
-    Clamp  Phase  Direction  Measures
-    M1     L1     forward    (main)
-    M2     L2     forward    (main)
-    M3     L3     backward   (main)
-    C1     L1     forward    Pump
-    Empty or no response: C2 C3 C4 C5 C6 C7 C8 C9 C10 C11 C12 C13 C14 C15 C16 C17 C18
-
-    """
-  expected = refusal(1, "no totals, as M1 and M3 both saw the heater on Pump")
-  expect_run(doubled_main, CommandResult { ..expected, stdout })
-}
-
-test "a missing main clamp is reported ahead of that" with scenarios {
-  with_house(doubled_main.replace(`"M2"`, `"M2", "gain": 0.5`), () => {
-    expect CommandResult { ..run_command("house"), stdout: "" } == no_main_clamp("L2")
-  })
 }
 
 fn with_tariff(source: Str, prices: Str, scene: fn()) {
@@ -283,13 +160,6 @@ test "a bad tariff or --start exits with 2 before any output" with scenarios {
       run = run_command("house {options}")
       expect run.exit_code == 2 and run.stdout == "" and run.stderr.contains(message)
     }
-  })
-}
-
-test "with no totals, there's no bill" with scenarios {
-  with_tariff(each(doubled_main, flat_file.replace(`"M2"`, `"M2", "gain": 0.5`)), one_rate, () => {
-    run = run_command("house --tariff tariff")
-    expect run.exit_code == 1 and run == run_command("house")
   })
 }
 

@@ -27,6 +27,15 @@ pub fn three_phases(circuits: [Circuit], clamps: [Clamp] = [], unclamped: [Str] 
   on_supply(supply, circuits, clamps, unclamped)
 }
 
+// The clamp in this socket sees only half of the current, which is too little for it to be
+// assigned.
+pub fn with_weak_clamp(take home: House, socket: Str) -> House {
+  edit clamp =
+    home.clamps.first_where(each => each.socket == socket) else panic("it has that clamp")
+  clamp.gain = 0.5
+  home
+}
+
 // A circuit whose load is always on.
 pub fn steady(name: Str, watts: Int, phase: Str = "L1") -> Circuit {
   Circuit { name, phase, loads: [Load { watts: F64(watts) }] }
