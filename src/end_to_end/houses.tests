@@ -41,6 +41,18 @@ pub fn steady(name: Str, watts: Int, phase: Str = "L1") -> Circuit {
   Circuit { name, phase, loads: [Load { watts: F64(watts) }] }
 }
 
+// A circuit whose load comes on once, and is then off for a day.
+pub fn once_a_day(
+  name: Str,
+  watts: Int,
+  phase: Str = "L1",
+  start_seconds: u32,
+  on_seconds: u32,
+) -> Circuit {
+  load = Load { watts: F64(watts), start_seconds, on_seconds, off_seconds: 86_400 }
+  Circuit { name, phase, loads: [load] }
+}
+
 // Its load lags, so a clamp that shifts the current misreads it.
 pub const pump_motor = Circuit {
   name: "Pump",
