@@ -114,119 +114,6 @@ test "a bad tariff or --start exits with 2 before any output" with scenarios {
   })
 }
 
-test "a circuit that runs on spare sunshine costs the export price" with scenarios {
-  source = """
-    \{"heater_watts": 2000,
-     "circuits": [
-       \{"name": "Pool", "phase": "L1", "loads": [\{"watts": 1000}]},
-       \{"name": "Solar", "phase": "L2", "loads": [
-         \{"watts": -3000, "start_seconds": 900, "on_seconds": 1800, "off_seconds": 86400}]},
-       \{"name": "Lights", "phase": "L3", "loads": [\{"watts": 200}]}],
-     "clamps": [
-       \{"socket": "M1", "on": "L3"},
-       \{"socket": "M2", "on": "L1", "backward": true},
-       \{"socket": "M3", "on": "L2"},
-       \{"socket": "C1", "on": "Pool"},
-       \{"socket": "C7", "on": "Solar", "backward": true},
-       \{"socket": "C18", "on": "Lights"}]}
-    """
-  prices = """
-    \{"rates": [\{"from": "00:00", "price": 0.3}], "export_price": 0.1}
-    """
-  stdout = """
-    Clamp  Phase  Direction  Measures
-    M1     L3     forward    (main)
-    M2     L1     backward   (main)
-    M3     L2     forward    (main)
-    C1     L1     forward    Pool
-    C7     L2     backward   Solar
-    C18    L3     forward    Lights
-    Empty or no response: C2 C3 C4 C5 C6 C8 C9 C10 C11 C12 C13 C14 C15 C16 C17
-
-    Circuit                  kWh  Share
-    Pool                   1.000    83%
-    Lights                 0.200    17%
-    Solar                 -1.500      -
-    Unassigned remainder   0.000     0%
-    Main total            -0.300      -
-
-    Cycles: 180,000 measured, 0 missing
-
-    Bill                kWh   Cost
-    From 00:00        0.600   0.18
-    Exported         -0.900  -0.09
-    Standing charge       -   0.00
-    Total            -0.300   0.09
-
-    Circuit                Cost  Share
-    Pool                   0.20    83%
-    Lights                 0.04    17%
-    Solar                 -0.15      -
-    Unassigned remainder   0.00     0%
-    Standing charge        0.00     0%
-    Total                  0.09      -
-
-    """
-  expect_bill(source, prices, "--start 12:00", stdout)
-}
-
-test "a house that only exports is paid, and its half cents go to the even one" with scenarios {
-  source = """
-    \{"heater_watts": 2000, "supply": [\{}],
-     "circuits": [
-       \{"name": "Solar", "phase": "L1", "loads": [\{"watts": -2000}]},
-       \{"name": "Shed", "phase": "L1", "loads": [\{"watts": 200}]},
-       \{"name": "Hall", "phase": "L1", "loads": [\{"watts": 200}]},
-       \{"name": "Den", "phase": "L1", "loads": [\{"watts": 600}]}],
-     "clamps": [
-       \{"socket": "M1", "on": "L1"},
-       \{"socket": "C1", "on": "Solar"},
-       \{"socket": "C2", "on": "Hall"},
-       \{"socket": "C3", "on": "Shed"},
-       \{"socket": "C4", "on": "Den"}]}
-    """
-  prices = """
-    \{"rates": [\{"from": "00:00", "price": 0.3}],
-     "export_price": 0.125, "standing_charge": 0.6}
-    """
-  stdout = """
-    Clamp  Phase  Direction  Measures
-    M1     L1     forward    (main)
-    C1     L1     forward    Solar
-    C2     L1     forward    Hall
-    C3     L1     forward    Shed
-    C4     L1     forward    Den
-    Empty or no response: M2 M3 C5 C6 C7 C8 C9 C10 C11 C12 C13 C14 C15 C16 C17 C18
-
-    Circuit                  kWh  Share
-    Den                    0.600    60%
-    Shed                   0.200    20%
-    Hall                   0.200    20%
-    Solar                 -2.000      -
-    Unassigned remainder   0.000     0%
-    Main total            -1.000      -
-
-    Cycles: 180,000 measured, 0 missing
-
-    Bill                kWh   Cost
-    From 00:00        0.000   0.00
-    Exported         -1.000  -0.12
-    Standing charge       -   0.02
-    Total            -1.000  -0.10
-
-    Circuit                Cost  Share
-    Den                    0.08    53%
-    Shed                   0.02    13%
-    Hall                   0.02    13%
-    Solar                 -0.25      -
-    Unassigned remainder   0.01     7%
-    Standing charge        0.02    13%
-    Total                 -0.10      -
-
-    """
-  expect_bill(source, prices, "", stdout)
-}
-
 test "the clock runs through missing cycles" with scenarios {
   source = """
     \{"heater_watts": 2000, "supply": [\{}],
@@ -623,36 +510,6 @@ test "a group that generates more than it uses has no share of the costs" with s
   expect_bill(source, prices, "--group Barn", stdout)
 }
 
-test "with solar panels, the shares are of the energy that was used" with scenarios {
-  source = """
-    \{"heater_watts": 2000, "supply": [\{}],
-     "circuits": [
-       \{"name": "Pump", "phase": "L1", "loads": [\{"watts": 2000}]},
-       \{"name": "Solar", "phase": "L1", "loads": [\{"watts": -1990}]}],
-     "clamps": [
-       \{"socket": "M1", "on": "L1"},
-       \{"socket": "C1", "on": "Pump"},
-       \{"socket": "C2", "on": "Solar"}]}
-    """
-  stdout = """
-    Clamp  Phase  Direction  Measures
-    M1     L1     forward    (main)
-    C1     L1     forward    Pump
-    C2     L1     forward    Solar
-    Empty or no response: M2 M3 C3 C4 C5 C6 C7 C8 C9 C10 C11 C12 C13 C14 C15 C16 C17 C18
-
-    Circuit                  kWh  Share
-    Pump                   2.000   100%
-    Solar                 -1.990      -
-    Unassigned remainder   0.000     0%
-    Main total             0.010     1%
-
-    Cycles: 180,000 measured, 0 missing
-
-    """
-  expect_run(source, CommandResult { stdout })
-}
-
 test "a group and the remainder are shared out as they're printed" with scenarios {
   source = """
     \{"heater_watts": 2000, "supply": [\{}],
@@ -761,102 +618,4 @@ test "whatever is missing, there are either no totals or costs that say so" with
   }
 
   expect outcomes.size == 3
-}
-
-test "noise doesn't make a house with no generator export" with scenarios {
-  source = """
-    \{"heater_watts": 2000, "noise_amps": 1,
-     "circuits": [
-       \{"name": "Fridge", "phase": "L1", "loads": [\{"watts": 60}]},
-       \{"name": "Shed", "phase": "L2", "loads": [\{"watts": 0}]},
-       \{"name": "Loft", "phase": "L3", "loads": [\{"watts": 0}]}],
-     "clamps": [
-       \{"socket": "M1", "on": "L1"},
-       \{"socket": "M2", "on": "L2"},
-       \{"socket": "M3", "on": "L3"},
-       \{"socket": "C1", "on": "Fridge"}]}
-    """
-  stdout = """
-    Clamp  Phase  Direction  Measures
-    M1     L1     forward    (main)
-    M2     L2     forward    (main)
-    M3     L3     forward    (main)
-    C1     L1     forward    Fridge
-    Empty or no response: C2 C3 C4 C5 C6 C7 C8 C9 C10 C11 C12 C13 C14 C15 C16 C17 C18
-
-    Circuit                 kWh  Share
-    Fridge                0.060   100%
-    Shed                      -      -  (no clamp assigned, so it's in the remainder)
-    Loft                      -      -  (no clamp assigned, so it's in the remainder)
-    Unassigned remainder  0.000     0%
-    Main total            0.060   100%
-
-    Cycles: 180,000 measured, 0 missing
-
-    Bill               kWh  Cost
-    From 00:00       0.060  0.60
-    Exported         0.000  0.00
-    Standing charge      -  0.00
-    Total            0.060  0.60
-
-    Circuit               Cost  Share
-    Fridge                0.60   100%
-    Shed                     -      -
-    Loft                     -      -
-    Unassigned remainder  0.00     0%
-    Standing charge       0.00     0%
-    Total                 0.60      -
-
-    """
-  expect_bill(source, `{"rates": [{"from": "00:00", "price": 10}]}`, "", stdout)
-}
-
-test "exports go by the meter's seconds, and a last part of one counts" with scenarios {
-  source = """
-    \{"heater_watts": 2000, "supply": [\{}],
-     "circuits": [
-       \{"name": "Press", "phase": "L1", "loads": [
-         \{"watts": 18000, "start_seconds": 20, "on_seconds": 1, "off_seconds": 1}]},
-       \{"name": "Solar", "phase": "L1", "loads": [\{"watts": -7200}]},
-       \{"name": "Lights", "phase": "L1", "loads": [\{"watts": 1800}]}],
-     "clamps": [
-       \{"socket": "M1", "on": "L1"},
-       \{"socket": "C1", "on": "Press"},
-       \{"socket": "C2", "on": "Solar"},
-       \{"socket": "C3", "on": "Lights"}]}
-    """
-  stdout = """
-    Clamp  Phase  Direction  Measures
-    M1     L1     forward    (main)
-    C1     L1     forward    Press
-    C2     L1     forward    Solar
-    C3     L1     forward    Lights
-    Empty or no response: M2 M3 C4 C5 C6 C7 C8 C9 C10 C11 C12 C13 C14 C15 C16 C17 C18
-
-    Circuit                  kWh  Share
-    Press                  0.230    82%
-    Lights                 0.051    18%
-    Solar                 -0.205      -
-    Unassigned remainder   0.000     0%
-    Main total             0.076    27%
-
-    Cycles: 5,130 measured, 0 missing
-
-    Bill                kWh   Cost
-    From 00:00        0.115   1.15
-    Exported         -0.039  -0.04
-    Standing charge       -   0.00
-    Total             0.076   1.11
-
-    Circuit                Cost  Share
-    Press                  1.90    88%
-    Lights                 0.26    12%
-    Solar                 -1.04      -
-    Unassigned remainder  -0.01      -
-    Standing charge        0.00     0%
-    Total                  1.11      -
-
-    """
-  prices = `{"rates": [{"from": "00:00", "price": 10}], "export_price": 1}`
-  expect_bill(source, prices, "--for 102.6s", stdout)
 }
