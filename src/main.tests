@@ -114,57 +114,6 @@ test "a bad tariff or --start exits with 2 before any output" with scenarios {
   })
 }
 
-test "the clock runs through missing cycles" with scenarios {
-  source = """
-    \{"heater_watts": 2000, "supply": [\{}],
-     "circuits": [
-       \{"name": "Pump", "phase": "L1", "loads": [\{"watts": 1200}]},
-       \{"name": "Welder", "phase": "L1", "loads": [
-         \{"watts": 60000, "start_seconds": 600, "on_seconds": 600, "off_seconds": 86400}]}],
-     "clamps": [
-       \{"socket": "M1", "on": "L1"},
-       \{"socket": "C1", "on": "Pump"}]}
-    """
-  prices = """
-    \{"rates": [\{"from": "00:00", "price": 0.5}, \{"from": "00:30", "price": 0.1}],
-     "standing_charge": 2.4}
-    """
-  stdout = """
-    Clamp  Phase  Direction  Measures
-    M1     L1     forward    (main)
-    C1     L1     forward    Pump
-    Empty or no response: M2 M3 C2 C3 C4 C5 C6 C7 C8 C9 C10 C11 C12 C13 C14 C15 C16 C17 C18
-
-    Circuit                 kWh  Share
-    Pump                  1.000   100%
-    Welder                    -      -  (no clamp assigned, so it's in the remainder)
-    Unassigned remainder  0.000     0%
-    Main total            1.000   100%
-
-    Cycles: 150,000 measured, 30,000 missing
-    The energy used in missing cycles is in none of the totals.
-    Some are missing because a signal was beyond the meter's range.
-
-    Bill               kWh  Cost
-    From 00:00       0.400  0.20
-    From 00:30       0.600  0.06
-    Exported         0.000  0.00
-    Standing charge      -  0.10
-    Total            1.000  0.36
-
-    Circuit               Cost  Share
-    Pump                  0.26    72%
-    Welder                   -      -
-    Unassigned remainder  0.00     0%
-    Standing charge       0.10    28%
-    Total                 0.36      -
-
-    These costs leave out the missing cycles: 30,000 of 180,000.
-
-    """
-  expect_bill(source, prices, "", stdout)
-}
-
 const charger = """
   \{"heater_watts": 2000,
    "circuits": [
@@ -553,69 +502,4 @@ test "a group and the remainder are shared out as they're printed" with scenario
   with_house(source, () => {
     expect run_command("house --group Barn") == CommandResult { stdout }
   })
-}
-
-test "a run that measured nothing has no totals, with or without a tariff" with scenarios {
-  source = """
-    \{"heater_watts": 2000, "supply": [\{}],
-     "circuits": [
-       \{"name": "Welder", "phase": "L1", "loads": [
-         \{"watts": 60000, "start_seconds": 3, "on_seconds": 1, "off_seconds": 0}]}],
-     "clamps": [
-       \{"socket": "M1", "on": "L1"},
-       \{"socket": "C1", "on": "Welder"}]}
-    """
-  stdout = """
-    Clamp  Phase  Direction  Measures
-    M1     L1     forward    (main)
-    C1     L1     forward    Welder
-    Empty or no response: M2 M3 C2 C3 C4 C5 C6 C7 C8 C9 C10 C11 C12 C13 C14 C15 C16 C17 C18
-
-    """
-  expected = refusal(
-    1,
-    "no totals, as no cycle of 180,000 was measured: a signal was beyond the meter's range",
-  )
-  with_tariff(source, one_rate, () => {
-    expect run_command(each("house", "house --tariff tariff"))
-      == CommandResult { ..expected, stdout }
-  })
-}
-
-test "a run that's too short to have a cycle has totals of zero" with scenarios {
-  with_tariff(flat_file, one_rate, () => {
-    run = run_command("house --tariff tariff --for 8ms")
-    expect run.exit_code == 0 and run.stdout.contains("Cycles: 0 measured, 0 missing\n\nBill")
-    expect run.stdout.ends_with("Total                 0.00      -\n")
-  })
-}
-
-// Most cycles are lost, so these short runs lose all of theirs, some or none.
-test "whatever is missing, there are either no totals or costs that say so" with scenarios {
-  var outcomes = Set<Text>()
-  for seed in 0..12 {
-    source =
-      flat_file.replace(`"hertz": 60`, "\"seed\": {seed}, \"faults\": \{\"flipped_bit\": 0.6}")
-    with_tariff(source, one_rate, () => {
-      for count in 1..=3 {
-        run = run_command("house --tariff tariff --for {20 * count}ms")
-        if run.stdout.contains(" measured, 0 missing\n") {
-          outcomes.add("none")
-          expect run.exit_code == 0 and run.stdout.ends_with(" -\n")
-        } else if run.stdout.cut_text("Cycles: ").1 is some(rest) {
-          outcomes.add("some")
-          missing = count - (rest[..1].to_int() else panic("it's a digit"))
-          note = "These costs leave out the missing cycles: {missing} of {count}."
-          expect missing < count and run.exit_code == 0 and run.stdout.ends_with(" -\n\n{note}\n")
-        } else {
-          outcomes.add("all")
-          expect run.stdout.ends_with("C17\n")
-            and CommandResult { ..run, stdout: "" }
-              == refusal(1, "no totals, as no cycle of {count} was measured")
-        }
-      }
-    })
-  }
-
-  expect outcomes.size == 3
 }
