@@ -1,16 +1,11 @@
-// These tests run the real main on a simulated machine.
+// The command line, the files and the exit codes. The tests of what a run prints are in
+// end_to_end/, by subject.
 import server/scenarios { CommandResult, run_command, start_command }
-import ./end_to_end/houses { flat_file, one_rate }
+import ./end_to_end/command { refusal, run_on, with_files }
+import ./end_to_end/houses { flat, flat_file, one_rate }
+import ./house { Faults, House, Line }
 
-fn with_house(source: Str, scene: fn()) {
-  scenarios.run(main, autostart: false, files: [("house", source)], scene)
-}
-
-fn refusal(exit_code: u8, message: Str) -> CommandResult {
-  CommandResult { exit_code, stderr: "clampmeter: {message}\n" }
-}
-
-test "a whole run" with scenarios {
+test "a whole run prints the clamps and then the totals" with scenarios {
   stdout = """
     Clamp  Phase  Direction  Measures
     M2     L1     forward    (main)
@@ -26,13 +21,13 @@ test "a whole run" with scenarios {
     Cycles: 600 measured, 0 missing
 
     """
-  with_house(flat_file, () => {
+  with_files(flat_file, one_rate, () => {
     expect run_command("house --for 10s") == CommandResult { stdout }
   })
 }
 
 test "a bad command line exits with 2" with scenarios {
-  with_house(flat_file, () => {
+  with_files(flat_file, one_rate, () => {
     expect run_command("x") == refusal(2, `"x": no such file or folder`)
     expect run_command("house --for 20000h")
       == refusal(2, "--for is more cycles than the chip can count")
@@ -41,33 +36,13 @@ test "a bad command line exits with 2" with scenarios {
   })
 }
 
-test "so does a bad file" with scenarios {
-  with_house(flat_file.replace("C18", "C0"), () => {
+test "a bad house file exits with 2" with scenarios {
+  with_files(flat_file.replace("C18", "C0"), one_rate, () => {
     expect run_command("house") == refusal(2, "the meter has no socket C0")
   })
 }
 
-test "it says why it couldn't set up" with scenarios {
-  (from, to, cause) = each(
-    ("120", "400", "a signal is beyond the meter's range"),
-    (`"hertz": 60`, `"faults": {"overrun": 1}`, "too many samples are being lost"),
-    (`1500`, `50, "noise_amps": 2`, "there's too much noise. A stronger heater may help"),
-  )
-
-  with_house(flat_file.replace(from, to), () => {
-    expect run_command("house") == refusal(1, "can't set up the clamps: {cause}")
-  })
-}
-
-test "lost output exits with 3" with scenarios {
-  with_house(flat_file, () => {
-    process = start_command("house --for 1s")
-    process.close_output()
-    expect process.wait_for_exit(1m) == 3
-  })
-}
-
-test "a damaged file is refused, or else can be simulated" (position: u16, byte: u8) {
+test "a damaged house file is refused, or else can be simulated" (position: u16, byte: u8) {
   var source = copy flat_file.bytes
   source[Int(position) % source.size] = byte
   home = house.parse(source) catch _ { return }
@@ -78,20 +53,16 @@ test "a damaged file is refused, or else can be simulated" (position: u16, byte:
   }
 }
 
-fn with_tariff(source: Str, prices: Str, scene: fn()) {
-  scenarios.run(main, autostart: false, files: [("house", source), ("tariff", prices)], scene)
-}
-
 test "a bad tariff or --start exits with 2 before any output" with scenarios {
   repeated = `{"rates": [{"from": "07:00", "price": 0.3}, {"from": "23:00", "price": 0.1},`
     + `{"from": "07:00", "price": 0.2}]}`
-  with_tariff(flat_file, repeated, () => {
+  with_files(flat_file, repeated, () => {
     expect run_command("house --tariff tariff")
       == refusal(2, "in the tariff, two rates are from 07:00")
     expect run_command("house --tariff x") == refusal(2, `"x": no such file or folder`)
   })
 
-  with_tariff(flat_file, one_rate, () => {
+  with_files(flat_file, one_rate, () => {
     for (options, message) in [
       ("--tariff house", "in the tariff"),
       ("--tariff tariff --start 24:00", "00:00 to 23:59"),
@@ -101,5 +72,29 @@ test "a bad tariff or --start exits with 2 before any output" with scenarios {
       run = run_command("house {options}")
       expect run.exit_code == 2 and run.stdout == "" and run.stderr.contains(message)
     }
+  })
+}
+
+test "if setup gives up, it exits with 1 and says why" with scenarios {
+  (home, cause) = each(
+    (House { ..flat, supply: [Line { volts: 400.0 }] }, "a signal is beyond the meter's range"),
+    (
+      House { ..flat, hertz: 50.0, faults: Faults { overrun: 1.0 } },
+      "too many samples are being lost",
+    ),
+    (
+      House { ..flat, heater_watts: 50, noise_amps: 2.0 },
+      "there's too much noise. A stronger heater may help",
+    ),
+  )
+
+  expect run_on(home) == refusal(1, "can't set up the clamps: {cause}")
+}
+
+test "lost output exits with 3" with scenarios {
+  with_files(flat_file, one_rate, () => {
+    process = start_command("house --for 1s")
+    process.close_output()
+    expect process.wait_for_exit(1m) == 3
   })
 }
