@@ -2,7 +2,7 @@
 // end_to_end/, by subject.
 import server/scenarios { CommandResult, run_command, start_command }
 import ./end_to_end/command { refusal, run_on, with_files }
-import ./end_to_end/houses { flat, flat_file, one_rate }
+import ./end_to_end/houses { flat, flat_file, one_phase, one_rate, steady }
 import ./house { Faults, House, Line }
 
 test "a whole run prints the clamps and then the totals" with scenarios {
@@ -76,14 +76,15 @@ test "a bad tariff or --start exits with 2 before any output" with scenarios {
 }
 
 test "if setup gives up, it exits with 1 and says why" with scenarios {
+  usual = each(flat, one_phase([steady("Oven", 1000)]))
   (home, cause) = each(
-    (House { ..flat, supply: [Line { volts: 400.0 }] }, "a signal is beyond the meter's range"),
+    (House { ..usual, supply: [Line { volts: 400.0 }] }, "a signal is beyond the meter's range"),
     (
-      House { ..flat, hertz: 50.0, faults: Faults { overrun: 1.0 } },
+      House { ..usual, hertz: 50.0, faults: Faults { overrun: 1.0 } },
       "too many samples are being lost",
     ),
     (
-      House { ..flat, heater_watts: 50, noise_amps: 2.0 },
+      House { ..usual, heater_watts: 50, noise_amps: 2.0 },
       "there's too much noise. A stronger heater may help",
     ),
   )

@@ -1,8 +1,8 @@
 // Which clamps are assigned, and what the clamp table says of the others.
 import server/scenarios { CommandResult }
-import ../house { Clamp }
+import ../house { Circuit, Clamp, Line, Load }
 import ./command { no_main_clamp, run_on }
-import ./houses { one_phase, pump_motor, steady, three_phases }
+import ./houses { on_supply, one_phase, pump_motor, steady, three_phases }
 
 test "a main clamp that shifts the current too much is refused, and leaves no totals"
     with scenarios {
@@ -135,4 +135,42 @@ test "of two clamps that are as far out, the lower is used, and only it is warne
 
     """
   expect run_on(home) == CommandResult { stdout }
+}
+
+test "on two phases, a weak clamp is refused, and a much weaker one didn't respond" with scenarios {
+  var home = on_supply(
+    [Line { volts: 120.0 }, Line { volts: 120.0, lag_degrees: 120.0 }],
+    [
+      Circuit { name: "Dryer", phase: "L2", loads: [Load { watts: 2400.0, lag_degrees: 30.0 }] },
+      steady("Den", 600),
+      steady("Porch", 200, "L2"),
+    ],
+    clamps: [
+      Clamp { socket: "M3", on: "L1" },
+      Clamp { socket: "M1", on: "L2", backward: true },
+      Clamp { socket: "C9", on: "Dryer" },
+      Clamp { socket: "C2", on: "Den", gain: 0.5 },
+      Clamp { socket: "C3", on: "Porch", gain: 0.2 },
+    ],
+  )
+  home.hertz = 60.0
+  stdout = """
+    Clamp  Phase  Direction  Measures
+    M1     L2     backward   (main)
+    M3     L1     forward    (main)
+    C2     -      -          (unassigned: saw 50% of the heater's power)
+    C9     L2     forward    Dryer
+    Empty or no response: M2 C1 C3 C4 C5 C6 C7 C8 C10 C11 C12 C13 C14 C15 C16 C17 C18
+
+    Circuit                 kWh  Share
+    Dryer                 1.200    75%
+    Den                       -      -  (no clamp assigned, so it's in the remainder)
+    Porch                     -      -  (no clamp assigned, so it's in the remainder)
+    Unassigned remainder  0.400    25%
+    Main total            1.600   100%
+
+    Cycles: 108,000 measured, 0 missing
+
+    """
+  expect run_on(home, "--for 30m") == CommandResult { stdout }
 }

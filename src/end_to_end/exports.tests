@@ -1,6 +1,7 @@
 // Houses that generate: which seconds are exported, what they're paid, and the shares.
 import server/scenarios { CommandResult }
 import ../house { Circuit, Clamp, Load }
+import ../tariff { TimeOfDay }
 import ./command { run_on }
 import ./houses { once_a_day, one_phase, steady, three_phases }
 
@@ -146,6 +147,62 @@ test "exports go by the meter's seconds, and a last part of one counts" with sce
 
     """
   expect run_on(home, "--for 102.6s", prices) == CommandResult { stdout }
+}
+
+test "the exports come after the last of twelve rates" with scenarios {
+  home = one_phase([
+    steady("Kiln", 3600),
+    once_a_day("Solar", -7200, start_seconds: 150, on_seconds: 120),
+  ])
+
+  // Each lasts a minute, and the nth from 23:54 has a price of n.
+  rates = List.filled_by(12, at => {
+    from = TimeOfDay { minute: (23 * 60 + 54 + at) % (24 * 60) }
+    "\{\"from\": \"{from}\", \"price\": {at + 1}}"
+  })
+
+  prices = `{"export_price": 0.5, "standing_charge": 12, "rates": [` + rates.join(", ") + "]}"
+  stdout = """
+    Clamp  Phase  Direction  Measures
+    M1     L1     forward    (main)
+    C1     L1     forward    Kiln
+    C2     L1     forward    Solar
+    Empty or no response: M2 M3 C3 C4 C5 C6 C7 C8 C9 C10 C11 C12 C13 C14 C15 C16 C17 C18
+
+    Circuit                  kWh  Share
+    Kiln                   0.720   100%
+    Solar                 -0.240      -
+    Unassigned remainder   0.000     0%
+    Main total             0.480    67%
+
+    Cycles: 36,000 measured, 0 missing
+
+    Bill                kWh   Cost
+    From 00:00        0.060   0.42
+    From 00:01        0.060   0.48
+    From 00:02        0.060   0.54
+    From 00:03        0.060   0.60
+    From 00:04        0.060   0.66
+    From 00:05        0.060   0.72
+    From 23:54        0.060   0.06
+    From 23:55        0.060   0.12
+    From 23:56        0.024   0.07
+    From 23:57        0.000   0.00
+    From 23:58        0.036   0.18
+    From 23:59        0.060   0.36
+    Exported         -0.120  -0.06
+    Standing charge       -   0.10
+    Total             0.480   4.25
+
+    Circuit                Cost  Share
+    Kiln                   4.27    98%
+    Solar                 -0.12      -
+    Unassigned remainder   0.00     0%
+    Standing charge        0.10     2%
+    Total                  4.25      -
+
+    """
+  expect run_on(home, "--for 12m --start 23:54", prices) == CommandResult { stdout }
 }
 
 test "noise doesn't make a house with no generator export" with scenarios {

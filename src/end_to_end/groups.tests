@@ -299,6 +299,11 @@ test "two groups that would add up the same circuit exit with 2 before any outpu
     == refusal(2, `the groups "car" and "L2" would both add up Car L2`)
 }
 
+test "two groups that share a circuit are reported ahead of a missing main clamp" with scenarios {
+  expect run_on(three_phases(charger.circuits, unclamped: ["L3"]), "--group car --group L2")
+    == refusal(2, `the groups "car" and "L2" would both add up Car L2`)
+}
+
 test "two groups may share a circuit that has no clamp assigned" with scenarios {
   // C3 is on Car L2.
   run = run_on(with_weak_clamp(charger, "C3"), "--for 72s --group Car --group L2")
@@ -313,4 +318,44 @@ test "two groups may share a circuit that has no clamp assigned" with scenarios 
     Cycles: 3,600 measured, 0 missing
 
     """
+}
+
+test "a shared circuit with no clamp keeps its own row in the costs too" with scenarios {
+  home = three_phases(charger.circuits, unclamped: ["Car L2"])
+  prices = `{"rates": [{"from": "00:00", "price": 0.2}], "standing_charge": 2.4}`
+  stdout = """
+    Clamp  Phase  Direction  Measures
+    M1     L1     forward    (main)
+    M2     L2     forward    (main)
+    M3     L3     forward    (main)
+    C1     L2     forward    Heat pump
+    C2     L1     forward    Car L1
+    C4     L3     forward    Car L3
+    Empty or no response: C3 C5 C6 C7 C8 C9 C10 C11 C12 C13 C14 C15 C16 C17 C18
+
+    Circuit                 kWh  Share
+    car (2 circuits)      2.300    44%
+    Heat pump             1.800    34%
+    Car L2                    -      -  (no clamp assigned, so it's in the remainder)
+    Unassigned remainder  1.150    22%
+    Main total            5.250   100%
+
+    Cycles: 180,000 measured, 0 missing
+
+    Bill               kWh  Cost
+    From 00:00       5.250  1.05
+    Exported         0.000  0.00
+    Standing charge      -  0.10
+    Total            5.250  1.15
+
+    Circuit               Cost  Share
+    car (2 circuits)      0.46    40%
+    Heat pump             0.36    31%
+    Car L2                   -      -
+    Unassigned remainder  0.23    20%
+    Standing charge       0.10     9%
+    Total                 1.15      -
+
+    """
+  expect run_on(home, "--group car --group L2 --group CAR", prices) == CommandResult { stdout }
 }

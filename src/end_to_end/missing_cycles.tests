@@ -68,6 +68,41 @@ test "a run that's too short to have a cycle has totals of zero" with scenarios 
   expect run.stdout.ends_with("Total                 0.00      -\n")
 }
 
+test "a run with no cycle has no shares, and a circuit with no clamp still has no figure"
+    with scenarios {
+  home = one_phase([steady("Oven", 1000), steady("Office", 1000)], unclamped: ["Office"])
+  prices = `{"rates": [{"from": "00:00", "price": 0.3}], "standing_charge": 1.2}`
+  stdout = """
+    Clamp  Phase  Direction  Measures
+    M1     L1     forward    (main)
+    C1     L1     forward    Oven
+    Empty or no response: M2 M3 C2 C3 C4 C5 C6 C7 C8 C9 C10 C11 C12 C13 C14 C15 C16 C17 C18
+
+    Circuit                 kWh  Share
+    Oven                  0.000      -
+    Office                    -      -  (no clamp assigned, so it's in the remainder)
+    Unassigned remainder  0.000      -
+    Main total            0.000      -
+
+    Cycles: 0 measured, 0 missing
+
+    Bill               kWh  Cost
+    From 00:00       0.000  0.00
+    Exported         0.000  0.00
+    Standing charge      -  0.00
+    Total            0.000  0.00
+
+    Circuit               Cost  Share
+    Oven                  0.00      -
+    Office                   -      -
+    Unassigned remainder  0.00      -
+    Standing charge       0.00      -
+    Total                 0.00      -
+
+    """
+  expect run_on(home, "--for 8ms", prices) == CommandResult { stdout }
+}
+
 // Most cycles are lost, so these short runs lose all of theirs, some or none.
 test "whatever is missing, there are either no totals or costs that say so" with scenarios {
   var outcomes = Set<Text>()
