@@ -5,11 +5,11 @@ import ./tariff { Amount, Tariff }
 import ./totals { Totals }
 
 // A rate, or the exports.
-pub data Row { watt_hours: Int, cents: Int }
+pub data PricedRow { watt_hours: Int, cents: Int }
 
 // In whole watt-hours and cents, as they're printed. A circuit with no clamp assigned has no cost.
 pub type Bill {
-  pub readonly rows: List<Row>,
+  pub readonly rows: List<PricedRow>,
   pub readonly standing_charge: Int,
   pub readonly watt_hours: i128,
   pub readonly total: i128,
@@ -38,13 +38,13 @@ pub fn Bill.new(running: [Totals], prices: Tariff, length: Duration) -> Bill {
   claim result.circuits.size == running[0].circuits.size
     and every circuit, cost in result.circuits { is_cost_of(circuit, cost, running, prices) }
 
-  var rows = List<Row>(), watt_hours = i128(0), energy_cost = i128(0)
+  var rows = List<PricedRow>(), watt_hours = i128(0), energy_cost = i128(0)
   for at, totals in running {
     invariant watt_hours == if at == 0 { 0 } else { running[at - 1].main }
 
     energy = difference(totals.main, watt_hours)
     cents = to_cents(i128(energy) * prices.price_in(at).value.units)
-    rows.push(Row { watt_hours: energy, cents })
+    rows.push(PricedRow { watt_hours: energy, cents })
     watt_hours = totals.main
     energy_cost += cents
   }

@@ -20,9 +20,9 @@ test "a row's energy is the difference from the row before, and has that row's p
 
   expect Bill(running, prices("2.4"), 2h) == Bill {
     rows: [
-      Row { watt_hours: 4000, cents: 100 },
-      Row { watt_hours: 8000, cents: 100 },
-      Row { watt_hours: -5000, cents: -50 },
+      PricedRow { watt_hours: 4000, cents: 100 },
+      PricedRow { watt_hours: 8000, cents: 100 },
+      PricedRow { watt_hours: -5000, cents: -50 },
     ],
     standing_charge: 20,
     watt_hours: 7000,

@@ -36,9 +36,9 @@ pub fn check_unshared(words: [Text], name: Str) {
 }
 
 // A circuit by itself, or a group. Its figure is in watt-hours or cents, as it's printed.
-pub data Row { first_circuit: Size, group: Text?, count: Int, figure: i128? }
+pub data CircuitRow { first_circuit: Size, group: Text?, count: Int, figure: i128? }
 
-pub fn Row.label(self, names: [Text]) -> Text {
+pub fn CircuitRow.label(self, names: [Text]) -> Text {
   match @group {
     some(word) => "{word} ({@count.with_noun("circuit")})"
     none => names.get(@first_circuit) else panic("only named circuits are metered")
@@ -46,7 +46,7 @@ pub fn Row.label(self, names: [Text]) -> Text {
 }
 
 // The rows are in the house file's order. A circuit with no clamp assigned has no figure.
-pub fn rows_for(figures: [Int?], names: [Text], words: [Text]) -> List<Row> {
+pub fn rows_for(figures: [Int?], names: [Text], words: [Text]) -> List<CircuitRow> {
   // Whatever the words, nothing is lost or added up twice.
   claim result.sum(row => row.figure else 0) == figures.sum(figure => figure else 0)
 
@@ -66,7 +66,7 @@ pub fn rows_for(figures: [Int?], names: [Text], words: [Text]) -> List<Row> {
     }
   }
 
-  var rows = List<Row>()
+  var rows = List<CircuitRow>()
   for circuit, figure in figures {
     invariant rows.sum(row => row.figure else 0) == figures[..circuit].sum(each => each else 0)
     invariant every row in rows { row.first_circuit < circuit }
@@ -116,14 +116,19 @@ pub fn rows_for(figures: [Int?], names: [Text], words: [Text]) -> List<Row> {
     if group is not none and rows.find_where(row => row.group == group) is some(at) {
       rows[at].add(figure else 0)
     } else {
-      rows.push(Row { first_circuit: circuit, group, count: 1, figure: figure.map(n => i128(n)) })
+      rows.push(CircuitRow {
+        first_circuit: circuit,
+        group,
+        count: 1,
+        figure: figure.map(n => i128(n)),
+      })
     }
   }
 
   rows
 }
 
-fn Row.add(edit self, figure: Int) {
+fn CircuitRow.add(edit self, figure: Int) {
   @count = @count.checked_add(1) else panic("there are far fewer than 2^63 circuits")
   @figure = (@figure else 0).checked_add(figure) else panic("figures are far below 2^126")
 }
@@ -149,7 +154,7 @@ spec fn adds_up(word: Str, circuit: Int, figures: [Int?], names: [Text]) -> Bool
     and has_word(names[circuit], word)
 }
 
-spec fn stands_for(row: Row, circuit: Int, figures: [Int?], names: [Text]) -> Bool {
+spec fn stands_for(row: CircuitRow, circuit: Int, figures: [Int?], names: [Text]) -> Bool {
   match row.group {
     some(word) => adds_up(word, circuit, figures, names)
     none => row.first_circuit == circuit
@@ -157,7 +162,7 @@ spec fn stands_for(row: Row, circuit: Int, figures: [Int?], names: [Text]) -> Bo
 }
 
 // Whether a row is as it should be for the circuits before `end`.
-spec fn is_right(row: Row, end: Int, figures: [Int?], names: [Text], words: [Text]) -> Bool {
+spec fn is_right(row: CircuitRow, end: Int, figures: [Int?], names: [Text], words: [Text]) -> Bool {
   require 0 <= end <= figures.size
 
   row.first_circuit < end and match row.group {

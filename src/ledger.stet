@@ -11,7 +11,7 @@ import ./tariff { Tariff, TimeOfDay }
 pub const max_rows = tariff.max_rates + 1
 const nanoseconds_per_second = 1_000_000_000
 
-pub type Row = Int where 0 <= it < max_rows
+pub type RowIndex = Int where 0 <= it < max_rows
 
 // The tariff, and the time of day at which the totals start.
 pub data Schedule { tariff: Tariff, start: TimeOfDay }
@@ -26,7 +26,7 @@ pub fn second_of(cycle: u32, period: Period) -> u32 {
   u32(Int(cycle) * period / nanoseconds_per_second)
 }
 
-pub fn Schedule.row_for(self, second: Second, findings: [Finding]) -> Row {
+pub fn Schedule.row_for(self, second: Second, findings: [Finding]) -> RowIndex {
   // Every second belongs in just one row, which is one of the bill's.
   claim every row: Int { @belongs_in(row, second, findings) == (row == result) }
   claim result <= @tariff.rates.size
@@ -69,7 +69,7 @@ fn is_exported(powers: Powers, findings: [Finding]) -> Bool {
 }
 
 // A second that's over, and the row that it went in.
-pub data Closed { second: Second, row: Row }
+pub data Closed { second: Second, row: RowIndex }
 
 pub type Ledger {
   pub readonly rows: [Sums; max_rows],
@@ -178,12 +178,12 @@ pub spec fn Ledger.held_in(self, number: Int, channel: Channel) -> Int {
 }
 
 // What it has in the rows down to this one, and in the second that's under way.
-pub spec fn Ledger.held_to(self, last: Row, channel: Channel) -> Int {
+pub spec fn Ledger.held_to(self, last: RowIndex, channel: Channel) -> Int {
   @sum_to(last, channel) + @current.powers[channel]
 }
 
 // The running total of each channel, from the first row down to this one.
-pub fn Ledger.down_to(self, last: Row) -> Sums {
+pub fn Ledger.down_to(self, last: RowIndex) -> Sums {
   claim every channel in 0..channel_count { result.by_channel[channel] == @sum_to(last, channel) }
 
   var running = Sums {}
@@ -197,7 +197,7 @@ pub fn Ledger.down_to(self, last: Row) -> Sums {
   running
 }
 
-pub spec fn Ledger.sum_to(self, last: Row, channel: Int) -> Int {
+pub spec fn Ledger.sum_to(self, last: RowIndex, channel: Int) -> Int {
   require 0 <= channel < channel_count
 
   @rows[..last + 1].sum(row => row.by_channel[channel])
