@@ -1,11 +1,10 @@
 // Works out what the energy cost, by the tariff's rows and by circuit.
 must only panic explicitly
 
-import ./tariff { Amount, Tariff }
+import ./tariff { Amount, RowKind, Tariff }
 import ./totals { Totals }
 
-// A rate, or the exports.
-pub data PricedRow { watt_hours: Int, cents: Int }
+pub data PricedRow { kind: RowKind, watt_hours: Int, cents: Int }
 
 // In whole watt-hours and cents, as they're printed. A circuit with no clamp assigned has no cost.
 pub type Bill {
@@ -29,6 +28,7 @@ pub fn Bill.new(running: [Totals], prices: Tariff, length: Duration) -> Bill {
       and is_nearest(row.cents, 100 * row.watt_hours * price_for(at, prices), 1000 * 100_000)
   }
 
+  claim every at, row in result.rows { is_kind_of(at, row.kind, prices) }
   claim is_nearest(
     result.standing_charge,
     100 * prices.standing_charge.value.units * length.micros(),
@@ -44,7 +44,7 @@ pub fn Bill.new(running: [Totals], prices: Tariff, length: Duration) -> Bill {
 
     energy = difference(totals.main, watt_hours)
     cents = to_cents(i128(energy) * prices.price_in(at).value.units)
-    rows.push(PricedRow { watt_hours: energy, cents })
+    rows.push(PricedRow { kind: prices.kind_of(at), watt_hours: energy, cents })
     watt_hours = totals.main
     energy_cost += cents
   }
@@ -137,6 +137,13 @@ spec fn energy_before(end: Int, circuit: Int, running: [Totals]) -> Int {
   require end == 0 or 0 <= circuit < running[end - 1].circuits.size
 
   if end == 0 { 0 } else { running[end - 1].circuits[circuit] else 0 }
+}
+
+spec fn is_kind_of(row: Int, kind: RowKind, prices: Tariff) -> Bool {
+  match kind {
+    :rate(rate) => prices.rates.get(row) == rate
+    :exports => row == prices.rates.size
+  }
 }
 
 // In hundred-thousandths, for a kilowatt-hour.

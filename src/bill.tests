@@ -18,11 +18,12 @@ test "a row's energy is the difference from the row before, and has that row's p
     Totals([6000, 1000], [7000, none, -6800]),
   ]
 
+  (night, day) = (prices().rates[0], prices().rates[1])
   expect Bill(running, prices("2.4"), 2h) == Bill {
     rows: [
-      PricedRow { watt_hours: 4000, cents: 100 },
-      PricedRow { watt_hours: 8000, cents: 100 },
-      PricedRow { watt_hours: -5000, cents: -50 },
+      PricedRow { kind: :rate(night), watt_hours: 4000, cents: 100 },
+      PricedRow { kind: :rate(day), watt_hours: 8000, cents: 100 },
+      PricedRow { kind: :exports, watt_hours: -5000, cents: -50 },
     ],
     standing_charge: 20,
     watt_hours: 7000,

@@ -1,4 +1,4 @@
-// Adds each second to one row of the bill. There's a row for each rate, and then one for exports.
+// Adds each second to one row of the bill.
 //
 // A second's cycles are judged together, since the noise in just one can outweigh a small load.
 must only panic explicitly
@@ -6,12 +6,9 @@ must only panic explicitly
 import ./chip { Channel, Period, channel_count }
 import ./power { Powers, Sums }
 import ./roles { Finding }
-import ./tariff { Tariff, TimeOfDay }
+import ./tariff { RowIndex, Tariff, TimeOfDay, max_rows }
 
-pub const max_rows = tariff.max_rates + 1
 const nanoseconds_per_second = 1_000_000_000
-
-pub type RowIndex = Int where 0 <= it < max_rows
 
 // The tariff, and the time of day at which the totals start.
 pub data Schedule { tariff: Tariff, start: TimeOfDay }
@@ -31,7 +28,7 @@ pub fn Schedule.row_for(self, second: Second, findings: [Finding]) -> RowIndex {
   claim every row: Int { @belongs_in(row, second, findings) == (row == result) }
   claim result <= @tariff.rates.size
 
-  if is_exported(second.powers, findings) { return @tariff.rates.size }
+  if is_exported(second.powers, findings) { return @tariff.exports_row() }
   minutes = @start.minute + Int(second.number) / 60
   @tariff.rate_at(TimeOfDay { minute: minutes % tariff.minutes_per_day })
 }

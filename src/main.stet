@@ -91,7 +91,7 @@ fn run_meter(
   io.write_stdout("\n{report.energy(metered.whole(), metered.tally, names, words)}")
   if prices is some(given) {
     owed = Bill(metered.running, given, length)
-    io.write_stdout("\n{report.costs(owed, metered.tally, given.rates, names, words)}")
+    io.write_stdout("\n{report.costs(owed, metered.tally, names, words)}")
   }
 }
 

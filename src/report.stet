@@ -8,7 +8,6 @@ import ./chip { Socket }
 import ./driver { Tally }
 import ./groups
 import ./roles { Finding, Reason }
-import ./tariff { Rate }
 import ./totals { Totals }
 
 pub fn clamps(findings: [Finding], names: [Text]) -> Text {
@@ -167,8 +166,8 @@ fn coverage(tally: Tally) -> Text {
   text
 }
 
-pub fn costs(owed: Bill, tally: Tally, rates: [Rate], names: [Text], words: [Text] = []) -> Text {
-  var text = "{costs_by_rate(owed, rates)}\n{costs_by_circuit(owed, names, words)}"
+pub fn costs(owed: Bill, tally: Tally, names: [Text], words: [Text] = []) -> Text {
+  var text = "{costs_by_rate(owed)}\n{costs_by_circuit(owed, names, words)}"
   if tally.missing > 0 {
     cycles = tally.measured.checked_add(tally.missing) else panic("a capture has under 2^32 cycles")
     text.add("\nThese costs leave out the missing cycles: ")
@@ -178,10 +177,14 @@ pub fn costs(owed: Bill, tally: Tally, rates: [Rate], names: [Text], words: [Tex
   text
 }
 
-fn costs_by_rate(owed: Bill, rates: [Rate]) -> Text {
+fn costs_by_rate(owed: Bill) -> Text {
   var rows: List<List<Text>> = [["Bill", "kWh", "Cost"]]
-  for index, row in owed.rows {
-    label: Text = if rates.get(index) is some(rate) { "From {rate.from}" } else { "Exported" }
+  for row in owed.rows {
+    label: Text = match row.kind {
+      :rate(rate) => "From {rate.from}"
+      :exports => "Exported"
+    }
+
     rows.push([label, kilowatt_hours(row.watt_hours), money(row.cents)])
   }
 

@@ -1,6 +1,7 @@
 import ./accuracy { Grade }
 import ./fit { Match }
 import ./roles { Role }
+import ./tariff
 
 const none_missing = Tally { measured: 1, missing: 0 }
 
@@ -104,7 +105,7 @@ const ten = tariff.parse(`{"rates": [{"from": "07:00", "price": 10}], "export_pr
 fn costs_of(main: Int, circuits: [Int?]) -> Text {
   names: List<Text> = List.filled_by(circuits.size, index => "Room{index}")
   used = Totals([main], circuits)
-  costs(Bill([used, used], ten, 1h), none_missing, ten.rates, names)
+  costs(Bill([used, used], ten, 1h), none_missing, names)
 }
 
 test "the dearest circuit comes first, ties keep their order, and half a percent goes up" {
@@ -162,12 +163,7 @@ test "the printed costs add up to the total in both tables, and the kWh to the m
     """)
   running =
     List.filled_by(3, row => Totals([mains[row]], circuits.map(each => each.map(n => Int(n[row])))))
-  text = costs(
-    Bill(running, prices, 1s * Int(seconds)),
-    none_missing,
-    prices.rates,
-    circuits.map(_ => "Room"),
-  )
+  text = costs(Bill(running, prices, 1s * Int(seconds)), none_missing, circuits.map(_ => "Room"))
   (by_rate, some(by_circuit)) = text.cut_text("\n\n") else panic("there are two tables")
   (energies, by_row, by_name) =
     (figures_in(by_rate, 1), figures_in(by_rate, 0), figures_in(by_circuit, 1))
@@ -231,8 +227,8 @@ test "a group's row is that of one circuit with the sum of its circuits' figures
   used = Totals([main], circuits.map(each => each.1.map(n => Int(n))))
   (as_one, labels) = (Totals([main], joined.map(each => each.1)), joined.map(each => each.0))
   expect energy(used, none_missing, names, words) == energy(as_one, none_missing, labels)
-  expect costs(Bill([used, used], ten, 1h), none_missing, ten.rates, names, words)
-    == costs(Bill([as_one, as_one], ten, 1h), none_missing, ten.rates, labels)
+  expect costs(Bill([used, used], ten, 1h), none_missing, names, words)
+    == costs(Bill([as_one, as_one], ten, 1h), none_missing, labels)
 }
 
 // Checks the shares of a table whose last row is its total, against the figures as they're printed.

@@ -100,9 +100,28 @@ spec fn minutes_since(rate: Rate, minute: Int) -> Int {
   minute - rate.from.minute + if minute < rate.from.minute { 24 * 60 } else { 0 }
 }
 
-// A bill has a row for each rate, and then one for exports.
-pub fn Tariff.price_in(self, row: Size) -> Amount {
-  require row <= @rates.size
+// The bill has a row for each rate, at that rate's position, and then one for exports. The code
+// learns that from here alone. The claims spell it out for themselves, so that they check it.
+pub const max_rows = max_rates + 1
 
-  if row < @rates.size { @rates[row].price } else { @export_price }
+pub type RowIndex = Int where 0 <= it < max_rows
+pub type RowKind = rate(Rate) | exports
+
+pub fn Tariff.exports_row(self) -> RowIndex { @rates.size }
+
+pub fn Tariff.row_count(self) -> Size { @exports_row() + 1 }
+
+pub fn Tariff.kind_of(self, row: Size) -> RowKind {
+  require row < @row_count()
+
+  if row == @exports_row() { :exports } else { :rate(@rates[row]) }
+}
+
+pub fn Tariff.price_in(self, row: Size) -> Amount {
+  require row < @row_count()
+
+  match @kind_of(row) {
+    :rate(rate) => rate.price
+    :exports => @export_price
+  }
 }

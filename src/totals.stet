@@ -89,7 +89,7 @@ pub fn meter(
   if tally.measured == 0 and tally.missing > 0 { fail NothingMeasured { tally } }
 
   running = List.filled_by(
-    schedule.tariff.rates.size + 1,
+    schedule.tariff.row_count(),
     row => total_up(survey.findings, circuit_count, kept.down_to(row), period),
   )
   Metered { running, tally }

@@ -274,7 +274,7 @@ test "a second's measured cycles all go in one row, by what the main clamps add 
     count += gap + 1
   }
 
-  var expected = [Sums {}; ledger.max_rows]
+  var expected = [Sums {}; tariff.max_rows]
   for second, members in cycles.group_by(cycle => cycle.number * period / 1_000_000_000) {
     shown = [0, 1, 2].map(at => members.sum(cycle => 32 * Int(cycle.counts[at])))
     inward = [0, 1].sum(at => if backward[at] { -shown[at] } else { shown[at] })
