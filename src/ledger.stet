@@ -92,9 +92,10 @@ pub fn Ledger.new() -> Ledger {
     every findings: List<Finding> { result.follows(schedule, findings) }
   }
 
+  claim result.is_settled()
   claim every channel in 0..channel_count {
-    (every last in 0..max_rows { result.held_to(last, channel) == 0 })
-      and every number: u32 { result.held_in(number, channel) == 0 }
+    (every last in 0..max_rows { result.sum_of_rows(last, channel) == 0 })
+      and every number: u32 { result.sum_of_second(number, channel) == 0 }
   }
 
   Ledger { rows: [Sums {}; max_rows], current: Second { number: 0 }, closed: proof_only([]) }
@@ -104,14 +105,14 @@ pub fn Ledger.new() -> Ledger {
 pub fn Ledger.add(edit self, number: u32, powers: Powers, schedule: Schedule, findings: [Finding]) {
   claim if (old self).follows(schedule, findings) { @follows(schedule, findings) }
   claim every channel in 0..channel_count {
-    @held_to(schedule.tariff.rates.size, channel)
-      == (old self).held_to(schedule.tariff.rates.size, channel) + powers[channel]
+    @grand_total(schedule, channel) == (old self).grand_total(schedule, channel) + powers[channel]
   }
 
   claim every other: u32 {
     every channel in 0..channel_count {
-      @held_in(other, channel)
-        == (old self).held_in(other, channel) + if other == number { powers[channel] } else { 0 }
+      @sum_of_second(other, channel)
+        == (old self).sum_of_second(other, channel)
+          + if other == number { powers[channel] } else { 0 }
     }
   }
 
@@ -141,13 +142,12 @@ pub fn Ledger.close_second(edit self, schedule: Schedule, findings: [Finding]) {
   claim @is_settled() and @current.number == old @current.number + 1
   claim if (old self).follows(schedule, findings) { @follows(schedule, findings) }
   claim every channel in 0..channel_count {
-    @held_to(schedule.tariff.rates.size, channel)
-      == (old self).held_to(schedule.tariff.rates.size, channel)
+    @grand_total(schedule, channel) == (old self).grand_total(schedule, channel)
   }
 
   claim every number: u32 {
     every channel in 0..channel_count {
-      @held_in(number, channel) == (old self).held_in(number, channel)
+      @sum_of_second(number, channel) == (old self).sum_of_second(number, channel)
     }
   }
 
@@ -169,19 +169,21 @@ pub spec fn Ledger.is_settled(self) -> Bool {
 }
 
 // What it has for one second, whether or not that's over.
-pub spec fn Ledger.held_in(self, number: Int, channel: Channel) -> Int {
+pub spec fn Ledger.sum_of_second(self, number: Int, channel: Channel) -> Int {
   @closed.sum(each => if each.second.number == number { each.second.powers[channel] } else { 0 })
     + if @current.number == number { @current.powers[channel] } else { 0 }
 }
 
-// What it has in the rows down to this one, and in the second that's under way.
-pub spec fn Ledger.held_to(self, last: RowIndex, channel: Channel) -> Int {
-  @sum_to(last, channel) + @current.powers[channel]
+// What it has in all of the bill's rows, and in the second that's under way.
+pub spec fn Ledger.grand_total(self, schedule: Schedule, channel: Channel) -> Int {
+  @sum_of_rows(schedule.tariff.rates.size, channel) + @current.powers[channel]
 }
 
 // The running total of each channel, from the first row down to this one.
-pub fn Ledger.down_to(self, last: RowIndex) -> Sums {
-  claim every channel in 0..channel_count { result.by_channel[channel] == @sum_to(last, channel) }
+pub fn Ledger.running_total(self, last: RowIndex) -> Sums {
+  claim every channel in 0..channel_count {
+    result.by_channel[channel] == @sum_of_rows(last, channel)
+  }
 
   var running = Sums {}
   for row in @rows[..last + 1] {
@@ -194,7 +196,8 @@ pub fn Ledger.down_to(self, last: RowIndex) -> Sums {
   running
 }
 
-pub spec fn Ledger.sum_to(self, last: RowIndex, channel: Int) -> Int {
+// What it has in the rows from the first down to this one.
+pub spec fn Ledger.sum_of_rows(self, last: RowIndex, channel: Int) -> Int {
   require 0 <= channel < channel_count
 
   @rows[..last + 1].sum(row => row.by_channel[channel])

@@ -72,7 +72,7 @@ pub fn meter(
         and result.running.size == schedule.tariff.rates.size + 1
         and every row, totals in result.running {
           totals.circuits.size == circuit_count
-            and is_read_from(totals, survey.findings, kept.down_to(row), period)
+            and is_read_from(totals, survey.findings, kept.running_total(row), period)
         }
     }
   }
@@ -90,7 +90,7 @@ pub fn meter(
 
   running = List.filled_by(
     schedule.tariff.row_count(),
-    row => total_up(survey.findings, circuit_count, kept.down_to(row), period),
+    row => total_up(survey.findings, circuit_count, kept.running_total(row), period),
   )
   Metered { running, tally }
 }
@@ -130,7 +130,7 @@ fn accumulate(
   // Between them, the rows hold those cycles and nothing else.
   claim result.0.is_settled()
   claim every channel in 0..chip.channel_count {
-    result.0.held_to(schedule.tariff.rates.size, channel)
+    result.0.grand_total(schedule, channel)
       == power.cycle_sums.calls.sum(call => if call.result is some(added) {
         added[channel]
       } else {
@@ -150,7 +150,7 @@ fn accumulate(
   // Each second holds just its own entries, and is in the row that it belongs in.
   claim every second: u32 {
     every channel in 0..chip.channel_count {
-      result.0.held_in(second, channel)
+      result.0.sum_of_second(second, channel)
         == entry_for.calls.sum(call => if call.result is some(entry) and entry.second == second {
           entry.powers[channel]
         } else {
