@@ -13,7 +13,8 @@ const nanoseconds_per_second = 1_000_000_000
 // The tariff, and the time of day at which the totals start.
 pub data Schedule { tariff: Tariff, start: TimeOfDay }
 
-// A second of the meter's clock, and the sum of the measured cycles that began in it.
+// A second of the meter's clock, and the sum of some or all of the measured cycles that began in
+// it.
 pub data Second { number: u32, powers: Powers = [0; channel_count] }
 
 // A cycle's number counts the missing ones before it too, so the clock runs through them.
@@ -101,40 +102,28 @@ pub fn Ledger.new() -> Ledger {
   Ledger { rows: [Sums {}; max_rows], current: Second { number: 0 }, closed: proof_only([]) }
 }
 
-// Adds a cycle that began in this second.
-pub fn Ledger.add(edit self, number: u32, powers: Powers, schedule: Schedule, findings: [Finding]) {
+// Adds a part of a second, such as one cycle, to the rest of that second.
+pub fn Ledger.add(edit self, part: Second, schedule: Schedule, findings: [Finding]) {
   claim if (old self).follows(schedule, findings) { @follows(schedule, findings) }
   claim every channel in 0..channel_count {
-    @grand_total(schedule, channel) == (old self).grand_total(schedule, channel) + powers[channel]
+    @grand_total(schedule, channel)
+      == (old self).grand_total(schedule, channel) + part.powers[channel]
   }
 
-  claim every other: u32 {
+  claim every number: u32 {
     every channel in 0..channel_count {
-      @sum_of_second(other, channel)
-        == (old self).sum_of_second(other, channel)
-          + if other == number { powers[channel] } else { 0 }
+      added = if number == part.number { part.powers[channel] } else { 0 }
+      @sum_of_second(number, channel) == (old self).sum_of_second(number, channel) + added
     }
   }
 
-  if number < @current.number { panic("the driver passes cycles on in order") }
-  if number > @current.number {
+  if part.number < @current.number { panic("the driver passes cycles on in order") }
+  if part.number > @current.number {
     @close_second(schedule, findings)
-    @current.number = number
+    @current.number = part.number
   }
 
-  @current.add(powers)
-}
-
-fn Second.add(edit self, powers: Powers) {
-  claim @number == old @number
-  claim every channel in 0..channel_count {
-    @powers[channel] == (old @powers)[channel] + powers[channel]
-  }
-
-  for channel, power in powers {
-    @powers[channel] = @powers[channel].checked_add(power)
-      else panic("a second has at most 80 cycles of 16-bit samples")
-  }
+  power.add_by_channel(edit @current.powers, part.powers, (a, b) => a.checked_add(b))
 }
 
 // Puts the second that's under way in its row.
@@ -187,10 +176,7 @@ pub fn Ledger.running_total(self, last: RowIndex) -> Sums {
 
   var running = Sums {}
   for row in @rows[..last + 1] {
-    for channel in 0..channel_count {
-      running.by_channel[channel] = running.by_channel[channel].checked_add(row.by_channel[channel])
-        else panic("a capture has under 2^32 cycles, and each adds under 2^63")
-    }
+    power.add_by_channel(edit running.by_channel, row.by_channel, (a, b) => a.checked_add(b))
   }
 
   running

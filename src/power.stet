@@ -124,7 +124,7 @@ pub fn Sums.add(edit self, cycle: Cycle, pairing: Pairing) {
   @add_powers(cycle_sums(cycle, pairing))
 }
 
-// What one cycle adds to each channel's sum.
+// Like Sums, but for one cycle or one second. Those fit in an Int, which is quicker to add to.
 pub type Powers = [Int; channel_count]
 
 pub fn Sums.add_powers(edit self, powers: Powers) {
@@ -132,9 +132,19 @@ pub fn Sums.add_powers(edit self, powers: Powers) {
     @by_channel[channel] == (old @by_channel)[channel] + powers[channel]
   }
 
-  for channel, sum in powers {
-    @by_channel[channel] = @by_channel[channel].checked_add(sum)
-      else panic("a capture has under 2^32 cycles, and each adds under 2^63")
+  add_by_channel(edit @by_channel, powers, (a, b) => a.checked_add(b))
+}
+
+// The caller supplies the checked addition, since Powers and Sums have integers of different
+// widths.
+pub inline fn add_by_channel<T: Plain, U: Plain>(
+  edit sums: [T; channel_count],
+  more: [U; channel_count],
+  plus: fn(T, U) -> T?,
+) {
+  for channel in 0..channel_count {
+    sums[channel] = plus(sums[channel], more[channel])
+      else panic("a cycle's power is under 2^36, a second has at most 80 and a capture under 2^32")
   }
 }
 

@@ -3,7 +3,7 @@ must only panic explicitly
 
 import ./chip { Period, Phase }
 import ./driver { Tally }
-import ./ledger { Ledger, Schedule }
+import ./ledger { Ledger, Schedule, Second }
 import ./power { Pairing, Sums }
 import ./roles { Finding, Wire }
 import ./setup { Survey }
@@ -139,20 +139,20 @@ fn accumulate(
   }
 
   // Each of them is entered once, under the second in which it begins.
-  claim result.1.measured == entry_for.calls.size
-  claim every entry_for(cycle, _, _) returned entry {
-    entry.second == ledger.second_of(cycle[0].cycle, period)
+  claim result.1.measured == part_of_second.calls.size
+  claim every part_of_second(cycle, _, _) returned part {
+    part.number == ledger.second_of(cycle[0].cycle, period)
       and every channel in 0..chip.channel_count {
-        entry.powers[channel] == power.power_in(cycle, pairing, channel)
+        part.powers[channel] == power.power_in(cycle, pairing, channel)
       }
   }
 
-  // Each second holds just its own entries, and is in the row that it belongs in.
+  // Each second holds just its own cycles, and is in the row that it belongs in.
   claim every second: u32 {
     every channel in 0..chip.channel_count {
       result.0.sum_of_second(second, channel)
-        == entry_for.calls.sum(call => if call.result is some(entry) and entry.second == second {
-          entry.powers[channel]
+        == part_of_second.calls.sum(call => if call.result is some(part) and part.number == second {
+          part.powers[channel]
         } else {
           0
         })
@@ -166,19 +166,18 @@ fn accumulate(
 
   var kept = Ledger()
   tally = driver.capture(cycles, cycle => {
-    entry = entry_for(cycle, pairing, period)
-    kept.add(entry.second, entry.powers, schedule, findings)
+    kept.add(part_of_second(cycle, pairing, period), schedule, findings)
   })
 
   kept.close_second(schedule, findings)  // A last part of a second counts as one.
   (kept, tally)
 }
 
-data Entry { second: u32, powers: power.Powers }
-
-fn entry_for(cycle: driver.Cycle, pairing: Pairing, period: Period) -> Entry {
+// One cycle, as a part of the second in which it begins. This is a function so that the claims on
+// `accumulate` can refer to a cycle's powers and its second together, as the result of one call.
+fn part_of_second(cycle: driver.Cycle, pairing: Pairing, period: Period) -> Second {
   powers = power.cycle_sums(cycle, pairing)
-  Entry { second: ledger.second_of(cycle[0].cycle, period), powers }
+  Second { number: ledger.second_of(cycle[0].cycle, period), powers }
 }
 
 fn total_up(findings: [Finding], circuit_count: Size, sums: Sums, period: Period) -> Totals {
