@@ -25,7 +25,7 @@ pub table Limit | max_shift: Int {
 // What the heater showed of a clamp that's good enough to use.
 pub data Grade {
   reading: Reading,
-  is_shifted: Bool = false,  // It's over the limit for a warning.
+  has_shift_warning: Bool = false,  // It's over the limit for a warning.
 }
 
 // The rounds on each circuit where the clamp fits clearly. A circuit's clamp has just one.
@@ -76,16 +76,19 @@ pub spec fn is_shown_in(trial: Trial, found: Match, rounds: [Power]) -> Bool {
 pub fn grade_of(trials: [Rounds], rating: heater.Watts) -> Grade {
   require trials.size > 0
   claim result.reading == reading_of(trials, rating)
-  claim result.is_shifted == shifts_over(trials, :warning)
+  claim result.has_shift_warning == shifts_over(trials, :warning)
 
-  Grade { reading: reading_of(trials, rating), is_shifted: shifts_over(trials, :warning) }
+  Grade { reading: reading_of(trials, rating), has_shift_warning: shifts_over(trials, :warning) }
 }
 
 pub fn shifts_over(trials: [Rounds], limit: Limit) -> Bool {
   require trials.size > 0
 
   // A shift isn't overlooked, and nor is one made out of a few spoiled rounds.
-  claim if mostly_shifts(trials, :lag, limit) or mostly_shifts(trials, :lead, limit) { result }
+  claim if mostly_shifts_over(trials, :lag, limit) or mostly_shifts_over(trials, :lead, limit) {
+    result
+  }
+
   claim if mostly_keeps_in_step(trials, :lag, limit)
       and mostly_keeps_in_step(trials, :lead, limit) {
     not result
@@ -95,13 +98,13 @@ pub fn shifts_over(trials: [Rounds], limit: Limit) -> Bool {
 
   // A trial's shift is on the same side of the limit as most of its rounds.
   prove median.count_at_most(shifts, limit.max_shift)
-    >= trials.count(rounds => 2 * count_shifted(rounds, :lag, limit) < rounds.size)
+    >= trials.count(rounds => 2 * count_over_limit(rounds, :lag, limit) < rounds.size)
   prove median.count_at_least(shifts, -limit.max_shift)
-    >= trials.count(rounds => 2 * count_shifted(rounds, :lead, limit) < rounds.size)
+    >= trials.count(rounds => 2 * count_over_limit(rounds, :lead, limit) < rounds.size)
   prove median.count_at_least(shifts, limit.max_shift + 1)
-    >= trials.count(rounds => 2 * count_shifted(rounds, :lag, limit) > rounds.size)
+    >= trials.count(rounds => 2 * count_over_limit(rounds, :lag, limit) > rounds.size)
   prove median.count_at_most(shifts, -limit.max_shift - 1)
-    >= trials.count(rounds => 2 * count_shifted(rounds, :lead, limit) > rounds.size)
+    >= trials.count(rounds => 2 * count_over_limit(rounds, :lead, limit) > rounds.size)
 
   shift: Shift = median.of(shifts)
   shift.abs() > limit.max_shift
@@ -109,7 +112,8 @@ pub fn shifts_over(trials: [Rounds], limit: Limit) -> Bool {
 
 fn typical_shift(rounds: Rounds) -> Shift {
   claim every limit: Limit {
-    (lagging, leading) = (count_shifted(rounds, :lag, limit), count_shifted(rounds, :lead, limit))
+    (lagging, leading) =
+      (count_over_limit(rounds, :lag, limit), count_over_limit(rounds, :lead, limit))
     (if 2 * lagging > rounds.size { result > limit.max_shift })
       and (if 2 * lagging < rounds.size { result <= limit.max_shift })
       and (if 2 * leading > rounds.size { result < -limit.max_shift })
@@ -118,12 +122,12 @@ fn typical_shift(rounds: Rounds) -> Shift {
 
   shifts = rounds.map(power => Int(shift_in(power)))
   prove every limit: Limit {
-    median.count_at_most(shifts, limit.max_shift) + count_shifted(rounds, :lag, limit)
+    median.count_at_most(shifts, limit.max_shift) + count_over_limit(rounds, :lag, limit)
       == rounds.size
   }
 
   prove every limit: Limit {
-    median.count_at_least(shifts, -limit.max_shift) + count_shifted(rounds, :lead, limit)
+    median.count_at_least(shifts, -limit.max_shift) + count_over_limit(rounds, :lead, limit)
       == rounds.size
   }
 
@@ -133,9 +137,12 @@ fn typical_shift(rounds: Rounds) -> Shift {
 // A spoiled round may show no real power, or less. That's a shift of 90 degrees or more, so it's
 // sorted to one end.
 fn shift_in(power: Power) -> Shift {
-  claim every limit: Limit { (result > limit.max_shift) == is_shifted(power, :lag, limit) }
   claim every limit: Limit {
-    (result < -limit.max_shift) == is_shifted(power, :lead, limit)
+    (result > limit.max_shift) == is_over_limit(power, :lag, limit)
+  }
+
+  claim every limit: Limit {
+    (result < -limit.max_shift) == is_over_limit(power, :lead, limit)
   }
 
   1_000_000 * power.reactive / max(power.real, 1)
@@ -144,7 +151,7 @@ fn shift_in(power: Power) -> Shift {
 pub type Way = lag | lead
 
 // The tangent of 3.5 degrees is 0.0611626, and that of 16.5 is 0.2962135.
-pub spec fn is_shifted(power: Power, way: Way, limit: Limit) -> Bool {
+pub spec fn is_over_limit(power: Power, way: Way, limit: Limit) -> Bool {
   reactive = if way is :lag { power.reactive } else { -power.reactive }
   reactive > 0 and match limit {
     :warning => 1_000_000 * reactive >= 61_163 * power.real
@@ -152,17 +159,17 @@ pub spec fn is_shifted(power: Power, way: Way, limit: Limit) -> Bool {
   }
 }
 
-pub spec fn count_shifted(rounds: [Power], way: Way, limit: Limit) -> Int {
-  rounds.count(power => is_shifted(power, way, limit))
+pub spec fn count_over_limit(rounds: [Power], way: Way, limit: Limit) -> Int {
+  rounds.count(power => is_over_limit(power, way, limit))
 }
 
 // Most of the trials show a shift over the limit this way, each in most of its rounds.
-pub spec fn mostly_shifts(trials: [Rounds], way: Way, limit: Limit) -> Bool {
-  2 * trials.count(rounds => 2 * count_shifted(rounds, way, limit) > rounds.size) > trials.size
+pub spec fn mostly_shifts_over(trials: [Rounds], way: Way, limit: Limit) -> Bool {
+  2 * trials.count(rounds => 2 * count_over_limit(rounds, way, limit) > rounds.size) > trials.size
 }
 
 pub spec fn mostly_keeps_in_step(trials: [Rounds], way: Way, limit: Limit) -> Bool {
-  2 * trials.count(rounds => 2 * count_shifted(rounds, way, limit) < rounds.size) > trials.size
+  2 * trials.count(rounds => 2 * count_over_limit(rounds, way, limit) < rounds.size) > trials.size
 }
 
 pub fn reading_of(trials: [Rounds], rating: heater.Watts) -> Reading {

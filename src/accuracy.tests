@@ -10,7 +10,7 @@ fn milliwatts(kilowatts: F64) -> Milliwatts {
 
 fn rounds_at(degrees: [F64]) -> Rounds { degrees.map(each => lagging(each)) }
 
-test "the limit is 16.5 degrees, either way" {
+test "the limit for a refusal is 16.5 degrees, either way" {
   way = each(1.0, -1.0)
   expect not shifts_over([rounds_at([way * 16.499])], :refusal)
   expect shifts_over([rounds_at([way * each(16.501, 90.0, 170.0)])], :refusal)
@@ -18,8 +18,8 @@ test "the limit is 16.5 degrees, either way" {
 
 test "the limit for a warning is 3.5 degrees, either way" {
   way = each(1.0, -1.0)
-  expect not grade_of([rounds_at([way * each(0.0, 3.499)])], 1000).is_shifted
-  expect grade_of([rounds_at([way * each(3.501, 16.499)])], 1000).is_shifted
+  expect not grade_of([rounds_at([way * each(0.0, 3.499)])], 1000).has_shift_warning
+  expect grade_of([rounds_at([way * each(3.501, 16.499)])], 1000).has_shift_warning
 }
 
 test "a few spoiled rounds neither make a shift nor hide one" {
@@ -28,11 +28,11 @@ test "a few spoiled rounds neither make a shift nor hide one" {
 }
 
 test "a main clamp's shift is the median over its circuits" {
-  (straight, shifted) = (rounds_at([0.0]), rounds_at([30.0]))
-  expect not shifts_over([shifted, straight, straight], :refusal)
-  expect shifts_over([straight, shifted, shifted], :refusal)
-  expect not shifts_over([straight, shifted], :refusal)
-  expect shifts_over([rounds_at([5.0]), shifted], :refusal)
+  (straight, far_out) = (rounds_at([0.0]), rounds_at([30.0]))
+  expect not shifts_over([far_out, straight, straight], :refusal)
+  expect shifts_over([straight, far_out, far_out], :refusal)
+  expect not shifts_over([straight, far_out], :refusal)
+  expect shifts_over([rounds_at([5.0]), far_out], :refusal)
 }
 
 test "only the trials that fit clearly count, each on its phase and turned the right way" {

@@ -47,7 +47,7 @@ fn warnings(findings: [Finding]) -> Text {
       text.add(reading_warning(finding.socket, grade.reading))
     }
 
-    if grade.is_shifted { text.add(shift_warning(finding.socket)) }
+    if grade.has_shift_warning { text.add(shift_warning(finding.socket)) }
   }
 
   text
@@ -65,7 +65,7 @@ fn shift_warning(socket: Socket) -> Text {
 
 spec fn warns_of_every_shift(text: Str, findings: [Finding]) -> Bool {
   every finding in findings {
-    if finding.role is :assigned(_, _, grade) and grade.is_shifted {
+    if finding.role is :assigned(_, _, grade) and grade.has_shift_warning {
       text.contains(shift_warning(finding.socket))
     }
   }
@@ -83,7 +83,7 @@ fn explain(reason: Reason, names: [Text]) -> Text {
     :unsteady => "its response varied too much"
     :several_circuits => "responded on more than one circuit"
     :inconsistent => "its phase or direction differed between circuits"
-    :shifted => "shifts the current too much"
+    :shifts_too_much => "shifts the current too much"
     :other_phase(fitted, circuit, by_mains) =>
       "fits {fitted.label}, but the main clamps put {name_of(circuit, names)} on {by_mains.label}"
     :same_wire_as(socket) => "on the same wire as {chip.socket_label(socket)}"

@@ -17,7 +17,7 @@ test "every role that a socket can have" {
     :unassigned(:several_circuits),
     :unassigned(:unsteady),
     :unassigned(:no_response),
-    :unassigned(:shifted),
+    :unassigned(:shifts_too_much),
     :unassigned(:other_phase(:l3, 1, :l2)),
   ]
 

@@ -22,7 +22,7 @@ pub type Reason =
   | unsteady
   | several_circuits
   | inconsistent
-  | shifted
+  | shifts_too_much
   | other_phase(fitted: Phase, circuit: Size, by_mains: Phase)
   | same_wire_as(Socket)
 
@@ -448,7 +448,7 @@ fn role_of(seen: Evidence, rating: heater.Watts) -> Role {
   }
 
   clear = accuracy.clear_trials(seen.trials, rating)
-  if accuracy.shifts_over(clear, :refusal) { return :unassigned(:shifted) }
+  if accuracy.shifts_over(clear, :refusal) { return :unassigned(:shifts_too_much) }
   :assigned(wire, found, accuracy.grade_of(clear, rating))
 }
 

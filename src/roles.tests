@@ -6,7 +6,7 @@ const on_l1: Response = [1000, -500, -500]
 const backward_on_l1: Response = [-1000, 500, 500]
 const on_l2: Response = [-500, 1000, -500]
 const between: Response = [866, -866, 0]
-const shifted: Response = [300, 0, 0]  // As reactive power, this is 16.7 degrees on L1.
+const large_shift: Response = [300, 0, 0]  // As reactive power, this is 16.7 degrees on L1.
 const weak: Response = [500, -250, -250]
 
 const l1 = Match { phase: :l1, is_backward: false }
@@ -73,9 +73,10 @@ test "otherwise it's the one that's nearest to 100%, or the lower of two, and al
 
 test "a shift is the reason only if a clamp fits, and it then takes no wire from another" {
   socket = each(3, 6)
-  expect role_of(steady(socket, [weak], shifted), 1) == :unassigned(:wrong_size(50))
-  findings = assign([steady(socket, [on_l1], shifted), steady(socket + 1, [on_l1])], 1)
-  expect findings[0].role == :unassigned(:shifted) and findings[1].role is :assigned(_, _, _)
+  expect role_of(steady(socket, [weak], large_shift), 1) == :unassigned(:wrong_size(50))
+  findings = assign([steady(socket, [on_l1], large_shift), steady(socket + 1, [on_l1])], 1)
+  expect findings[0].role == :unassigned(:shifts_too_much)
+    and findings[1].role is :assigned(_, _, _)
 }
 
 // The role of a clamp that fits L2 on the first circuit, beside these main clamps.
@@ -99,13 +100,13 @@ test "if none or several of the main clamps fitted it, they have no say" {
 }
 
 test "nor has a main clamp that's refused" {
-  expect role_beside([steady(3, [on_l1, on_l1], shifted)]) is :assigned(_, _, _)
+  expect role_beside([steady(3, [on_l1, on_l1], large_shift)]) is :assigned(_, _, _)
   expect role_beside([steady(3, [nothing, on_l1]), steady(4, [on_l1, on_l1])]) is :assigned(_, _, _)
   expect role_beside([l1_main, steady(4, [on_l1, on_l1])]) == overruled
 }
 
 test "the shift comes before the main clamps' phase, and that before the same wire" {
-  expect role_beside([l1_main], reactive: [0, 300, 0]) == :unassigned(:shifted)
+  expect role_beside([l1_main], reactive: [0, 300, 0]) == :unassigned(:shifts_too_much)
   findings = assign([l1_main, steady(6, [on_l2]), steady(7, [on_l1]), steady(8, [on_l2])], 1)
   expect findings[1..].map(finding => finding.role)
     == [overruled, :assigned(:circuit(0), l1, Grade { reading: 100 }), overruled]

@@ -62,9 +62,9 @@ test "an appliance that keeps starting and stopping doesn't mislead it" {
   expect only_role(House { ..workshop(loads: [load]), hertz: each(40.0, 50.0, 60.0) }) == on_shop
 }
 
-test "a clamp that isn't quite shut is left unassigned" {
+test "a clamp that isn't quite shut is warned of, and refused once it doesn't fit clearly" {
   expect only_role(workshop(Clamp { ..shop_clamp, lag_degrees: each(-15.0, 15.0) }))
-    == :assigned(:circuit(1), l1, Grade { reading: 97, is_shifted: true })
+    == :assigned(:circuit(1), l1, Grade { reading: 97, has_shift_warning: true })
   expect only_role(workshop(Clamp { ..shop_clamp, lag_degrees: 18.0 }))
     == :unassigned(:unclear(:l1, :l3))
   expect only_role(workshop(Clamp { ..shop_clamp, lag_degrees: -42.0 }))
@@ -129,9 +129,9 @@ test "an appliance that keeps starting and stopping neither makes a shift nor hi
   home = workshop(Clamp { ..shop_clamp, lag_degrees }, loads: [load])
   expect only_role(House { ..home, supply: one_phase, hertz: each(40.0, 50.0) })
     == if lag_degrees.abs() > 16.5 {
-      :unassigned(:shifted)
+      :unassigned(:shifts_too_much)
     } else {
-      :assigned(:circuit(1), l1, Grade { reading: 96, is_shifted: true })
+      :assigned(:circuit(1), l1, Grade { reading: 96, has_shift_warning: true })
     }
 }
 
@@ -139,8 +139,10 @@ test "nor does it make or hide a shift that's warned of" {
   load = Load { watts: each(2000.0, -4000.0), lag_degrees: each(-60.0, 80.0), off_seconds: 1 }
   lag_degrees = each(-3.6, -3.4, 3.4, 3.6)
   home = workshop(Clamp { ..shop_clamp, lag_degrees }, loads: [load])
-  expect only_role(House { ..home, hertz: each(40.0, 50.0) })
-    == :assigned(:circuit(1), l1, Grade { reading: 100, is_shifted: lag_degrees.abs() > 3.5 })
+  expect only_role(House { ..home, hertz: each(40.0, 50.0) }) == :assigned(:circuit(1), l1, Grade {
+    reading: 100,
+    has_shift_warning: lag_degrees.abs() > 3.5,
+  })
 }
 
 test "no shift is allowed on a split phase" { expect assigned_shifts(split_phase).is_empty() }

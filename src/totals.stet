@@ -72,7 +72,7 @@ pub fn meter(
         and result.running.size == schedule.tariff.rates.size + 1
         and every row, totals in result.running {
           totals.circuits.size == circuit_count
-            and is_read_from(totals, survey.findings, kept.running_total(row), period)
+            and is_totaled_from(totals, survey.findings, kept.running_total(row), period)
         }
     }
   }
@@ -182,7 +182,7 @@ fn part_of_second(cycle: driver.Cycle, pairing: Pairing, period: Period) -> Seco
 
 fn total_up(findings: [Finding], circuit_count: Size, sums: Sums, period: Period) -> Totals {
   proved require roles.has_no_wire_twice(findings)
-  claim result.circuits.size == circuit_count and is_read_from(result, findings, sums, period)
+  claim result.circuits.size == circuit_count and is_totaled_from(result, findings, sums, period)
 
   // Only a phase that isn't live can lack its main clamp.
   mains = Phase.all.map(phase => energy_in(:main(phase), findings, sums, period) else 0)
@@ -191,21 +191,21 @@ fn total_up(findings: [Finding], circuit_count: Size, sums: Sums, period: Period
   Totals(mains, circuits)
 }
 
-// A circuit's figure is its own clamp's reading, and it has none if it has no clamp. The main total
-// is the sum of the main clamps' readings.
-spec fn is_read_from(totals: Totals, findings: [Finding], sums: Sums, period: Period) -> Bool {
-  totals.main == Phase.all.sum(phase => reading_on(:main(phase), findings, sums, period))
+// A circuit's figure is its own clamp's energy, and it has none if it has no clamp. The main total
+// is the sum of the main clamps' energies.
+spec fn is_totaled_from(totals: Totals, findings: [Finding], sums: Sums, period: Period) -> Bool {
+  totals.main == Phase.all.sum(phase => watt_hours_on(:main(phase), findings, sums, period))
     and every index, figure in totals.circuits {
       match figure {
         some(energy) => roles.has_clamp(findings, :circuit(index))
-          and energy == reading_on(:circuit(index), findings, sums, period)
+          and energy == watt_hours_on(:circuit(index), findings, sums, period)
         none => not roles.has_clamp(findings, :circuit(index))
       }
     }
 }
 
-// What the clamps on a wire read, when they're turned the right way. There's at most one.
-spec fn reading_on(wire: Wire, findings: [Finding], sums: Sums, period: Period) -> Int {
+// The energy of the clamps on a wire, when they're turned the right way. There's at most one.
+spec fn watt_hours_on(wire: Wire, findings: [Finding], sums: Sums, period: Period) -> Int {
   findings.sum(finding => if roles.is_on(finding, wire) {
     nearest_watt_hours(forward_sum(finding, sums), period)
   } else {
@@ -222,7 +222,7 @@ spec fn forward_sum(finding: Finding, sums: Sums) -> Int {
 fn energy_in(wire: Wire, findings: [Finding], sums: Sums, period: Period) -> Int? {
   proved require roles.has_no_wire_twice(findings)
   claim (result is not none) == roles.has_clamp(findings, wire)
-  claim (result else 0) == reading_on(wire, findings, sums, period)
+  claim (result else 0) == watt_hours_on(wire, findings, sums, period)
 
   (socket, found) = try roles.clamp_on(findings, wire)
   energy = watt_hours(sums.by_channel[socket], period)
@@ -277,8 +277,8 @@ pub proof fn refitting_keeps_the_totals(
       and refitted_sums.by_channel[refitted[i].socket] == if was_turned[i] { -sum } else { sum }
   }
 
-  require is_read_from(totals, findings, sums, period)
-  require is_read_from(refitted_totals, refitted, refitted_sums, period)
+  require is_totaled_from(totals, findings, sums, period)
+  require is_totaled_from(refitted_totals, refitted, refitted_sums, period)
   require refitted_totals.circuits.size == totals.circuits.size
   claim refitted_totals == totals
 
@@ -289,6 +289,7 @@ pub proof fn refitting_keeps_the_totals(
   }
 
   prove every wire: Wire {
-    reading_on(wire, refitted, refitted_sums, period) == reading_on(wire, findings, sums, period)
+    watt_hours_on(wire, refitted, refitted_sums, period)
+      == watt_hours_on(wire, findings, sums, period)
   }
 }

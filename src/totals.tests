@@ -91,8 +91,8 @@ test "a fraction of a watt-hour is rounded to the nearest, whichever way round t
 }
 
 test "a shift that's allowed isn't corrected, so it misreads a load that lags" {
-  // The load draws 100 Wh, and reads as 100 * cos(45 + shift) / cos(45).
-  (shift, reading) = each((0.0, some(100)), (16.0, some(69)), (-16.0, some(124)), (40.0, none))
+  // The load draws 100 Wh, and is totaled as 100 * cos(45 + shift) / cos(45).
+  (shift, energy) = each((0.0, some(100)), (16.0, some(69)), (-16.0, some(124)), (40.0, none))
   loads: List<Load> = [Load { watts: 20_000.0, lag_degrees: 45.0 }]
   home = House {
     heater_watts: 2000,
@@ -105,7 +105,7 @@ test "a shift that's allowed isn't corrected, so it misreads a load that lags" {
   }
 
   (totals, _) = run(home, 18s)
-  expect totals.circuits == [reading] and totals.main == 100
+  expect totals.circuits == [energy] and totals.main == 100
 }
 
 test "missing cycles add nothing to any total" {

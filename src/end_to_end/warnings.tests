@@ -125,7 +125,7 @@ test "a main clamp with a small shift is warned of, and not corrected" with scen
 type Shift = Int where -20 <= it <= 20
 type NearGain = Int where 85 <= it <= 115
 
-test "every clamp in use that's shifted by over 3.5 degrees is warned of, and no other" (
+test "every clamp in use that shifts the current by over 3.5 degrees is warned of, and no other" (
   shifts: [Shift; 3],
   gains: [NearGain; 3],
   backward: [Bool; 3],

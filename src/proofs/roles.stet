@@ -2,7 +2,7 @@
 part of roles
 
 // However trials are judged, a clamp that plainly saw the heater, and only where it should have,
-// isn't left out unless it shifted the current.
+// isn't left out unless it shifted the current too much.
 pub proof fn a_good_circuit_clamp_earns_its_wire(
   seen: Evidence,
   rating: heater.Watts,
@@ -39,15 +39,16 @@ spec fn keeps_in_step(seen: Evidence, rating: heater.Watts) -> Bool {
     and accuracy.mostly_keeps_in_step(clear, :lead, :refusal)
 }
 
-// Whatever else is so, a clamp that the heater showed to be shifted has no wire.
-pub proof fn a_shifted_clamp_is_never_assigned(
+// Whatever else is so, a clamp that the heater showed to be over the limit for a refusal has no
+// wire.
+pub proof fn a_clamp_that_shifts_too_much_is_never_assigned(
   evidence: List<Evidence>,
   rating: heater.Watts,
   at: Size,
   way: accuracy.Way,
 ) {
   require at < evidence.size
-  claim if accuracy.mostly_shifts(
+  claim if accuracy.mostly_shifts_over(
     accuracy.clear_trials(evidence[at].trials, rating),
     way,
     :refusal,
@@ -56,7 +57,7 @@ pub proof fn a_shifted_clamp_is_never_assigned(
   }
 }
 
-// And one that's shifted enough to misread a motor is never used without being marked.
+// And one that's over the limit for a warning is never used without that warning.
 pub proof fn a_small_shift_is_never_overlooked(
   evidence: List<Evidence>,
   rating: heater.Watts,
@@ -65,12 +66,12 @@ pub proof fn a_small_shift_is_never_overlooked(
 ) {
   require at < evidence.size
   claim if assign(evidence, rating)[at].role is :assigned(_, _, grade)
-      and accuracy.mostly_shifts(
+      and accuracy.mostly_shifts_over(
         accuracy.clear_trials(evidence[at].trials, rating),
         way,
         :warning,
       ) {
-    grade.is_shifted
+    grade.has_shift_warning
   }
 }
 
