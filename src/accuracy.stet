@@ -22,10 +22,12 @@ pub table Limit | max_shift: Int {
   refusal       | 296_213
 }
 
-// What the heater showed of a clamp that's good enough to use.
+// What the heater showed of a clamp that's good enough to use. One that's warned of is still used
+// as it reads, since the heater's label may be what's wrong.
 pub data Grade {
   reading: Reading,
-  has_shift_warning: Bool = false,  // It's over the limit for a warning.
+  has_reading_warning: Bool = false,
+  has_shift_warning: Bool = false,
 }
 
 // The rounds on each circuit where the clamp fits clearly. A circuit's clamp has just one.
@@ -76,9 +78,15 @@ pub spec fn is_shown_in(trial: Trial, found: Match, rounds: [Power]) -> Bool {
 pub fn grade_of(trials: [Rounds], rating: heater.Watts) -> Grade {
   require trials.size > 0
   claim result.reading == reading_of(trials, rating)
+  claim result.has_reading_warning == not (95 <= result.reading <= 105)
   claim result.has_shift_warning == shifts_over(trials, :warning)
 
-  Grade { reading: reading_of(trials, rating), has_shift_warning: shifts_over(trials, :warning) }
+  reading = reading_of(trials, rating)
+  Grade {
+    reading,
+    has_reading_warning: reading < 95 or reading > 105,
+    has_shift_warning: shifts_over(trials, :warning),
+  }
 }
 
 pub fn shifts_over(trials: [Rounds], limit: Limit) -> Bool {
@@ -211,9 +219,6 @@ spec fn mostly_at_most(trials: [Rounds], limit: Int) -> Bool {
 pub fn is_truer(reading: Reading, other: Reading) -> Bool {
   ((reading - 100).abs(), reading) < ((other - 100).abs(), other)
 }
-
-// The clamp is still used as it reads, since the heater's label may be what's wrong.
-pub fn needs_checking(reading: Reading) -> Bool { reading < 95 or reading > 105 }
 
 // Whichever way round a clamp is, it shows the same once it's turned the right way. So it has the
 // same shift and the same reading.

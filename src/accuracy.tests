@@ -50,3 +50,9 @@ test "a reading is the median over the rounds and then the circuits, to the near
   expect reading_of([rounds_of([1200]), rounds_of([800]), rounds_of([900])], 1) == 90
   expect reading_of([rounds_of([1200]), rounds_of([900])], 1) == 105
 }
+
+test "a reading under 95 or over 105 is warned of" {
+  expect [760, 944, 945, 1054, 1055].map(
+    real => grade_of([rounds_of([real])], 1).has_reading_warning
+  ) == [true, true, false, false, true]
+}

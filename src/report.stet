@@ -43,9 +43,7 @@ fn warnings(findings: [Finding]) -> Text {
   var text = ""
   for finding in findings {
     :assigned(_, _, grade) = finding.role else continue
-    if accuracy.needs_checking(grade.reading) {
-      text.add(reading_warning(finding.socket, grade.reading))
-    }
+    if grade.has_reading_warning { text.add(reading_warning(finding.socket, grade.reading)) }
 
     if grade.has_shift_warning { text.add(shift_warning(finding.socket)) }
   }

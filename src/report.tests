@@ -40,7 +40,8 @@ test "every role that a socket can have" {
 }
 
 test "with no socket empty, a warning comes straight after the table" {
-  role = Role.assigned(:main(:l1), Match { phase: :l1, is_backward: false }, Grade { reading: 76 })
+  grade = Grade { reading: 76, has_reading_warning: true }
+  role = Role.assigned(:main(:l1), Match { phase: :l1, is_backward: false }, grade)
   expect clamps([Finding { socket: 3, role }], []) == """
     Clamp  Phase  Direction  Measures
     M1     L1     forward    (main)
