@@ -34,7 +34,7 @@ test "23 kVA reads right to 2 W, in any socket, on any phase and at any power fa
   }
 }
 
-test "so does its reactive power, against a voltage that's a quarter of a cycle late" {
+test "reactive power reads right to 2 W too, against a voltage that's a quarter of a cycle late" {
   phase = each(Phase.all)
   for lag in -180..180 by 15 {
     sums = cycle_sums(with_late_voltage(sine_cycle(phase, lag), phase), Pairing.all_with(phase))

@@ -52,7 +52,7 @@ test "of two clamps on one wire that read the same, the first is used" {
 // A clamp on L1 that shows this many thousandths of the heater's power.
 fn showing(socket: Socket, real: Int) -> Evidence { steady(socket, [[real, 0, 0]]) }
 
-test "otherwise it's the one that's nearest to 100%, or the lower of two, and all the rest name it" {
+test "the clamp nearest to 100% has the wire, or the lower of two, and all the rest name it" {
   (first, sign) = (each(3, 6), each(1, -1))
   (shown, used) = each(
     ([800, 900, 1000], 2),
@@ -93,13 +93,13 @@ test "the one main clamp that fitted a circuit's heater decides its phase" {
   expect role_beside([steady(3, [on_l2, nothing])]) is :assigned(_, _, _)
 }
 
-test "if none or several of the main clamps fitted it, they have no say" {
+test "if none or several of the main clamps fitted a circuit, they have no say in its phase" {
   expect role_beside([]) is :assigned(_, _, _)
   expect role_beside([steady(3, [each(nothing, weak), on_l1, on_l1])]) is :assigned(_, _, _)
   expect role_beside([l1_main, steady(4, [[-500, -500, 1000], nothing])]) is :assigned(_, _, _)
 }
 
-test "nor has a main clamp that's refused" {
+test "a main clamp that's refused has no say in a circuit's phase" {
   expect role_beside([steady(3, [on_l1, on_l1], large_shift)]) is :assigned(_, _, _)
   expect role_beside([steady(3, [nothing, on_l1]), steady(4, [on_l1, on_l1])]) is :assigned(_, _, _)
   expect role_beside([l1_main, steady(4, [on_l1, on_l1])]) == overruled

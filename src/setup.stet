@@ -32,7 +32,7 @@ const pairings = Phase.all.map(phase => Pairing.all_with(phase))
 
 pub type Survey {
   pub readonly live_phases: List<Phase>,
-  // The first two live phases that are, as in a split phase.
+  // The first two live phases that are opposite each other, as the legs of a split phase are.
   pub readonly opposites: (Phase, Phase)?,
   pub readonly findings: List<Finding>,
   pub readonly overlap: roles.Overlap?,

@@ -51,7 +51,7 @@ test "a clamp is found in any socket, on any phase and either way round" {
   }
 }
 
-test "an appliance that keeps starting and stopping doesn't mislead it" {
+test "an appliance that keeps starting and stopping doesn't mislead setup" {
   load = Load {
     watts: each(1000.0, 2000.0, -4000.0),
     lag_degrees: each(0.0, 60.0),
@@ -123,6 +123,8 @@ test "the shifts that are allowed on one phase" {
   expect assigned_shifts(one_phase, gain: each(0.8, 1.0, 1.2)) == ["-16 to 16: L1 forward"]
 }
 
+test "no shift is allowed on a split phase" { expect assigned_shifts(split_phase).is_empty() }
+
 test "an appliance that keeps starting and stopping neither makes a shift nor hides one" {
   load = Load { watts: each(2000.0, -4000.0), lag_degrees: each(-60.0, 80.0), off_seconds: 1 }
   lag_degrees = each(-17.0, -16.0, 16.0, 17.0)
@@ -135,7 +137,7 @@ test "an appliance that keeps starting and stopping neither makes a shift nor hi
     }
 }
 
-test "nor does it make or hide a shift that's warned of" {
+test "an appliance that keeps starting and stopping neither makes nor hides a shift warning" {
   load = Load { watts: each(2000.0, -4000.0), lag_degrees: each(-60.0, 80.0), off_seconds: 1 }
   lag_degrees = each(-3.6, -3.4, 3.4, 3.6)
   home = workshop(Clamp { ..shop_clamp, lag_degrees }, loads: [load])
@@ -144,8 +146,6 @@ test "nor does it make or hide a shift that's warned of" {
     has_shift_warning: lag_degrees.abs() > 3.5,
   })
 }
-
-test "no shift is allowed on a split phase" { expect assigned_shifts(split_phase).is_empty() }
 
 test "a single phase is enough, but the legs of a split phase can't be told apart" {
   single = House { ..workshop(), supply: [Line { volts: 50.0 }] }
@@ -183,7 +183,7 @@ test "every phase of the supply is live, even at the lowest voltage and with mos
   expect survey_of(home).live_phases == Phase.all[..size]
 }
 
-test "it works with most cycles missing, and gives up if all are" {
+test "setup works with most cycles missing, and gives up if all are" {
   expect only_role(House { ..workshop(), faults: Faults { flipped_bit: 0.8 }, seed: each(0..10) })
     == on_shop
   expect survey_of(House { ..workshop(), faults: Faults { overrun: 1.0 } }) fails TooLossy {
@@ -199,7 +199,7 @@ test "noise that's as large as the heater isn't taken for it" {
 }
 
 // At 290 V, each amp of noise puts 26 W in a round.
-test "it gives up where the noise passes a third of the heater's power, and not before" {
+test "setup gives up where the noise passes a third of the heater's power, and not before" {
   home = House { ..workshop(), noise_amps: each(0.5, 2.0, 10.0), seed: each(0..4) }
   heater_watts = (F64(26 * 3) * home.noise_amps).to_int_clamped(1, 1000)
   expect survey_of(House { ..home, heater_watts: heater_watts * 9 / 10 }) fails TooNoisy {}

@@ -43,7 +43,7 @@ test "an amount that's out of range or too fine is refused" {
     == "\"{field}\": must be from 0 to 1000, with at most five decimals"
 }
 
-test "so is one that isn't a number" {
+test "an amount that isn't a number is refused" {
   expect refusal(each("0.07", "0.1", "0.6"), each(`"0.3"`, "null", "true", "[]")) != "accepted"
 }
 

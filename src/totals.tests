@@ -125,7 +125,7 @@ test "there are no totals unless every live phase has its main clamp" {
   expect run(home, 1s) fails NoMainClamp { phase }
 }
 
-test "nor if a live phase has no main clamp at all, or no circuit to find it by" {
+test "there are no totals if a live phase has no main clamp at all, or no circuit to find it by" {
   phase = each(Phase.all)
   var unclamped = wire_up(one_on_each_phase, 1)
   unclamped.clamps.remove(Int(phase))
