@@ -1,6 +1,8 @@
 // Shows related circuits as one row. A group is named by a word that its circuits' names share.
 must only panic explicitly
 
+import ./circuit_names { name_of }
+
 pub data NoSuchWord { word: Text }
 
 // This circuit would be added up twice, so the rows would come to more than the total.
@@ -41,7 +43,7 @@ pub data CircuitRow { first_circuit: Size, group: Text?, count: Int, figure: i12
 pub fn CircuitRow.label(self, names: [Text]) -> Text {
   match @group {
     some(word) => "{word} ({@count.with_noun("circuit")})"
-    none => names.get(@first_circuit) else panic("only named circuits are metered")
+    none => name_of(@first_circuit, names)
   }
 }
 
@@ -88,7 +90,7 @@ pub fn rows_for(figures: [Int?], names: [Text], words: [Text]) -> List<CircuitRo
       every row in rows { is_right(row, circuit, figures, names, words) }
     }
 
-    name = names.get(circuit) else panic("only named circuits are metered")
+    name = name_of(circuit, names)
     group = if figure is none { none } else { group_of(name, words) }
 
     // Any other word that this circuit has is the same but for case, and so names no row.

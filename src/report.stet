@@ -5,6 +5,7 @@ import unicode
 import ./accuracy { Reading }
 import ./bill { Bill }
 import ./chip { Socket }
+import ./circuit_names { name_of }
 import ./driver { Tally }
 import ./groups
 import ./roles { Finding, Reason }
@@ -44,7 +45,6 @@ fn warnings(findings: [Finding]) -> Text {
   for finding in findings {
     :assigned(_, _, grade) = finding.role else continue
     if grade.has_reading_warning { text.add(reading_warning(finding.socket, grade.reading)) }
-
     if grade.has_shift_warning { text.add(shift_warning(finding.socket)) }
   }
 
@@ -67,10 +67,6 @@ spec fn warns_of_every_shift(text: Str, findings: [Finding]) -> Bool {
       text.contains(shift_warning(finding.socket))
     }
   }
-}
-
-fn name_of(circuit: Size, names: [Text]) -> Text {
-  names.get(circuit) else panic("the heater only visits named circuits")
 }
 
 fn explain(reason: Reason, names: [Text]) -> Text {
