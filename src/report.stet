@@ -84,36 +84,59 @@ fn explain(reason: Reason, names: [Text]) -> Text {
   }
 }
 
+// The two tables by circuit differ only in these ways.
+table Measure | heading: Str | decimals: Decimals | total_label: Str | total_has_share: Bool
+    | no_clamp_note: Str? {
+  energy | "kWh"  | 3 | "Main total" | true  | "(no clamp assigned, so it's in the remainder)"
+  money  | "Cost" | 2 | "Total"      | false | none
+}
+
+type Decimals = Int where 2 <= it <= 3
+
+// A figure is in watt-hours or cents, and is shown in kilowatt-hours or whole units of money.
+fn Measure.show(self, figure: i128) -> Text {
+  one = 10.pow(@decimals)
+  sign = if figure < 0 { "-" } else { "" }
+  "{sign}{(figure / one).abs()}.{Int(figure % one).abs().zero_pad(@decimals)}"
+}
+
 // Each of `words` names a group, which has one row.
 pub fn energy(used: Totals, tally: Tally, names: [Text], words: [Text] = []) -> Text {
-  var parts = ranked(used.circuits, names, words)
-  parts.push(Part { name: "Unassigned remainder", figure: used.remainder })
-  whole = sum_above_zero(parts)
+  parts = parts_of(used.circuits, used.remainder, names, words)
+  "{table_of_shares(:energy, parts, used.main)}\n{coverage(tally)}"
+}
 
-  var rows: List<List<Text>> = [["Circuit", "kWh", "Share"]]
+fn table_of_shares(measure: Measure, parts: [Part], total: i128) -> Text {
+  proved require parts.sum(part => part.figure else 0) == total
+
+  whole = sum_above_zero(parts)
+  var rows: List<List<Text>> = [["Circuit", measure.heading, "Share"]]
   for part in parts {
-    rows.push(match part.figure {
-      some(watt_hours) => [part.name, kilowatt_hours(watt_hours), share(watt_hours, whole)]
-      none => [part.name, "-", "-", "(no clamp assigned, so it's in the remainder)"]
+    rows.push(match (part.figure, measure.no_clamp_note) {
+      (some(figure), _) => [part.name, measure.show(figure), share(figure, whole)]
+      (none, some(note)) => [part.name, "-", "-", note]
+      (none, none) => [part.name, "-", "-"]
     })
   }
 
-  rows.push(["Main total", kilowatt_hours(used.main), share(used.main, whole)])
-  "{unicode.format_table(rows, [:left, :right, :right])}\n{coverage(tally)}"
+  total_share: Text = if measure.total_has_share { share(total, whole) } else { "-" }
+  rows.push([measure.total_label, measure.show(total), total_share])
+  unicode.format_table(rows, [:left, :right, :right])
 }
 
 // A row above a table's total, in watt-hours or cents. A circuit with no clamp has no figure.
 data Part { name: Text, figure: i128? }
 
-// The largest come first, and those with no clamp last.
-fn ranked(circuits: [Int?], names: [Text], words: [Text]) -> List<Part> {
-  claim result.sum(part => part.figure else 0) == circuits.sum(figure => figure else 0)
+// The largest come first, then those with no clamp, and last the remainder.
+fn parts_of(circuits: [Int?], remainder: i128, names: [Text], words: [Text]) -> List<Part> {
+  claim result.sum(part => part.figure else 0) == circuits.sum(figure => figure else 0) + remainder
 
   rows = groups.rows_for(circuits, names, words)
   var parts = rows.map(row => Part { name: row.label(names), figure: row.figure })
   parts.sort_with(
     (a, b) => (a.figure is not none, a.figure else 0) > (b.figure is not none, b.figure else 0)
   )
+  parts.push(Part { name: "Unassigned remainder", figure: remainder })
   parts
 }
 
@@ -139,11 +162,6 @@ fn share(part: i128, whole: i128) -> Text {
   if part < 0 or whole <= 0 { return "-" }
   percent: Percent = part.mul_div(100, whole, :half_up) else panic("figures are far below 2^120")
   "{percent}%"
-}
-
-fn kilowatt_hours(watt_hours: i128) -> Text {
-  sign = if watt_hours < 0 { "-" } else { "" }
-  "{sign}{(watt_hours / 1000).abs()}.{Int(watt_hours % 1000).abs().zero_pad(3)}"
 }
 
 fn coverage(tally: Tally) -> Text {
@@ -179,33 +197,16 @@ fn costs_by_rate(owed: Bill) -> Text {
       :exports => "Exported"
     }
 
-    rows.push([label, kilowatt_hours(row.watt_hours), money(row.cents)])
+    rows.push([label, Measure.energy.show(row.watt_hours), Measure.money.show(row.cents)])
   }
 
-  rows.push(["Standing charge", "-", money(owed.standing_charge)])
-  rows.push(["Total", kilowatt_hours(owed.watt_hours), money(owed.total)])
+  rows.push(["Standing charge", "-", Measure.money.show(owed.standing_charge)])
+  rows.push(["Total", Measure.energy.show(owed.watt_hours), Measure.money.show(owed.total)])
   unicode.format_table(rows, [:left, :right, :right])
 }
 
 fn costs_by_circuit(owed: Bill, names: [Text], words: [Text]) -> Text {
-  var parts = ranked(owed.circuits, names, words)
-  parts.push(Part { name: "Unassigned remainder", figure: owed.remainder })
+  var parts = parts_of(owed.circuits, owed.remainder, names, words)
   parts.push(Part { name: "Standing charge", figure: owed.standing_charge })
-  whole = sum_above_zero(parts)
-
-  var rows: List<List<Text>> = [["Circuit", "Cost", "Share"]]
-  for part in parts {
-    rows.push(match part.figure {
-      some(cents) => [part.name, money(cents), share(cents, whole)]
-      none => [part.name, "-", "-"]
-    })
-  }
-
-  rows.push(["Total", money(owed.total), "-"])
-  unicode.format_table(rows, [:left, :right, :right])
-}
-
-fn money(cents: i128) -> Text {
-  sign = if cents < 0 { "-" } else { "" }
-  "{sign}{(cents / 100).abs()}.{Int(cents % 100).abs().zero_pad(2)}"
+  table_of_shares(:money, parts, owed.total)
 }
