@@ -2,6 +2,7 @@
 must only panic explicitly
 
 import ./circuit_names { name_of }
+import ./roles { Finding }
 
 pub data NoSuchWord { word: Text }
 
@@ -25,8 +26,18 @@ pub fn check_words(words: [Text], names: [Text]) {
   }
 }
 
-// This is for a circuit that has a clamp assigned, since no group adds up any other.
-pub fn check_unshared(words: [Text], name: Str) {
+// Two groups may share a circuit that has no clamp assigned, since neither adds it up.
+pub fn check_apart(words: [Text], names: [Text], findings: [Finding]) {
+  claim succeeds == every circuit, name in names {
+    if roles.has_clamp(findings, :circuit(circuit)) { is_unshared(name, words) }
+  }
+
+  for circuit, name in names {
+    if roles.clamp_on(findings, :circuit(circuit)) is not none { check_unshared(words, name) }
+  }
+}
+
+fn check_unshared(words: [Text], name: Str) {
   claim succeeds == is_unshared(name, words)
 
   first = group_of(name, words) else return

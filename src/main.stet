@@ -5,15 +5,13 @@
 import cli
 import io
 import system
-import ./bill { Bill }
 import ./chip { Chip }
 import ./driver
 import ./groups
 import ./heater { Heater }
 import ./house
-import ./ledger { Schedule }
-import ./report
 import ./roles
+import ./session { Request }
 import ./setup
 import ./simulator { Simulator }
 import ./tariff { Tariff, TimeOfDay }
@@ -38,63 +36,6 @@ Options is cli.Cli {
 
 type Length = Duration where it > 0s, "must be more than 0"
 
-data TooLong {}
-
-// This knows nothing of the house but what the family would tell it.
-fn run_meter(
-  names: [Text],
-  rating: heater.Watts,
-  length: Length,
-  prices: Tariff?,
-  start: TimeOfDay,
-  words: [Text],
-) {
-  // No table is printed in which two groups would add up the same circuit.
-  claim before groups.rows_for(figures, its_names, its_words) {
-    groups.are_apart(figures, its_names, its_words) and (its_names, its_words) == (names, words)
-  }
-
-  // A group is only ever refused before any output.
-  claim before groups.check_words(_, _) { io.write_stdout never called }
-  claim before groups.check_unshared(_, _) { io.write_stdout never called }
-
-  // No clamp is used until the table that has its warnings has been printed.
-  claim before totals.meter(survey, _, _, _, _) {
-    any report.clamps(findings, _) returned text {
-      findings == survey.findings and io.write_stdout(text.bytes) returned _
-    }
-  }
-
-  // No totals are shown if every cycle was missing.
-  claim before report.energy(_, tally, _, _) { tally.measured > 0 or tally.missing == 0 }
-
-  groups.check_words(words, names)
-  period = driver.read_period()
-  cycles = totals.cycles_in(length, period) else fail TooLong {}
-
-  survey = setup.survey(names.size, rating)
-  for circuit, name in names {
-    invariant every done in 0..circuit {
-      if roles.has_clamp(survey.findings, :circuit(done)) { groups.is_unshared(names[done], words) }
-    }
-
-    if roles.clamp_on(survey.findings, :circuit(circuit)) is not none {
-      groups.check_unshared(words, name)
-    }
-  }
-
-  io.write_stdout(report.clamps(survey.findings, names))
-
-  schedule = Schedule { tariff: prices else tariff.free, start }
-  metered = totals.meter(survey, names.size, cycles, period, schedule)
-  prove groups.are_apart(metered.whole().circuits, names, words)
-  io.write_stdout("\n{report.energy(metered.whole(), metered.tally, names, words)}")
-  if prices is some(given) {
-    owed = Bill(metered.running, given, length)
-    io.write_stdout("\n{report.costs(owed, metered.tally, names, words)}")
-  }
-}
-
 fn read_tariff(file: cli.File?) -> Tariff? { tariff.parse(io.read((try file).path())) }
 
 fn stop(exit_code: u8, message: Str) -> u8 {
@@ -113,10 +54,17 @@ fn main() -> u8 {
     }
   }
 
-  start = options.start else tariff.midnight
-  words = options.words.map(word => word.text())
+  request = Request {
+    names,
+    rating: home.heater_watts,
+    length: options.length,
+    prices,
+    start: options.start else tariff.midnight,
+    words: options.words.map(word => word.text()),
+  }
+
   with Chip, Heater = Simulator(home) {
-    run_meter(names, home.heater_watts, options.length, prices, start, words) catch failure {
+    session.run_meter(request) catch failure {
       return match failure {
         driver.NoSupply(_) => stop(1, "the chip can't lock on to the supply")
         setup.TooLossy(e) => {
@@ -152,7 +100,7 @@ fn main() -> u8 {
         groups.NoSuchWord(e) => stop(2, "no circuit has the word \"{e.word}\" in its name")
         groups.SharedCircuit(e) =>
           stop(2, "the groups \"{e.first}\" and \"{e.second}\" would both add up {e.name}")
-        TooLong(_) => stop(2, "--for is more cycles than the chip can count")
+        session.TooLong(_) => stop(2, "--for is more cycles than the chip can count")
         io.Error(e) => stop(3, "the output is incomplete: {e}")
       }
     }
