@@ -6,6 +6,7 @@ import cli
 import io
 import system
 import ./chip { Chip }
+import ./circuit_names { name_of }
 import ./driver
 import ./groups
 import ./heater { Heater }
@@ -14,7 +15,7 @@ import ./roles
 import ./session { Request }
 import ./setup
 import ./simulator { Simulator }
-import ./tariff { Tariff, TimeOfDay }
+import ./tariff { TimeOfDay }
 import ./totals
 
 // Finds each current clamp's phase and direction, and then totals energy by circuit.
@@ -36,75 +37,88 @@ Options is cli.Cli {
 
 type Length = Duration where it > 0s, "must be more than 0"
 
-fn read_tariff(file: cli.File?) -> Tariff? { tariff.parse(io.read((try file).path())) }
-
-fn stop(exit_code: u8, message: Str) -> u8 {
-  io.report(exit_code, "clampmeter: {system.unquoted_line(message)}")
-}
-
 fn main() -> u8 {
   options = cli.read<Options>("clampmeter") catch e { return cli.report(e) }
-  source = io.read(options.file.path()) catch e { return stop(2, "{e}") }
-  home = house.parse(source) catch e { return stop(2, e.message) }
-  names: List<Text> = home.circuits.map(circuit => circuit.name)
-  prices = read_tariff(options.prices) catch failure {
-    return match failure {
-      io.Error(e) => stop(2, "{e}")
-      tariff.Invalid(e) => stop(2, "in the tariff, {e.message}")
-    }
-  }
+  run_and_explain(options)
+}
 
+fn run(options: Options) {
+  home = house.parse(read_file(options.file))
   request = Request {
-    names,
+    names: home.circuits.map(circuit => circuit.name),
     rating: home.heater_watts,
     length: options.length,
-    prices,
+    prices: options.prices.map(file => tariff.parse(read_file(file))),
     start: options.start else tariff.midnight,
     words: options.words.map(word => word.text()),
   }
 
   with Chip, Heater = Simulator(home) {
-    session.run_meter(request) catch failure {
-      return match failure {
-        driver.NoSupply(_) => stop(1, "the chip can't lock on to the supply")
-        setup.TooLossy(e) => {
-          cause = if e.has_clipped {
-            "a signal is beyond the meter's range"
-          } else {
-            "too many samples are being lost"
-          }
+    session.run_meter(request) catch roles.Overlap(overlap) {
+      fail NamedOverlap { overlap, name: name_of(overlap.circuit, request.names) }
+    }
+  }
+}
 
-          stop(1, "can't set up the clamps: {cause}")
-        }
-        setup.TooNoisy(_) =>
-          stop(1, "can't set up the clamps: there's too much noise. A stronger heater may help")
-        totals.NoMainClamp(e) => stop(
-          1,
-          "no totals, as no main clamp was matched to {e.phase.label}. "
-            + "Check that clamp, and that a circuit on that phase is listed",
-        )
-        totals.SplitPhase(e) => stop(
-          1,
-          "no totals, as {e.first.label} and {e.second.label} are opposites, "
-            + "and a split-phase supply isn't supported",
-        )
-        roles.Overlap(e) => stop(
-          1,
-          "no totals, as {chip.socket_label(e.first)} and {chip.socket_label(e.second)} "
-            + "both saw the heater on {names[e.circuit]}",
-        )
-        totals.NothingMeasured(e) => {
-          cause = if e.tally.has_clipped { ": a signal was beyond the meter's range" } else { "" }
-          stop(1, "no totals, as no cycle of {e.tally.missing.with_commas()} was measured{cause}")
-        }
-        groups.NoSuchWord(e) => stop(2, "no circuit has the word \"{e.word}\" in its name")
-        groups.SharedCircuit(e) =>
-          stop(2, "the groups \"{e.first}\" and \"{e.second}\" would both add up {e.name}")
-        session.TooLong(_) => stop(2, "--for is more cycles than the chip can count")
-        io.Error(e) => stop(3, "the output is incomplete: {e}")
+fn read_file(file: cli.File) -> List<u8> {
+  io.read(file.path()) catch error { fail Unreadable { error } }
+}
+
+// A file that the command line names. Any other io.Error is from writing the output.
+data Unreadable { error: io.Error }
+
+// An Overlap, with the name of its circuit.
+data NamedOverlap { overlap: roles.Overlap, name: Text }
+
+const meter_failed: u8 = 1
+const bad_input: u8 = 2
+const output_lost: u8 = 3
+
+// Every failure's message and exit code is here.
+fn run_and_explain(options: Options) -> u8 {
+  run(options) catch failure {
+    return match failure {
+      Unreadable(e) => stop(bad_input, "{e.error}")
+      house.Invalid(e) => stop(bad_input, e.message)
+      tariff.Invalid(e) => stop(bad_input, "in the tariff, {e.message}")
+      session.TooLong(_) => stop(bad_input, "--for is more cycles than the chip can count")
+      groups.NoSuchWord(e) => stop(bad_input, "no circuit has the word \"{e.word}\" in its name")
+      groups.SharedCircuit(e) =>
+        stop(bad_input, "the groups \"{e.first}\" and \"{e.second}\" would both add up {e.name}")
+
+      driver.NoSupply(_) => stop(meter_failed, "the chip can't lock on to the supply")
+      setup.TooLossy { has_clipped: true } => no_setup("a signal is beyond the meter's range")
+      setup.TooLossy { has_clipped: false } => no_setup("too many samples are being lost")
+      setup.TooNoisy(_) => no_setup("there's too much noise. A stronger heater may help")
+
+      totals.NoMainClamp(e) => no_totals(
+        "no main clamp was matched to {e.phase.label}. "
+          + "Check that clamp, and that a circuit on that phase is listed"
+      )
+      totals.SplitPhase(e) => no_totals(
+        "{e.first.label} and {e.second.label} are opposites, "
+          + "and a split-phase supply isn't supported"
+      )
+      NamedOverlap { overlap, name } => no_totals(
+        "{chip.socket_label(overlap.first)} and {chip.socket_label(overlap.second)} "
+          + "both saw the heater on {name}"
+      )
+      totals.NothingMeasured(e) => {
+        cause = if e.tally.has_clipped { ": a signal was beyond the meter's range" } else { "" }
+        no_totals("no cycle of {e.tally.missing.with_commas()} was measured{cause}")
       }
+
+      io.Error(e) => stop(output_lost, "the output is incomplete: {e}")
     }
   }
 
   0
+}
+
+fn no_setup(cause: Str) -> u8 { stop(meter_failed, "can't set up the clamps: {cause}") }
+
+fn no_totals(cause: Str) -> u8 { stop(meter_failed, "no totals, as {cause}") }
+
+fn stop(exit_code: u8, message: Str) -> u8 {
+  io.report(exit_code, "clampmeter: {system.unquoted_line(message)}")
 }
