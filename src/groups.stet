@@ -120,10 +120,6 @@ pub fn rows_for(figures: [Int?], names: [Text], words: [Text]) -> List<CircuitRo
         and group is some(word)
         and not rows.any(row => row.group == group) {
       every done in 0..circuit { not adds_up(word, done, figures, names) }
-    } by {
-      prove every row in rows {
-        if group is some(word) and row.group is some(other) { not other.equals_no_case_ascii(word) }
-      }
     }
 
     if group is not none and rows.find_where(row => row.group == group) is some(at) {

@@ -209,5 +209,6 @@ pub proof fn refitting_keeps_the_row(
   claim schedule.row_for(Second { number, powers: refitted_powers }, refitted)
     == schedule.row_for(Second { number, powers }, findings)
 
+  // The main clamps add up to the same, once each is turned the right way.
   prove inward_power(refitted_powers, refitted) == inward_power(powers, findings)
 }
