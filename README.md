@@ -197,19 +197,22 @@ The compiler proves these rules for every input, one stage at a time. They're ab
 about runs that don't panic. `stet prove --list-claims` gives their exact terms.
 
 - **Assigning clamps.** A clamp is assigned only if one phase fitted it clearly, and a circuit's clamp only if
-  it responded on that circuit alone. It's refused if it typically shifted the current by over 16.5 degrees, or
-  if the one main clamp that fitted its circuit is on another phase. Any other clamp that fits is assigned,
-  unless one that's preferred has its wire. No wire has two clamps, and no clamp has two wires.
-- **The shift warning.** Metering doesn't start until a warning has been printed for each clamp in use that
-  typically shifted the current by over 3.5 degrees.
+  it responded on that circuit alone. A circuit's clamp is refused if the one main clamp that fitted its circuit
+  is on another phase. A clamp that passes all of setup's checks is assigned, unless one that's preferred has
+  its wire. No wire has two clamps, and no clamp has two wires.
+- **Shifts.** A clamp that's typically over 16.5 degrees out is refused, and one that's typically within that is
+  never refused for its shift. Metering doesn't start until a warning has been printed for each clamp in use
+  that's typically over 3.5 degrees out. *Typically* means in one direction, in most of the heater's rounds on
+  most of the circuits that the clamp fitted.
 - **Cycles.** A cycle is measured only if all its samples arrived in order, with none flagged by the chip, and
   every other is counted as missing. Each current is multiplied by its phase's voltage, interpolated to the
   moment when the current was read.
 - **The totals.** Each circuit's figure is its own clamp's energy, and the circuits and the remainder add up
   exactly to the main total. Once the clamps are set up, totals are refused for just the three reasons under
   "Warnings and errors", and always for those.
-- **The bill.** Each measured cycle is priced once, in the row that its second belongs in. Each cost is rounded
-  once, to the nearest cent. Both tables add up exactly to the bill's total, and its kWh to the main total.
+- **The bill.** Each measured cycle is priced once, in the row that its second belongs in. A row's or a
+  circuit's cost is rounded once, to the nearest cent. Both tables add up exactly to the bill's total, and its
+  kWh to the main total.
 - **Groups and shares.** A group's figure is exactly the sum of its circuits', and nothing is lost or added up
   twice. No share is below 0% or above 100%.
 - **Turning a clamp round.** If that just negates its samples, the same clamps get the same wires, each second
